@@ -1,0 +1,21 @@
+# Notes
+
+## Open questions about the spec
+- **What is "closeness"?** It's taken to be the sum of a tree's link weights and hub tolls, lowest first. The longest path in the tree would be another reading.
+- **How small is a "small" tree?** No size is refused. Large trees just come late.
+- **When is a leaf "needed"?** Only when it has a keyword that no other record in the tree has.
+- **Does grouping change the order?** It's taken not to, since a group can't be known to be complete until the search ends. Each answer names its group, and the groups so far can be listed.
+- **Do links have a direction?** A search follows them both ways, and patterns ignore direction.
+
+## Rules that must always hold
+1. Every answer is a tree of links that I added, and its records have all my keywords between them.
+2. No answer has a leaf that I could drop without losing a keyword.
+3. I never get the same tree twice, whichever record it's drawn from.
+4. Closer answers come first, and passing through a hub costs extra.
+5. "No more answers" means that I've had them all. Running out of budget is reported as that, and loses nothing.
+6. Two answers are in one group exactly when they have the same pattern of record types.
+
+## Other rules
+- Two links between the same records are different links, so they make different answers.
+- A link from a record to itself is accepted. It's in no answer, and doesn't count toward making a hub.
+- Answers of equal cost come in no promised order, but the same graph and keywords always give the same order.
