@@ -1,0 +1,99 @@
+// The user's records and links, indexed for searching.
+
+import text_search
+
+// Records and links are each numbered from 0, in the order that they were added.
+pub type RecordId = Size
+pub type LinkId = Size
+
+// How far apart a link's records are. The search relies on every link costing something, and the
+// upper limit leaves room to add up the weights of any tree that fits in memory.
+pub type Weight = Int where 1 <= it <= 1_000_000_000
+
+// The tokens are kept without case or accents.
+pub data Record { kind: Text, tokens: List<Text> }
+
+pub data Link { source: RecordId, target: RecordId, weight: Weight }
+
+// A link as it's seen from one of its ends.
+pub data Arc { link: LinkId, to: RecordId, weight: Weight }
+
+pub type LinkError = unknown_record(Int) | bad_weight(Int)
+
+LinkError is Shown {
+  fn text(self) -> Text {
+    match self {
+      :unknown_record(id) => "there is no record {id}"
+      :bad_weight(weight) => "a link's weight must be from 1 to 1,000,000,000, and not {weight}"
+    }
+  }
+}
+
+// A copy shares its contents until it's changed, so each search keeps the graph that it began with.
+pub type Graph { contents: Frozen<Contents> }
+
+type Contents {
+  records: List<Record> = [],
+  links: List<Link> = [],
+  arcs: List<List<Arc>> = [],
+  holders: Map<Text, List<RecordId>> = Map(),
+}
+
+pub fn Graph.new() -> Graph { Graph { contents: Frozen.of(Contents {}) } }
+
+// Every record, at the position of its id.
+pub fn Graph.records(self) -> [Record] { @contents.records }
+
+// Every link, at the position of its id.
+pub fn Graph.links(self) -> [Link] { @contents.links }
+
+// Adds a record of the type `kind`, which matches each keyword that equals one of its tokens.
+pub fn Graph.add_record(edit self, kind: Str, tokens: [Str]) -> ignorable RecordId {
+  id = @records().size
+  record = Record { kind, tokens: fold_words(tokens) }
+  @contents.edit_value(contents => {
+    for token in record.tokens { contents.holders.get_or_insert(token, []).push(id) }
+    contents.records.push(record)
+    contents.arcs.push([])
+  })
+
+  id
+}
+
+// Adds a link, which a search can follow in either direction.
+pub fn Graph.add_link(edit self, source: Int, target: Int, weight: Int = 1) -> ignorable LinkId
+    fails LinkError {
+  if not 0 <= source < @records().size { fail :unknown_record(source) }
+  if not 0 <= target < @records().size { fail :unknown_record(target) }
+  link = Link { source, target, weight: Weight.of(weight) else fail :bad_weight(weight) }
+
+  id = @links().size
+  @contents.edit_value(contents => {
+    contents.links.push(link)
+    if source != target {
+      contents.arcs[source].push(Arc { link: id, to: target, weight: link.weight })
+      contents.arcs[target].push(Arc { link: id, to: source, weight: link.weight })
+    }
+  })
+
+  id
+}
+
+// The links between a record and other records.
+internal fn Graph.arcs(self, record: RecordId) -> [Arc] { @contents.arcs[record] }
+
+// The records that have a token, which must be folded already.
+internal fn Graph.holders(self, token: Str) -> [RecordId] {
+  from self
+
+  @contents.holders.get(token) else []
+}
+
+internal fn Link.other_end(self, record: RecordId) -> RecordId {
+  if record == @source { @target } else { @source }
+}
+
+// Drops case and accents, and then any repeats. Tokens and keywords both go through this.
+pub fn fold_words(words: [Str]) -> List<Text> {
+  Set.of(words.map(word => text_search.fold(word))).keys()
+}
