@@ -1,0 +1,62 @@
+// What one search asks of a graph: which records hold its keywords, and what each hub costs.
+
+import ./graphs { Graph, RecordId, fold_words }
+
+// A set of a query's keywords, in which bit i stands for keyword i.
+pub type KeywordSet = u64
+
+const max_keywords = 64
+
+// A record with more than `free_links` links is a hub. An answer that passes through it pays `toll`
+// for each time that `free_links` has to be doubled to reach its number of links.
+pub data HubCharge { free_links: Size = 4, toll: Toll = 1 } where free_links >= 1
+
+// The upper limit is that of a link's weight, for the same reason.
+pub type Toll = Int where 0 <= it <= 1_000_000_000
+
+// What it costs to pass through a record that has this many links.
+pub fn HubCharge.toll_for(self, link_count: Size) -> Int {
+  if link_count <= @free_links { return 0 }
+  @toll * ((link_count - 1) / @free_links).bit_width()
+}
+
+pub type QueryError = no_keywords | too_many_keywords(Int)
+
+QueryError is Shown {
+  fn text(self) -> Text {
+    match self {
+      :no_keywords => "a search needs at least one keyword"
+      :too_many_keywords(count) => "a search takes at most {max_keywords} keywords, and not {count}"
+    }
+  }
+}
+
+pub type Query {
+  pub readonly graph: Graph,
+  // These are folded, and have no repeats.
+  pub readonly keywords: List<Text>,
+  pub readonly all: KeywordSet,
+  // Each record that holds a keyword, with all the keywords that it holds.
+  pub readonly matches: Map<RecordId, KeywordSet>,
+  hubs: HubCharge,
+}
+
+pub fn Query.new(graph: Graph, words: [Str], hubs: HubCharge = HubCharge {}) -> Query
+    fails QueryError {
+  keywords = fold_words(words)
+  if keywords.is_empty() { fail :no_keywords }
+  if keywords.size > max_keywords { fail :too_many_keywords(keywords.size) }
+
+  var all: KeywordSet = 0, matches = Map<RecordId, KeywordSet>()
+  for index, keyword in keywords {
+    bit = u64(1) << index
+    all |= bit
+    for record in graph.holders(keyword) { matches.get_or_insert(record, 0) |= bit }
+  }
+
+  Query { graph, keywords, all, matches, hubs }
+}
+
+pub fn Query.held_by(self, record: RecordId) -> KeywordSet { @matches.get(record) else 0 }
+
+pub fn Query.toll_at(self, record: RecordId) -> Int { @hubs.toll_for(@graph.arcs(record).size) }
