@@ -1,0 +1,138 @@
+// Trees of records, and the check that one is an answer.
+//
+// The check reads only the records and links as they were added, and none of the search's indexes.
+
+import ./graphs { Graph, LinkId, RecordId }
+
+// `links[i]` joins `records[i + 1]` to an earlier record.
+pub data Tree { records: List<RecordId>, links: List<LinkId> }
+
+// Arranges the links of a tree, given in any order, breadth first from one of its records.
+pub fn Tree.from_links(graph: Graph, root: RecordId, links: [LinkId]) -> Tree {
+  var links_at = Map<RecordId, List<LinkId>>()
+  for id in links {
+    link = graph.links()[id]
+    links_at.get_or_insert(link.source, []).push(id)
+    links_at.get_or_insert(link.target, []).push(id)
+  }
+
+  var tree = Tree { records: [root], links: [] }
+  for position in 0..links.size {
+    record = tree.records[position]
+    for id in links_at.swap_remove(record) else panic("the links form a tree around the root") {
+      neighbor = graph.links()[id].other_end(record)
+      if links_at.has(neighbor) {
+        tree.records.push(neighbor)
+        tree.links.push(id)
+      }
+    }
+  }
+
+  tree
+}
+
+// Whether this is a tree of real links that covers the keywords, and has no leaf to spare.
+pub fn Tree.is_answer(self, graph: Graph, keywords: [Text]) -> Bool {
+  claim result == answers(graph, keywords, @records, @links)
+
+  @is_in(graph) and @covers(graph, keywords) and @needs_every_leaf(graph, keywords)
+}
+
+fn Tree.is_in(self, graph: Graph) -> Bool {
+  claim result == is_real_tree(graph, @records, @links)
+
+  if @records.size != @links.size + 1 { return false }
+  if @records.any(record => record >= graph.records().size) { return false }
+  if @links.any(id => id >= graph.links().size) { return false }
+
+  var earlier = Set<RecordId>()
+  earlier.add(@records[0])
+  for i, id in @links {
+    invariant every other: RecordId { earlier.has(other) == @records[..i + 1].has(other) }
+    invariant every j in 0..i {
+      hangs_from(graph, @records[..j + 1], @links[j], @records[j + 1])
+    }
+
+    link = graph.links()[id]
+    record = @records[i + 1]
+    is_attached = (link.source == record and earlier.has(link.target))
+      or (link.target == record and earlier.has(link.source))
+    if earlier.has(record) or not is_attached { return false }
+    earlier.add(record)
+  }
+
+  true
+}
+
+fn Tree.covers(self, graph: Graph, keywords: [Text]) -> Bool {
+  keywords.all(keyword => @records.any(record => graph.records()[record].tokens.has(keyword)))
+}
+
+fn Tree.needs_every_leaf(self, graph: Graph, keywords: [Text]) -> Bool {
+  claim result == every record in @records {
+    degree(graph, @links, record) >= 2 or is_needed(graph, keywords, @records, record)
+  }
+
+  var linked = Set<RecordId>(), inner = Set<RecordId>()
+  for i, id in @links {
+    invariant every record: RecordId {
+      linked.has(record) == (degree(graph, @links[..i], record) >= 1)
+        and inner.has(record) == (degree(graph, @links[..i], record) >= 2)
+    }
+
+    link = graph.links()[id]
+    if not linked.add(link.source) { inner.add(link.source) }
+    if not linked.add(link.target) { inner.add(link.target) }
+  }
+
+  @records.all(record => inner.has(record) or @needs(graph, keywords, record))
+}
+
+fn Tree.needs(self, graph: Graph, keywords: [Text], record: RecordId) -> Bool {
+  keywords.any(keyword => {
+    graph.records()[record].tokens.has(keyword)
+      and @records.all(other => other == record or not graph.records()[other].tokens.has(keyword))
+  })
+}
+
+// What an answer is, in the words of the spec.
+pub spec fn answers(graph: Graph, keywords: [Text], records: [RecordId], links: [LinkId]) -> Bool {
+  is_real_tree(graph, records, links)
+    and (every keyword in keywords {
+      any record in records { holds(graph, record, keyword) }
+    })
+    and every record in records {
+      degree(graph, links, record) >= 2 or is_needed(graph, keywords, records, record)
+    }
+}
+
+// Each record after the first is new, and hangs from an earlier one by one of the graph's links.
+spec fn is_real_tree(graph: Graph, records: [RecordId], links: [LinkId]) -> Bool {
+  records.size == links.size + 1
+    and (every record in records { record < graph.records().size })
+    and (every id in links { id < graph.links().size })
+    and every i, id in links { hangs_from(graph, records[..i + 1], id, records[i + 1]) }
+}
+
+spec fn hangs_from(graph: Graph, earlier: [RecordId], id: LinkId, record: RecordId) -> Bool {
+  link = graph.links().get(id) else return false
+  not earlier.has(record)
+    and ((link.source == record and earlier.has(link.target))
+      or (link.target == record and earlier.has(link.source)))
+}
+
+spec fn degree(graph: Graph, links: [LinkId], record: RecordId) -> Int {
+  links.count(id => graph.links().get(id)?.source == record)
+    + links.count(id => graph.links().get(id)?.target == record)
+}
+
+spec fn is_needed(graph: Graph, keywords: [Text], records: [RecordId], record: RecordId) -> Bool {
+  any keyword in keywords {
+    holds(graph, record, keyword)
+      and every other in records { other == record or not holds(graph, other, keyword) }
+  }
+}
+
+spec fn holds(graph: Graph, record: RecordId, keyword: Text) -> Bool {
+  record < graph.records().size and graph.records()[record].tokens.has(keyword)
+}

@@ -1,0 +1,37 @@
+import ./samples { graph_of }
+
+// A triangle, with a tail at record 1.
+fn kite() -> Graph {
+  graph_of(["a", "", "b", "b c"], [(0, 1, 1), (1, 2, 1), (2, 0, 1), (3, 1, 1)])
+}
+
+fn accepts(records: List<RecordId>, links: List<LinkId>, keywords: List<Text>) -> Bool {
+  Tree { records, links }.is_answer(kite(), keywords)
+}
+
+test "links in any order are arranged from the root" {
+  expect Tree.from_links(kite(), 2, [3, 0, 1]) == Tree { records: [2, 1, 3, 0], links: [1, 3, 0] }
+  expect Tree.from_links(kite(), 2, []) == Tree { records: [2], links: [] }
+}
+
+test "a path or a single record can be an answer" {
+  expect accepts([0, 1, 2], [0, 1], ["a", "b"])
+  expect accepts([3], [], ["b", "c"])
+}
+
+test "what isn't a tree of real links is refused" {
+  expect not accepts([], [], ["a"])
+  expect not accepts([4], [], ["a"])
+  expect not accepts([0, 2], [], ["a", "b"])
+  expect not accepts([0, 2], [1], ["a", "b"])
+  expect not accepts([0, 2], [4], ["a", "b"])
+  expect not accepts([0, 1, 2, 0], [0, 1, 2], ["a", "b"])
+}
+
+test "a tree that lacks a keyword is refused" { expect not accepts([0, 2], [2], ["a", "b", "c"]) }
+
+test "a leaf needs a keyword that no other record has, but an inner record doesn't" {
+  expect not accepts([0, 2, 1], [2, 0], ["a", "b"])
+  expect not accepts([0, 2, 1, 3], [2, 1, 3], ["a", "b"])
+  expect accepts([0, 2, 1, 3], [2, 1, 3], ["a", "b", "c"])
+}
