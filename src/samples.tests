@@ -1,6 +1,8 @@
 // Graphs for the other tests.
 
 import ./graphs { Graph }
+import ./model { Case }
+import ./queries { HubCharge, Query }
 
 // Each text has one record's tokens, and each link is a source, a target and a weight.
 pub fn graph_of(records: [Str], links: [(Int, Int, Int)]) -> Graph {
@@ -9,3 +11,16 @@ pub fn graph_of(records: [Str], links: [(Int, Int, Int)]) -> Graph {
   for (source, target, weight) in links { graph.add_link(source, target, weight) }
   graph
 }
+
+pub fn graph_for(case: Case) -> Graph {
+  var graph = Graph()
+  for record, kind in case.kinds { graph.add_record(kind, case.tokens[record]) }
+  for (source, target, weight) in case.links { graph.add_link(source, target, weight) }
+  graph
+}
+
+pub fn hubs_for(case: Case) -> HubCharge {
+  HubCharge { free_links: case.free_links, toll: case.toll }
+}
+
+pub fn query_for(case: Case) -> Query { Query(graph_for(case), case.keywords, hubs_for(case)) }

@@ -1,0 +1,232 @@
+// Expands outward from every keyword's matches until the searches meet.
+//
+// This is Dijkstra's algorithm over pairs of a record and a set of keywords. A label is the
+// cheapest known branch that brings those keywords to that record. Settling a label joins it to the
+// others that are settled there, and carries it along each link.
+//
+// Every tree has a center, from which it falls into branches of at most half its cost. So a label
+// isn't due until the search has got to twice its cost, and each side only goes halfway.
+
+import ./graphs { Arc, LinkId, RecordId }
+import ./queries { KeywordSet, Query }
+
+// What an expansion moves over. It must be given the same one at every step.
+pub trait Terrain {
+  // The keywords that a tree has to gather.
+  goal(self) -> KeywordSet
+  start_count(self) -> Size
+
+  // A record to expand from, or none to skip this index.
+  start(self, index: Size) -> RecordId?
+  keywords_at(self, record: RecordId) -> KeywordSet
+  toll(self, record: RecordId) -> Int
+  arcs_from(self, record: RecordId) -> [Arc]
+
+  // What it costs a branch to leave a record by an arc, or none if it mustn't.
+  fare(self, record: RecordId, arc: Arc, carried: KeywordSet) -> Int?
+  may_join(self, record: RecordId, first: KeywordSet, second: KeywordSet) -> Bool
+}
+
+// The whole graph, with nothing ruled out.
+pub Query is Terrain {
+  fn goal(self) -> KeywordSet { @all }
+  fn start_count(self) -> Size { @matches.size }
+  fn start(self, index: Size) -> RecordId? { @matches.key_at(index) }
+  fn keywords_at(self, record: RecordId) -> KeywordSet { @held_by(record) }
+  fn toll(self, record: RecordId) -> Int { @toll_at(record) }
+  fn arcs_from(self, record: RecordId) -> [Arc] { @graph.arcs(record) }
+  fn fare(self, _record: RecordId, arc: Arc, _carried: KeywordSet) -> Int? { arc.weight }
+  fn may_join(self, _record: RecordId, _first: KeywordSet, _second: KeywordSet) -> Bool { true }
+}
+
+// Two branches that have every keyword between them, or one that gains the last at a leaf.
+pub type Meeting {
+  pub readonly record: RecordId,
+  pub readonly cost: Int,
+  first: LabelId,
+  second: LabelId?,
+}
+
+pub type Progress = searching | met(Meeting) | exhausted
+
+type LabelId = Size
+
+type Label {
+  record: RecordId,
+  keywords: KeywordSet,
+  // This leaves out the record's own toll, which is paid once however many branches join there.
+  cost: Int,
+  origin: Origin,
+  is_settled: Bool = false,
+  // The label that was made before this one at the same record.
+  older: LabelId? = none,
+}
+
+type Origin = start | followed(LabelId, LinkId) | joined(LabelId, LabelId)
+
+type Task { due: Int, action: Action }
+type Action = settle(LabelId) | meet(LabelId, LabelId?)
+
+// How far a label's settling has got, so that it can pause anywhere among a hub's links.
+type Settling { label: LabelId, partner: LabelId?, next_arc: Size = 0 }
+
+pub type Expansion {
+  // Every answer of two or more records that costs less has had a meeting at each of its records.
+  pub readonly horizon: Int = 0,
+  labels: List<Label> = [],
+  newest_at: Map<RecordId, LabelId> = Map(),
+  tasks: Heap<Task> = Heap(),
+  next_start: Size = 0,
+  settling: Settling? = none,
+}
+
+pub fn Expansion.new() -> Expansion { Expansion {} }
+
+// Tries one start, one task, one join or one link. The first meeting is that of a cheapest tree.
+pub fn Expansion.step(edit self, terrain: any Terrain) -> Progress {
+  if @settling is some(settling) {
+    @settling = @settle_further(terrain, settling)
+  } else if @next_start < terrain.start_count() {
+    if terrain.start(@next_start) is some(record) { @start_at(terrain, record) }
+    @next_start += 1
+  } else {
+    task = @tasks.pop(is_sooner) else return :exhausted
+    @horizon = max(@horizon, task.due)
+    match task.action {
+      :settle(id) => @begin_settling(id)
+      :meet(first, second) => return :met(@meet(first, second, task.due))
+    }
+  }
+
+  :searching
+}
+
+// The links that a meeting's branches followed.
+pub fn Expansion.links_to(self, meeting: Meeting) -> List<LinkId> {
+  var links = List<LinkId>(), unvisited: List<LabelId> = [meeting.first]
+  if meeting.second is some(second) { unvisited.push(second) }
+  while unvisited.pop() is some(id) {
+    match @labels[id].origin {
+      :start => {}
+      :followed(earlier, link) => {
+        links.push(link)
+        unvisited.push(earlier)
+      }
+      :joined(first, second) => unvisited.extend([first, second])
+    }
+  }
+
+  links
+}
+
+fn is_sooner(a: Task, b: Task) -> Bool {
+  a.due < b.due or (a.due == b.due and a.action is :meet(_, _) and b.action is :settle(_))
+}
+
+fn Expansion.start_at(edit self, terrain: any Terrain, record: RecordId) {
+  keywords = terrain.keywords_at(record)
+
+  // A record that has every keyword leaves nothing for another leaf to add.
+  if keywords == terrain.goal() { return }
+  @settling = Settling { label: @labels.size, partner: none }
+  @labels.push(Label { record, keywords, cost: 0, origin: :start, is_settled: true })
+}
+
+fn Expansion.meet(edit self, first: LabelId, second: LabelId?, cost: Int) -> Meeting {
+  // Each branch now runs on past halfway, back along the other, to meet it at each of its records.
+  if second is some(other) {
+    for id in [first, other] {
+      if not @labels[id].is_settled { @schedule(cost, :settle(id)) }
+    }
+  }
+
+  Meeting { record: @labels[first].record, cost, first, second }
+}
+
+fn Expansion.begin_settling(edit self, id: LabelId) {
+  edit label = @labels[id]
+  if label.is_settled { return }
+  label.is_settled = true
+  @settling = Settling { label: id, partner: @newest_at[label.record] }
+}
+
+fn Expansion.settle_further(edit self, terrain: any Terrain, settling: Settling) -> Settling? {
+  if settling.partner is some(partner) {
+    @join(terrain, settling.label, partner)
+    return Settling { ..settling, partner: @labels[partner].older }
+  }
+
+  arc = try terrain.arcs_from(@labels[settling.label].record).get(settling.next_arc)
+  @follow(terrain, settling.label, arc)
+  Settling { ..settling, next_arc: settling.next_arc + 1 }
+}
+
+fn Expansion.join(edit self, terrain: any Terrain, id: LabelId, partner_id: LabelId) {
+  label = @labels[id]
+  partner = @labels[partner_id]
+  keywords = label.keywords | partner.keywords
+
+  // Each has to add something. If they make up the goal, their meeting is already scheduled.
+  if [label.keywords, partner.keywords, terrain.goal()].has(keywords) { return }
+  if partner.is_settled and terrain.may_join(label.record, label.keywords, partner.keywords) {
+    cost = label.cost + partner.cost
+    @offer(terrain, Label { record: label.record, keywords, cost, origin: :joined(id, partner_id) })
+  }
+}
+
+fn Expansion.follow(edit self, terrain: any Terrain, id: LabelId, arc: Arc) {
+  label = @labels[id]
+  fare = terrain.fare(label.record, arc, label.keywords) else return
+  found = terrain.keywords_at(arc.to)
+  keywords = label.keywords | found
+  if keywords == found { return }
+
+  toll = if label.origin is :start { 0 } else { terrain.toll(label.record) }
+  cost = label.cost + toll + fare
+  @offer(terrain, Label { record: arc.to, keywords, cost, origin: :followed(id, arc.link) })
+}
+
+// Keeps a label if it's the cheapest of its kind, and schedules what follows from it.
+fn Expansion.offer(edit self, terrain: any Terrain, label: Label) {
+  id = @keep_if_cheapest(label) else return
+  if label.keywords == terrain.goal() {
+    @schedule(label.cost, :meet(id, none))
+    return
+  }
+
+  with_toll = label.cost + terrain.toll(label.record)
+  @schedule(with_toll + label.cost, :settle(id))
+
+  var next: LabelId? = @newest_at[label.record]
+  while next is some(other_id) {
+    other = @labels[other_id]
+    if (label.keywords | other.keywords) == terrain.goal()
+        and terrain.may_join(label.record, label.keywords, other.keywords) {
+      @schedule(with_toll + other.cost, :meet(id, other_id))
+    }
+
+    next = other.older
+  }
+}
+
+fn Expansion.keep_if_cheapest(edit self, label: Label) -> LabelId? {
+  var next: LabelId? = @newest_at.get(label.record)
+  while next is some(id) {
+    known = @labels[id]
+    if known.keywords == label.keywords {
+      if known.cost <= label.cost { return none }
+      @labels[id] = Label { ..label, older: known.older }
+      return id
+    }
+
+    next = known.older
+  }
+
+  id = @labels.size
+  @labels.push(Label { ..label, older: @newest_at.put(label.record, id) })
+  id
+}
+
+fn Expansion.schedule(edit self, due: Int, action: Action) {
+  @tasks.push(Task { due, action }, is_sooner)
+}
