@@ -1,0 +1,75 @@
+// Lists a terrain's answers of two or more records, cheapest first. An answer can come more than
+// once.
+//
+// Each family has an expansion of its own, and only the one that could be cheapest is advanced.
+
+import ./expansions { Expansion, Meeting, Terrain }
+import ./families { Confined, Family, first_families }
+import ./queries { Query }
+import ./trees { Tree }
+
+pub data Ranked { tree: Tree, cost: Int }
+
+pub type RankingProgress = searching | found(Ranked) | exhausted
+
+pub type Ranking { waiting: Heap<Candidate>, active: Candidate? = none }
+
+type Candidate {
+  family: Family,
+  // None of the family's answers costs less. Once there's a meeting, its answer costs just this.
+  floor: Int,
+  expansion: Expansion = Expansion(),
+  meeting: Meeting? = none,
+}
+
+pub fn Ranking.new(query: Query) -> Ranking {
+  candidates = first_families(query).map(family => Candidate { family, floor: 0 })
+  Ranking { waiting: Heap.of(candidates, is_ahead) }
+}
+
+// The terrain is the query's graph or a piece of it, and must be the same at every step.
+pub fn Ranking.step(edit self, query: Query, terrain: any Terrain) -> RankingProgress {
+  if @active is not none {
+    @advance(terrain)
+    return :searching
+  }
+
+  candidate = @waiting.pop(is_ahead) else return :exhausted
+  meeting = candidate.meeting else {
+    @active = candidate
+    return :searching
+  }
+
+  tree = candidate.family.complete(query, candidate.expansion.links_to(meeting))
+  cost = candidate.floor
+  for family in take candidate.family.split(query, tree) {
+    if not family.is_stuck(terrain) { @waiting.push(Candidate { family, floor: cost }, is_ahead) }
+  }
+
+  :found(Ranked { tree, cost })
+}
+
+// Steps the active candidate, and sends it back to wait if it finds its answer or its floor rises.
+fn Ranking.advance(edit self, terrain: any Terrain) {
+  edit candidate = @active else return
+  match candidate.expansion.step(Confined { base: terrain, family: candidate.family }) {
+    :searching => {}
+    :met(meeting) => candidate.meeting = meeting
+    :exhausted => {
+      @active = none
+      return
+    }
+  }
+
+  floor = candidate.family.trunk_cost() + candidate.expansion.horizon
+  if candidate.meeting is none and floor <= candidate.floor { return }
+  candidate.floor = floor
+  if @active.take() is some(paused) { @waiting.push(paused, is_ahead) }
+}
+
+fn is_ahead(a: Candidate, b: Candidate) -> Bool { a.precedence() < b.precedence() }
+
+// In a tie, a finished candidate goes first, and then the one with the least left to find.
+fn Candidate.precedence(self) -> (Int, Bool, Int) {
+  (@floor, @meeting is none, -@family.trunk_cost())
+}
