@@ -1,14 +1,84 @@
 // Answers a few keywords with small trees of linked records that together contain them.
+//
+// Add your records and links to a Graph, make a Search of it, and call `next` for each answer.
 
 pub module
 
 import ./src/graphs
-
-pub type Weight = graphs.Weight
+import ./src/queries { Query }
+import ./src/rankings { Ranking }
+import ./src/results { Results }
+import ./src/trees { Tree }
 
 pub type Graph = graphs.Graph
 pub type Record = graphs.Record
 pub type RecordId = graphs.RecordId
 pub type Link = graphs.Link
 pub type LinkId = graphs.LinkId
+pub type Weight = graphs.Weight
 pub type LinkError = graphs.LinkError
+pub type HubCharge = queries.HubCharge
+pub type Toll = queries.Toll
+pub type QueryError = queries.QueryError
+pub type Answer = results.Answer
+
+// After `out_of_budget` there may or may not be more answers, and another call carries on.
+pub type Outcome = answer(Answer) | out_of_budget | no_more_answers
+
+// A search in progress. It can be kept between calls, and doesn't see later changes to its graph.
+pub type Search {
+  // How much budget it has used in all.
+  pub readonly steps: Int = 0,
+  query: Query,
+  results: Results,
+  // The records that have every keyword by themselves, and haven't been given yet.
+  lone_records: List<RecordId>,
+  ranking: Ranking,
+  is_finished: Bool = false,
+}
+
+// A keyword matches a whole token, whatever its case and accents. This takes time in proportion to
+// the number of matches, and leaves the rest of the work to `next`.
+pub fn Search.new(graph: Graph, keywords: [Str], hubs: HubCharge = HubCharge {}) -> Search
+    fails QueryError {
+  query = Query(graph, keywords, hubs)
+  Search {
+    results: Results(graph, query.keywords),
+    lone_records: query.full_matches().reversed(),
+    ranking: Ranking(query),
+    is_finished: not query.unmatched_keywords().is_empty(),
+    query,
+  }
+}
+
+// Looks for the cheapest answer that hasn't been given yet, for at most `budget` steps. A step is
+// about the work of following one link.
+pub fn Search.next(edit self, budget: Size) -> Outcome {
+  for _ in 0..budget {
+    if @is_finished { break }
+    @steps += 1
+    if @step() is some(answer) { return :answer(answer) }
+  }
+
+  if @is_finished { :no_more_answers } else { :out_of_budget }
+}
+
+// The answers that `next` has given, in order.
+pub fn Search.answers(self) -> [Answer] { @results.given }
+
+// The keywords that no record has, without their case and accents. Even one rules out all answers.
+pub fn Search.unmatched_keywords(self) -> List<Text> { @query.unmatched_keywords() }
+
+fn Search.step(edit self) -> Answer? {
+  if @lone_records.pop() is some(record) {
+    return @results.add(Tree { records: [record], links: [] }, 0)
+  }
+
+  match @ranking.step(@query, @query) {
+    :searching => {}
+    :found(ranked) => return @results.add(ranked.tree, ranked.cost)
+    :exhausted => @is_finished = true
+  }
+
+  none
+}

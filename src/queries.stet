@@ -60,3 +60,12 @@ pub fn Query.new(graph: Graph, words: [Str], hubs: HubCharge = HubCharge {}) -> 
 pub fn Query.held_by(self, record: RecordId) -> KeywordSet { @matches.get(record) else 0 }
 
 pub fn Query.toll_at(self, record: RecordId) -> Int { @hubs.toll_for(@graph.arcs(record).size) }
+
+// The records that have every keyword.
+pub fn Query.full_matches(self) -> List<RecordId> {
+  @matches.filter((_, held) => held == @all).keys()
+}
+
+pub fn Query.unmatched_keywords(self) -> List<Text> {
+  @keywords.filter(keyword => @graph.holders(keyword).is_empty())
+}

@@ -1,0 +1,111 @@
+import ./src/model { Case, Expected, random_case }
+import ./src/samples { graph_for, graph_of, hubs_for }
+
+const plenty = 10_000_000
+
+fn search_for(case: Case) -> Search { Search(graph_for(case), case.keywords, hubs_for(case)) }
+
+fn Search.run_to_end(take self, budget: Size = plenty) -> List<Answer> {
+  var search = take self, found = List<Answer>()
+  loop {
+    match search.next(budget) {
+      :answer(answer) => found.push(answer)
+      :out_of_budget => {}
+      :no_more_answers => break
+    }
+  }
+
+  expect found == search.answers()
+  found
+}
+
+// Each answer's cost and records.
+fn summary(search: Search) -> List<(Int, List<RecordId>)> {
+  search.run_to_end().map(answer => (answer.cost, answer.records.sorted()))
+}
+
+test "three keywords are joined by a record that has none of them" {
+  graph =
+    graph_of(["Acme", "Malmö", "bolt", "", "nut"], [(3, 0, 1), (3, 1, 2), (3, 2, 3), (3, 4, 1)])
+  expect summary(Search(graph, ["acme", "MALMO", "bolt"])) == [(6, [0, 1, 2, 3])]
+}
+
+test "a record that has every keyword comes first, and is in no other answer" {
+  graph = graph_of(["a", "b", "a b"], [(0, 1, 5), (0, 2, 1), (2, 1, 1)])
+  expect summary(Search(graph, ["a", "b"])) == [(0, [2]), (5, [0, 1])]
+  expect summary(Search(graph, ["a"])) == [(0, [0]), (0, [2])]
+}
+
+test "an answer doesn't run on to a second holder of a keyword" {
+  graph = graph_of(["a", "b", "b"], [(0, 1, 1), (1, 2, 1)])
+  expect summary(Search(graph, ["a", "b"])) == [(1, [0, 1])]
+}
+
+test "parallel links make different answers" {
+  graph = graph_of(["a", "b"], [(0, 1, 2), (1, 0, 1), (0, 0, 1)])
+  expect Search(graph, ["a", "b"]).run_to_end().map(answer => answer.links) == [[1], [0]]
+}
+
+// "a" and "b" are two links apart through a hub of 20 links, and three apart around it.
+fn hub_and_detour() -> Graph {
+  var graph =
+    graph_of(["a", "b", "hub", "", ""], [(0, 2, 1), (2, 1, 1), (0, 3, 1), (3, 4, 1), (4, 1, 1)])
+  for _ in 0..18 { graph.add_link(2, graph.add_record("thing", [])) }
+  graph
+}
+
+test "a detour beats a hub, unless the toll is turned off" {
+  graph = hub_and_detour()
+  expect summary(Search(graph, ["a", "b"])) == [(3, [0, 1, 3, 4]), (5, [0, 1, 2])]
+  expect summary(Search(graph, ["a", "b"], HubCharge { toll: 0 }))
+    == [(2, [0, 1, 2]), (3, [0, 1, 3, 4])]
+}
+
+test "a hub costs nothing as a leaf, but does as an inner record, even one with a keyword" {
+  expect summary(Search(hub_and_detour(), ["a", "hub"]))[0] == (1, [0, 2])
+  expect summary(Search(hub_and_detour(), ["a", "hub", "b"]))[2] == (5, [0, 1, 2])
+}
+
+test "the largest weights and tolls add up exactly" {
+  graph = graph_of(["a", "", "b"], [(0, 1, 1_000_000_000), (1, 2, 1_000_000_000)])
+  hubs = HubCharge { free_links: 1, toll: 1_000_000_000 }
+  expect summary(Search(graph, ["a", "b"], hubs)) == [(3_000_000_000, [0, 1, 2])]
+}
+
+test "running out of budget isn't the end, and the end needs no budget to repeat" {
+  var search = Search(graph_of(["a", "b"], [(0, 1, 1)]), ["a", "b"])
+  expect search.next(0) == :out_of_budget and search.next(1) == :out_of_budget
+  expect search.steps == 1
+  expect search.next(plenty) is :answer(_)
+  expect search.next(plenty) == :no_more_answers and search.next(0) == :no_more_answers
+}
+
+test "a keyword that no record has ends the search at once, and is named" {
+  var search = Search(each(Graph(), hub_and_detour()), ["Zebra", "a"])
+  expect search.next(0) == :no_more_answers
+  expect search.unmatched_keywords().first() == "zebra"
+}
+
+test "a search keeps the graph that it began with" {
+  var graph = graph_of(["a", "b"], [(0, 1, 5)])
+  search = Search(graph, ["a", "b"])
+  graph.add_link(0, 1)
+  expect summary(search) == [(5, [0, 1])]
+  expect summary(Search(graph, ["a", "b"])).size == 2
+}
+
+test "a search gives each of the model's answers once, cheapest first" (seed: Int) {
+  case = random_case(seed)
+  expected = case.answers()
+  found = search_for(case).run_to_end().map(answer => {
+    Expected { cost: answer.cost, records: answer.records.sorted(), links: answer.links.sorted() }
+  })
+
+  expect Set.of(found) == Set.of(expected)
+  expect found.map(answer => answer.cost) == expected.map(answer => answer.cost).sorted()
+}
+
+test "the answers are the same however the budget is doled out" (seed: Int, extra: u8) {
+  search = search_for(random_case(seed))
+  expect search.run_to_end(1 + Int(extra)) == search.run_to_end()
+}

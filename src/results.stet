@@ -1,0 +1,42 @@
+// The answers that a search has given. Each passes through here, to be checked and to lose repeats.
+
+import ./graphs { Graph, LinkId, RecordId }
+import ./trees { Tree }
+
+// A tree of records that has every keyword, and in which each leaf is the only holder of one.
+pub data Answer {
+  records: List<RecordId>,
+  // `links[i]` joins `records[i + 1]` to an earlier record.
+  links: List<LinkId>,
+  // The links' weights, plus the toll of each hub that isn't a leaf.
+  cost: Int,
+}
+
+pub type Results {
+  pub readonly graph: Graph,
+  pub readonly keywords: List<Text>,
+  pub readonly given: List<Answer> = [],
+  seen: Set<Members> = Set(),
+}
+
+// What identifies a tree, whichever record it's drawn from. Both lists are in ascending order.
+type Members { records: List<RecordId>, links: List<LinkId> }
+
+pub fn Results.new(graph: Graph, keywords: [Text]) -> Results { Results { graph, keywords } }
+
+// Records a tree as the next answer, or returns none if it has been given already.
+pub fn Results.add(edit self, tree: Tree, cost: Int) -> Answer? {
+  key = members(tree.records, tree.links)
+  if @seen.has(key) { return none }
+  if not tree.is_answer(@graph, @keywords) { panic("the search found a tree that isn't an answer") }
+  if @given.last() is some(last) and cost < last.cost { panic("the search found an answer late") }
+
+  answer = Answer { records: tree.records, links: tree.links, cost }
+  @seen.add(key)
+  @given.push(answer)
+  answer
+}
+
+fn members(records: [RecordId], links: [LinkId]) -> Members {
+  Members { records: records.sorted(), links: links.sorted() }
+}
