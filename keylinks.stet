@@ -21,6 +21,7 @@ pub type HubCharge = queries.HubCharge
 pub type Toll = queries.Toll
 pub type QueryError = queries.QueryError
 pub type Answer = results.Answer
+pub type Group = results.Group
 
 // After `out_of_budget` there may or may not be more answers, and another call carries on.
 pub type Outcome = answer(Answer) | out_of_budget | no_more_answers
@@ -65,6 +66,9 @@ pub fn Search.next(edit self, budget: Size) -> Outcome {
 
 // The answers that `next` has given, in order.
 pub fn Search.answers(self) -> [Answer] { @results.given }
+
+// Those answers grouped by their pattern of record types, in the order of each group's best answer.
+pub fn Search.groups(self) -> List<Group> { @results.groups() }
 
 // The keywords that no record has, without their case and accents. Even one rules out all answers.
 pub fn Search.unmatched_keywords(self) -> List<Text> { @query.unmatched_keywords() }

@@ -109,3 +109,34 @@ test "the answers are the same however the budget is doled out" (seed: Int, extr
   search = search_for(random_case(seed))
   expect search.run_to_end(1 + Int(extra)) == search.run_to_end()
 }
+
+test "answers with the same pattern share a group, even when others come between them" {
+  var graph = Graph()
+  acme = graph.add_record("supplier", ["acme"])
+  bolt = graph.add_record("product", ["bolt"])
+  for position, kind in ["order", "review", "order"] {
+    between = graph.add_record(kind, [])
+    graph.add_link(between, acme)
+    graph.add_link(between, bolt, position + 1)
+  }
+
+  var search = Search(graph, ["acme", "bolt"])
+  while search.next(plenty) is :answer(_) {}
+  expect search.answers().map(answer => answer.group) == [0, 1, 0]
+  expect search.groups() == [
+    Group { pattern: "order(product, supplier)", answers: [0, 2] },
+    Group { pattern: "review(product, supplier)", answers: [1] },
+  ]
+}
+
+test "two answers share a group exactly when the model gives them one shape" (seed: Int) {
+  case = random_case(seed)
+  var search = search_for(case), by_shape = Map<Text, List<Size>>()
+  while search.next(plenty) is :answer(answer) {
+    shape = case.shape_of(answer.records, answer.links)
+    by_shape.get_or_insert(shape, []).push(search.answers().size - 1)
+    expect by_shape.position(shape) == answer.group
+  }
+
+  expect search.groups().map(group => group.answers) == by_shape.values()
+}

@@ -112,3 +112,20 @@ fn Case.toll_at(self, record: Int) -> Int {
 
   total
 }
+
+// Writes the tree from each of its records, and picks the least of the texts.
+pub fn Case.shape_of(self, records: [Size], links: [Size]) -> Text {
+  records.map(root => @shape_from(root, links)).sorted()[0]
+}
+
+fn Case.shape_from(self, root: Int, links: [Size]) -> Text {
+  var branches = List<Text>()
+  for id in links {
+    (source, target, _) = @links[id]
+    if source == root or target == root {
+      branches.push(@shape_from(source + target - root, links.filter(other => other != id)))
+    }
+  }
+
+  "{@kinds[root]}[{branches.sorted().join("")}]"
+}

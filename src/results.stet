@@ -1,6 +1,7 @@
 // The answers that a search has given. Each passes through here, to be checked and to lose repeats.
 
 import ./graphs { Graph, LinkId, RecordId }
+import ./patterns { pattern_of }
 import ./trees { Tree }
 
 // A tree of records that has every keyword, and in which each leaf is the only holder of one.
@@ -10,6 +11,16 @@ pub data Answer {
   links: List<LinkId>,
   // The links' weights, plus the toll of each hub that isn't a leaf.
   cost: Int,
+  // A position among the search's groups.
+  group: Size,
+}
+
+// The answers so far that have the same shape, with the same types of record in the same places.
+pub data Group {
+  // The types, nested outward from the center, as in `order(city, product, supplier)`.
+  pattern: Text,
+  // Positions among the search's answers, cheapest first.
+  answers: List<Size>,
 }
 
 pub type Results {
@@ -17,6 +28,7 @@ pub type Results {
   pub readonly keywords: List<Text>,
   pub readonly given: List<Answer> = [],
   seen: Set<Members> = Set(),
+  by_pattern: Map<Text, List<Size>> = Map(),
 }
 
 // What identifies a tree, whichever record it's drawn from. Both lists are in ascending order.
@@ -31,10 +43,16 @@ pub fn Results.add(edit self, tree: Tree, cost: Int) -> Answer? {
   if not tree.is_answer(@graph, @keywords) { panic("the search found a tree that isn't an answer") }
   if @given.last() is some(last) and cost < last.cost { panic("the search found an answer late") }
 
-  answer = Answer { records: tree.records, links: tree.links, cost }
+  group = @by_pattern.position_or_insert(pattern_of(@graph, tree), [])
+  answer = Answer { records: tree.records, links: tree.links, cost, group }
+  @by_pattern.value_at(group).push(@given.size)
   @seen.add(key)
   @given.push(answer)
   answer
+}
+
+pub fn Results.groups(self) -> List<Group> {
+  @by_pattern.map((pattern, positions) => Group { pattern, answers: positions })
 }
 
 fn members(records: [RecordId], links: [LinkId]) -> Members {
