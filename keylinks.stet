@@ -6,7 +6,7 @@ pub module
 
 import ./src/graphs
 import ./src/queries { Query }
-import ./src/rankings { Ranking }
+import ./src/rounds { Rounds }
 import ./src/results { Results }
 import ./src/trees { Tree }
 
@@ -34,7 +34,7 @@ pub type Search {
   results: Results,
   // The records that have every keyword by themselves, and haven't been given yet.
   lone_records: List<RecordId>,
-  ranking: Ranking,
+  rounds: Rounds,
   is_finished: Bool = false,
 }
 
@@ -46,7 +46,7 @@ pub fn Search.new(graph: Graph, keywords: [Str], hubs: HubCharge = HubCharge {})
   Search {
     results: Results(graph, query.keywords),
     lone_records: query.full_matches().reversed(),
-    ranking: Ranking(query),
+    rounds: Rounds(query),
     is_finished: not query.unmatched_keywords().is_empty(),
     query,
   }
@@ -78,7 +78,7 @@ fn Search.step(edit self) -> Answer? {
     return @results.add(Tree { records: [record], links: [] }, 0)
   }
 
-  match @ranking.step(@query, @query) {
+  match @rounds.step(@query) {
     :searching => {}
     :found(ranked) => return @results.add(ranked.tree, ranked.cost)
     :exhausted => @is_finished = true

@@ -1,6 +1,9 @@
 test "a supplier, a city and a product meet in orders" {
-  expect report(wholesaler(), ["acme", "oslo", "bolt"])[..3] == [
-    "order(city, product, supplier)",
+  lines = report(wholesaler(), ["acme", "oslo", "bolt"])
+  expect lines[0] == "order(city, product, supplier)"
+
+  // These two tie, so either may be first.
+  expect lines[1..3].sorted() == [
     "  cost 3: supplier acme, order 101, city oslo, product hex bolt",
     "  cost 3: supplier acme, order 102, city oslo, product eye bolt",
   ]

@@ -23,8 +23,8 @@ pub trait Terrain {
   arcs_from(self, record: RecordId) -> [Arc]
 
   // What it costs a branch to leave a record by an arc, or none if it mustn't.
-  fare(self, record: RecordId, arc: Arc, carried: KeywordSet) -> Int?
-  may_join(self, record: RecordId, first: KeywordSet, second: KeywordSet) -> Bool
+  fare(self, record: RecordId, arc: Arc, carried: KeywordSet) -> Int? { arc.weight }
+  may_join(self, record: RecordId, first: KeywordSet, second: KeywordSet) -> Bool { true }
 }
 
 // The whole graph, with nothing ruled out.
@@ -35,8 +35,6 @@ pub Query is Terrain {
   fn keywords_at(self, record: RecordId) -> KeywordSet { @held_by(record) }
   fn toll(self, record: RecordId) -> Int { @toll_at(record) }
   fn arcs_from(self, record: RecordId) -> [Arc] { @graph.arcs(record) }
-  fn fare(self, _record: RecordId, arc: Arc, _carried: KeywordSet) -> Int? { arc.weight }
-  fn may_join(self, _record: RecordId, _first: KeywordSet, _second: KeywordSet) -> Bool { true }
 }
 
 // Two branches that have every keyword between them, or one that gains the last at a leaf.

@@ -27,6 +27,9 @@ pub fn Ranking.new(query: Query) -> Ranking {
   Ranking { waiting: Heap.of(candidates, is_ahead) }
 }
 
+// The least that the next answer can cost, or none if there can't be one.
+pub fn Ranking.floor(self) -> Int? { @active?.floor else @waiting.peek()?.floor }
+
 // The terrain is the query's graph or a piece of it, and must be the same at every step.
 pub fn Ranking.step(edit self, query: Query, terrain: any Terrain) -> RankingProgress {
   if @active is not none {

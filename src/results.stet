@@ -6,6 +6,7 @@ import ./trees { Tree }
 
 // A tree of records that has every keyword, and in which each leaf is the only holder of one.
 pub data Answer {
+  // These are breadth first from the one with the lowest id.
   records: List<RecordId>,
   // `links[i]` joins `records[i + 1]` to an earlier record.
   links: List<LinkId>,
@@ -37,7 +38,8 @@ type Members { records: List<RecordId>, links: List<LinkId> }
 pub fn Results.new(graph: Graph, keywords: [Text]) -> Results { Results { graph, keywords } }
 
 // Records a tree as the next answer, or returns none if it has been given already.
-pub fn Results.add(edit self, tree: Tree, cost: Int) -> Answer? {
+pub fn Results.add(edit self, found: Tree, cost: Int) -> Answer? {
+  tree = found.in_standard_order(@graph)
   key = members(tree.records, tree.links)
   if @seen.has(key) { return none }
   if not tree.is_answer(@graph, @keywords) { panic("the search found a tree that isn't an answer") }

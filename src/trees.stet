@@ -31,6 +31,11 @@ pub fn Tree.from_links(graph: Graph, root: RecordId, links: [LinkId]) -> Tree {
   tree
 }
 
+// The same tree, arranged in a way that doesn't depend on how it was found.
+pub fn Tree.in_standard_order(self, graph: Graph) -> Tree {
+  Tree.from_links(graph, @records.min() else panic("a tree has a record"), @links.sorted())
+}
+
 // Whether this is a tree of real links that covers the keywords, and has no leaf to spare.
 pub fn Tree.is_answer(self, graph: Graph, keywords: [Text]) -> Bool {
   claim result == answers(graph, keywords, @records, @links)

@@ -1,0 +1,74 @@
+// The piece of a graph where the searches from the keywords have met so far.
+//
+// Ranking takes many expansions. One expansion of the whole graph finds the few records that can be
+// in a cheap answer, so that the others need cover only those.
+
+import ./expansions { Expansion, Terrain }
+import ./graphs { Arc, RecordId }
+import ./queries { KeywordSet, Query }
+
+pub type Region {
+  // Its records and links together. It only grows, so the same size means the same region.
+  pub readonly size: Int = 0,
+  // Whether it holds every answer of two or more records.
+  pub readonly is_complete: Bool = false,
+  all: KeywordSet,
+  expansion: Expansion = Expansion(),
+  sites: Map<RecordId, Site> = Map(),
+  matches: List<RecordId> = [],
+  linking: Linking? = none,
+}
+
+// The arcs are just those to other records of the region.
+type Site { keywords: KeywordSet, toll: Int, arcs: List<Arc> = [] }
+
+// How far a new record's links have been looked through.
+type Linking { record: RecordId, next_arc: Size = 0 }
+
+pub Region is Terrain {
+  fn goal(self) -> KeywordSet { @all }
+  fn start_count(self) -> Size { @matches.size }
+  fn start(self, index: Size) -> RecordId? { @matches[index] }
+  fn keywords_at(self, record: RecordId) -> KeywordSet { @sites[record].keywords }
+  fn toll(self, record: RecordId) -> Int { @sites[record].toll }
+  fn arcs_from(self, record: RecordId) -> [Arc] { @sites[record].arcs }
+}
+
+pub fn Region.new(query: Query) -> Region { Region { all: query.all } }
+
+// Each answer of two or more records that costs less than this lies wholly in the region.
+pub fn Region.horizon(self) -> Int { @expansion.horizon }
+
+// Does one step of widening.
+pub fn Region.step(edit self, query: Query) {
+  if @linking is some(linking) {
+    @linking = @link_further(query, linking)
+    return
+  }
+
+  match @expansion.step(query) {
+    :searching => {}
+    :met(meeting) => @admit(query, meeting.record)
+    :exhausted => @is_complete = true
+  }
+}
+
+fn Region.admit(edit self, query: Query, record: RecordId) {
+  if @sites.has(record) { return }
+  keywords = query.held_by(record)
+  @sites[record] = Site { keywords, toll: query.toll_at(record) }
+  if keywords != 0 { @matches.push(record) }
+  @size += 1
+  @linking = Linking { record }
+}
+
+fn Region.link_further(edit self, query: Query, linking: Linking) -> Linking? {
+  arc = try query.graph.arcs(linking.record).get(linking.next_arc)
+  if @sites.has(arc.to) {
+    @sites[linking.record].arcs.push(arc)
+    @sites[arc.to].arcs.push(Arc { ..arc, to: linking.record })
+    @size += 1
+  }
+
+  Linking { ..linking, next_arc: linking.next_arc + 1 }
+}

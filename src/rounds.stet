@@ -1,0 +1,45 @@
+// Takes turns at widening a region and ranking its answers, and so ranks those of the whole graph.
+//
+// The ranking starts over whenever the region has grown, so it repeats its earlier answers. An
+// answer that's new never costs less than one that came before it.
+
+import ./queries { Query }
+import ./rankings { Ranking, RankingProgress }
+import ./regions { Region }
+
+// A round widens by at least an eighth of all the widening before it, so there are few rounds.
+const growth_divisor = 8
+
+pub type Rounds {
+  region: Region,
+  ranking: Ranking,
+  // The region's size when this ranking began.
+  ranked_size: Int = 0,
+  ranking_steps: Int = 0,
+  widening_steps: Int = 0,
+  // It's the region's turn until `widening_steps` gets to this.
+  widen_until: Int = 0,
+}
+
+pub fn Rounds.new(query: Query) -> Rounds {
+  Rounds { region: Region(query), ranking: Ranking(query) }
+}
+
+pub fn Rounds.step(edit self, query: Query) -> RankingProgress {
+  if @widening_steps < @widen_until and not @region.is_complete {
+    @widening_steps += 1
+    @region.step(query)
+  } else if @ranked_size != @region.size {
+    @ranking = Ranking(query)
+    @ranked_size = @region.size
+    @ranking_steps = 0
+  } else if @region.is_complete or @ranking.floor() is some(floor) and floor <= @region.horizon() {
+    @ranking_steps += 1
+    return @ranking.step(query, @region)
+  } else {
+    // Widening for as long as the ranking took keeps the restarts to about half of all the work.
+    @widen_until += 1 + max(@ranking_steps, @widening_steps / growth_divisor)
+  }
+
+  :searching
+}
