@@ -47,7 +47,7 @@ pub fn Search.new(graph: Graph, keywords: [Str], hubs: HubCharge = HubCharge {})
     results: Results(graph, query.keywords),
     lone_records: query.full_matches().reversed(),
     rounds: Rounds(query),
-    is_finished: not query.unmatched_keywords().is_empty(),
+    is_finished: query.matches.is_empty(),
     query,
   }
 }

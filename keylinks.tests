@@ -86,6 +86,13 @@ test "a keyword that no record has ends the search at once, and is named" {
   expect search.unmatched_keywords().first() == "zebra"
 }
 
+test "keywords with no path between them end the search at once" {
+  graph = graph_of(["a", "b", "a", "c"], [(0, 1, 1), (2, 3, 1)])
+  var search = Search(graph, ["b", "c"])
+  expect search.next(0) == :no_more_answers and search.unmatched_keywords().is_empty()
+  expect summary(Search(graph, ["a", "c"])) == [(1, [2, 3])]
+}
+
 test "a search keeps the graph that it began with" {
   var graph = graph_of(["a", "b"], [(0, 1, 5)])
   search = Search(graph, ["a", "b"])

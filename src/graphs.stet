@@ -1,6 +1,7 @@
 // The user's records and links, indexed for searching.
 
 import text_search
+import ./islands { Islands }
 
 // Records and links are each numbered from 0, in the order that they were added.
 pub type RecordId = Size
@@ -37,6 +38,7 @@ type Contents {
   links: List<Link> = [],
   arcs: List<List<Arc>> = [],
   holders: Map<Text, List<RecordId>> = Map(),
+  islands: Islands = Islands(),
 }
 
 pub fn Graph.new() -> Graph { Graph { contents: Frozen.of(Contents {}) } }
@@ -55,6 +57,7 @@ pub fn Graph.add_record(edit self, kind: Str, tokens: [Str]) -> ignorable Record
     for token in record.tokens { contents.holders.get_or_insert(token, []).push(id) }
     contents.records.push(record)
     contents.arcs.push([])
+    contents.islands.add_record()
   })
 
   id
@@ -70,6 +73,7 @@ pub fn Graph.add_link(edit self, source: Int, target: Int, weight: Int = 1) -> i
   id = @links().size
   @contents.edit_value(contents => {
     contents.links.push(link)
+    contents.islands.connect(source, target)
     if source != target {
       contents.arcs[source].push(Arc { link: id, to: target, weight: link.weight })
       contents.arcs[target].push(Arc { link: id, to: source, weight: link.weight })
@@ -88,6 +92,9 @@ internal fn Graph.holders(self, token: Str) -> [RecordId] {
 
   @contents.holders.get(token) else []
 }
+
+// A number that two records share exactly when some path joins them.
+internal fn Graph.island_of(self, record: RecordId) -> Size { @contents.islands.leader_of(record) }
 
 internal fn Link.other_end(self, record: RecordId) -> RecordId {
   if record == @source { @target } else { @source }

@@ -36,7 +36,8 @@ pub type Query {
   // These are folded, and have no repeats.
   pub readonly keywords: List<Text>,
   pub readonly all: KeywordSet,
-  // Each record that holds a keyword, with all the keywords that it holds.
+  // Each record that holds a keyword, with all the keywords that it holds. Those that have no path
+  // to some other keyword are left out, or a search would cover their whole island for nothing.
   pub readonly matches: Map<RecordId, KeywordSet>,
   hubs: HubCharge,
 }
@@ -53,6 +54,10 @@ pub fn Query.new(graph: Graph, words: [Str], hubs: HubCharge = HubCharge {}) -> 
     all |= bit
     for record in graph.holders(keyword) { matches.get_or_insert(record, 0) |= bit }
   }
+
+  var on_island = Map<Size, KeywordSet>()
+  for record, held in matches { on_island.get_or_insert(graph.island_of(record), 0) |= held }
+  matches.retain((record, _) => on_island[graph.island_of(record)] == all)
 
   Query { graph, keywords, all, matches, hubs }
 }

@@ -3,6 +3,8 @@ test "a record matches the keywords that it holds, and a repeated keyword counts
   graph.add_record("supplier", ["Acme", "bolt"])
   graph.add_record("product", ["bolt"])
   graph.add_record("product", ["bolts"])
+  graph.add_link(0, 1)
+  graph.add_link(0, 2)
   query = Query(graph, ["ACME", "bolt", "acme"])
   expect query.keywords == ["acme", "bolt"] and query.all == 0b11
   expect [0, 1, 2].map(record => query.held_by(record)) == [0b11, 0b10, 0]
