@@ -42,6 +42,13 @@ pub type Search {
 // the number of matches, and leaves the rest of the work to `next`.
 pub fn Search.new(graph: Graph, keywords: [Str], hubs: HubCharge = HubCharge {}) -> Search
     fails QueryError {
+  claim succeeds == (1 <= graphs.fold_words(keywords).size <= 64)
+  claim if succeeds {
+    identical(result.results.graph, graph)
+      and result.results.keywords == graphs.fold_words(keywords)
+      and result.answers().is_empty()
+  }
+
   query = Query(graph, keywords, hubs)
   Search {
     results: Results(graph, query.keywords),
@@ -55,6 +62,20 @@ pub fn Search.new(graph: Graph, keywords: [Str], hubs: HubCharge = HubCharge {})
 // Looks for the cheapest answer that hasn't been given yet, for at most `budget` steps. A step is
 // about the work of following one link.
 pub fn Search.next(edit self, budget: Size) -> Outcome {
+  // The answer is sound, and the claims on Results say that it's new and in order.
+  claim if result is :answer(answer) {
+    trees.answers(@results.graph, @results.keywords, answer.records, answer.links)
+      and @answers() == (old self).answers() + [answer]
+  } else {
+    @answers() == (old self).answers()
+  }
+
+  claim identical(@results.graph, old @results.graph) and @results.keywords == old @results.keywords
+  claim 0 <= @steps - old @steps <= budget
+  claim if result is :out_of_budget { @steps == old @steps + budget }
+  claim (result is :no_more_answers) == @is_finished
+  claim if old @is_finished { @is_finished }
+
   for _ in 0..budget {
     if @is_finished { break }
     @steps += 1

@@ -51,6 +51,9 @@ pub fn Graph.links(self) -> [Link] { @contents.links }
 
 // Adds a record of the type `kind`, which matches each keyword that equals one of its tokens.
 pub fn Graph.add_record(edit self, kind: Str, tokens: [Str]) -> ignorable RecordId {
+  claim result == (old self).records().size and @links() == (old self).links()
+  claim @records() == (old self).records() + [Record { kind, tokens: fold_words(tokens) }]
+
   id = @records().size
   record = Record { kind, tokens: fold_words(tokens) }
   @contents.edit_value(contents => {
@@ -66,6 +69,17 @@ pub fn Graph.add_record(edit self, kind: Str, tokens: [Str]) -> ignorable Record
 // Adds a link, which a search can follow in either direction.
 pub fn Graph.add_link(edit self, source: Int, target: Int, weight: Int = 1) -> ignorable LinkId
     fails LinkError {
+  spec count = (old self).records().size
+
+  claim succeeds == (0 <= source < count and 0 <= target < count and 1 <= weight <= 1_000_000_000)
+  claim @records() == (old self).records()
+  claim if succeeds {
+    result == (old self).links().size
+      and @links() == (old self).links() + [Link { source, target, weight }]
+  } else {
+    identical(self, old self)
+  }
+
   if not 0 <= source < @records().size { fail :unknown_record(source) }
   if not 0 <= target < @records().size { fail :unknown_record(target) }
   link = Link { source, target, weight: Weight.of(weight) else fail :bad_weight(weight) }

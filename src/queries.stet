@@ -16,8 +16,15 @@ pub type Toll = Int where 0 <= it <= 1_000_000_000
 
 // What it costs to pass through a record that has this many links.
 pub fn HubCharge.toll_for(self, link_count: Size) -> Int {
+  claim if link_count > @free_links { result >= @toll } else { result == 0 }
+
   if link_count <= @free_links { return 0 }
   @toll * ((link_count - 1) / @free_links).bit_width()
+}
+
+pub proof fn more_links_never_cost_less(hubs: HubCharge, fewer: Size, more: Size) {
+  require fewer <= more
+  claim hubs.toll_for(fewer) <= hubs.toll_for(more)
 }
 
 pub type QueryError = no_keywords | too_many_keywords(Int)

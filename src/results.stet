@@ -2,7 +2,7 @@
 
 import ./graphs { Graph, LinkId, RecordId }
 import ./patterns { pattern_of }
-import ./trees { Tree }
+import ./trees { Tree, answers }
 
 // A tree of records that has every keyword, and in which each leaf is the only holder of one.
 pub data Answer {
@@ -31,6 +31,12 @@ pub type Results {
   seen: Set<Members> = Set(),
   by_pattern: Map<Text, List<Size>> = Map(),
 }
+  claim every answer in @given { answers(@graph, @keywords, answer.records, answer.links) }
+  claim every i in 1..@given.size { @given[i - 1].cost <= @given[i].cost }
+  claim every answer in @given { @seen.has(members(answer.records, answer.links)) }
+  claim every i, answer in @given {
+    every j in 0..i { not is_same_tree(@given[j], answer) }
+  }
 
 // What identifies a tree, whichever record it's drawn from. Both lists are in ascending order.
 type Members { records: List<RecordId>, links: List<LinkId> }
@@ -39,6 +45,8 @@ pub fn Results.new(graph: Graph, keywords: [Text]) -> Results { Results { graph,
 
 // Records a tree as the next answer, or returns none if it has been given already.
 pub fn Results.add(edit self, found: Tree, cost: Int) -> Answer? {
+  claim @given == if result is some(added) { old @given + [added] } else { old @given }
+
   tree = found.in_standard_order(@graph)
   key = members(tree.records, tree.links)
   if @seen.has(key) { return none }
@@ -47,6 +55,11 @@ pub fn Results.add(edit self, found: Tree, cost: Int) -> Answer? {
 
   group = @by_pattern.position_or_insert(pattern_of(@graph, tree), [])
   answer = Answer { records: tree.records, links: tree.links, cost, group }
+  prove every earlier in @given { not is_same_tree(earlier, answer) } by {
+    sorting_forgets_order(earlier.records, answer.records)
+    sorting_forgets_order(earlier.links, answer.links)
+  }
+
   @by_pattern.value_at(group).push(@given.size)
   @seen.add(key)
   @given.push(answer)
@@ -59,4 +72,19 @@ pub fn Results.groups(self) -> List<Group> {
 
 fn members(records: [RecordId], links: [LinkId]) -> Members {
   Members { records: records.sorted(), links: links.sorted() }
+}
+
+// The same records and links, in any order.
+spec fn is_same_tree(a: Answer, b: Answer) -> Bool {
+  is_permutation(a.records, b.records) and is_permutation(a.links, b.links)
+}
+
+proof fn sorting_forgets_order(a: [Size], b: [Size]) {
+  claim if is_permutation(a, b) { a.sorted() == b.sorted() }
+
+  if is_permutation(a, b) {
+    permutation_transitive(a.sorted(), a, b)
+    permutation_transitive(a.sorted(), b, b.sorted())
+    permutation_sorted(a.sorted(), b.sorted(), (x, y) => x < y)
+  }
 }
