@@ -1,3 +1,5 @@
+import sim
+import tasks
 import ./samples { graph_of }
 
 // Two routes from "a" to "b", and a spare record.
@@ -10,4 +12,19 @@ test "a tree isn't given again under another root" {
   expect results.add(Tree { records: [0, 2, 1], links: [1, 2] }, 2) is not none
   expect results.add(Tree { records: [2, 1, 0], links: [2, 1] }, 2) is none
   expect results.given.size == 1
+}
+
+test "a tree with a spare leaf, or one that comes late, stops the search" {
+  var results = no_results()
+  expect results.add(Tree { records: [0, 2, 1], links: [1, 2] }, 2) is not none
+  (tree, cost) =
+    each((Tree { records: [0, 1, 3], links: [0, 3] }, 2), (Tree { records: [0, 1], links: [0] }, 1))
+
+  sim.allow_panics(1)
+  expect tasks.isolated(() => with_added(results, tree, cost)) fails tasks.StopReport { .. }
+}
+
+fn with_added(take results: Results, tree: Tree, cost: Int) -> Results {
+  _ = results.add(tree, cost)
+  results
 }

@@ -1,0 +1,38 @@
+import random
+import ./graphs { Graph, LinkId }
+
+// This is too large for the brute-force model, and so a region leaves most of it out.
+fn random_query(seed: Int) -> Query {
+  var rng = random.new(seed), graph = Graph()
+  keywords = List.filled_by(2 + rng.below(3), number => "k{number}")
+  max_weight = [1, 4, 50][rng.below(3)]
+  for record in 0..60 {
+    graph.add_record("thing", keywords.filter(_ => rng.chance(0.04)))
+    if record == 0 { continue }
+    for _ in 0..=rng.below(2) {
+      graph.add_link(record, rng.below(record), 1 + rng.below(max_weight))
+    }
+  }
+
+  Query(graph, keywords)
+}
+
+// The costs of the first ten different answers.
+fn first_costs(step: fn() -> RankingProgress) -> List<Int> {
+  var costs = Map<List<LinkId>, Int>()
+  while costs.size < 10 {
+    match step() {
+      :searching => {}
+      :found(ranked) => costs[ranked.tree.links.sorted()] = ranked.cost
+      :exhausted => break
+    }
+  }
+
+  costs.values()
+}
+
+test "ranking in rounds agrees with ranking the whole graph" (seed: Int) {
+  query = random_query(seed)
+  var rounds = Rounds(query), whole = Ranking(query)
+  expect first_costs(() => rounds.step(query)) == first_costs(() => whole.step(query, query))
+}
