@@ -1,3 +1,5 @@
+import random
+import ./src/large_model { answers_up_to, any_cost, large_case }
 import ./src/model { Case, Expected, random_case }
 import ./src/samples { graph_for, graph_of, hubs_for }
 
@@ -101,15 +103,64 @@ test "a search keeps the graph that it began with" {
   expect summary(Search(graph, ["a", "b"])).size == 2
 }
 
-test "a search gives each of the model's answers once, cheapest first" (seed: Int) {
-  case = random_case(seed)
-  expected = case.answers()
-  found = search_for(case).run_to_end().map(answer => {
+fn as_expected(answers: [Answer]) -> List<Expected> {
+  answers.map(answer => {
     Expected { cost: answer.cost, records: answer.records.sorted(), links: answer.links.sorted() }
   })
+}
 
+fn expect_just(search: Search, expected: [Expected]) {
+  found = as_expected(search.run_to_end())
   expect Set.of(found) == Set.of(expected)
   expect found.map(answer => answer.cost) == expected.map(answer => answer.cost).sorted()
+}
+
+test "a search gives each of the model's answers once, cheapest first" (seed: Int) {
+  case = random_case(seed)
+  expect_just(search_for(case), case.answers())
+}
+
+test "on 150 records, the end comes just when the model's answers run out" (seed: Int) {
+  case = large_case(seed, size: 150, keyword_count: 2 + seed.floor_mod(2), extra_links: 5)
+  expect_just(search_for(case), answers_up_to(case, any_cost).keys())
+}
+
+// Compares the first `count` answers, or all of them if there are fewer, with the model's.
+fn expect_none_passed_over(case: Case, count: Size) {
+  var search = search_for(case)
+  while search.answers().size < count and search.next(plenty) is :answer(_) {}
+  found = Set.of(as_expected(search.answers()))
+  last_cost = search.answers().last()?.cost else 0
+
+  // If there were enough, some that tie with the last may be still to come.
+  settled_cost = if found.size == count { last_cost - 1 } else { last_cost + 5 }
+  expected = answers_up_to(case, max(last_cost, settled_cost))
+  expect found.difference(expected).is_empty()
+  expect expected.difference(found).filter(answer => answer.cost <= settled_cost).is_empty()
+}
+
+test "among many cycles, no cheaper answer is passed over" (seed: Int) {
+  keyword_count = 2 + seed.floor_mod(3)
+  expect_none_passed_over(large_case(seed, size: 100, keyword_count, extra_links: 50), 40)
+}
+
+test "with up to 8 keywords, no cheaper answer is passed over" (seed: Int) {
+  keyword_count = 6 + seed.floor_mod(3)
+  expect_none_passed_over(large_case(seed, size: 12, keyword_count, extra_links: 3), 20)
+}
+
+// Scatters 64 keywords over the case's own, each of which is then held wherever that one is.
+fn with_synonyms(case: Case, seed: Int) -> Case {
+  var rng = random.new(seed), meanings = copy case.keywords
+  while meanings.size < 64 { meanings.push(case.keywords[rng.below(case.keywords.size)]) }
+  rng.shuffle(edit meanings)
+  keywords = List.filled_by(64, number => "{meanings[number]}.{number}")
+  tokens = case.tokens.map(held => keywords.filter(keyword => held.has(keyword.cut('.').0)))
+  Case { ..case, keywords, tokens }
+}
+
+test "with 64 keywords that stand for a few, no cheaper answer is passed over" (seed: Int) {
+  expect_none_passed_over(with_synonyms(random_case(seed), seed), 5)
 }
 
 test "the answers are the same however the budget is doled out" (seed: Int, extra: u8) {

@@ -65,7 +65,7 @@ pub fn Case.answers(self) -> List<Expected> {
   found + subsets[1..].filter_map(links => @answer_with(links))
 }
 
-fn Case.answer_with(self, links: [Size]) -> Expected? {
+pub fn Case.answer_with(self, links: [Size]) -> Expected? {
   var ends = List<Size>()
   for id in links { ends.extend([@links[id].0, @links[id].1]) }
   var records = ends.sorted()
@@ -102,7 +102,7 @@ fn Case.is_connected(self, links: [Size]) -> Bool {
   links.all(id => reached.has(@links[id].0))
 }
 
-fn Case.toll_at(self, record: Int) -> Int {
+pub fn Case.toll_at(self, record: Int) -> Int {
   link_count = @links.count(((source, target, _)) => (source == record) != (target == record))
   var allowed = @free_links, total = 0
   while allowed < link_count {
