@@ -5,6 +5,7 @@
 pub module
 
 import ./src/graphs
+import ./src/meters { Meter }
 import ./src/queries { Query }
 import ./src/rounds { Rounds }
 import ./src/results { Results }
@@ -30,6 +31,7 @@ pub type Outcome = answer(Answer) | out_of_budget | no_more_answers
 pub type Search {
   // How much budget it has used in all.
   pub readonly steps: Int = 0,
+  meter: Meter = Meter(),
   query: Query,
   results: Results,
   // The records that have every keyword by themselves, and haven't been given yet.
@@ -60,7 +62,8 @@ pub fn Search.new(graph: Graph, keywords: [Str], hubs: HubCharge = HubCharge {})
 }
 
 // Looks for the cheapest answer that hasn't been given yet, for at most `budget` steps. A step is
-// about the work of following one link.
+// about the work of following one link. Longer work that can't pause, such as finishing an answer,
+// is done at once and paid for by the steps after it.
 pub fn Search.next(edit self, budget: Size) -> Outcome {
   // The answer is sound, and the claims on Results say that it's new and in order.
   claim if result is :answer(answer) {
@@ -79,6 +82,7 @@ pub fn Search.next(edit self, budget: Size) -> Outcome {
   for _ in 0..budget {
     if @is_finished { break }
     @steps += 1
+    if @meter.pay_step() { continue }
     if @step() is some(answer) { return :answer(answer) }
   }
 
@@ -96,12 +100,12 @@ pub fn Search.unmatched_keywords(self) -> List<Text> { @query.unmatched_keywords
 
 fn Search.step(edit self) -> Answer? {
   if @lone_records.pop() is some(record) {
-    return @results.add(Tree { records: [record], links: [] }, 0)
+    return @results.add(Tree { records: [record], links: [] }, 0, edit @meter)
   }
 
-  match @rounds.step(@query) {
+  match @rounds.step(@query, edit @meter) {
     :searching => {}
-    :found(ranked) => return @results.add(ranked.tree, ranked.cost)
+    :found(ranked) => return @results.add(ranked.tree, ranked.cost, edit @meter)
     :exhausted => @is_finished = true
   }
 

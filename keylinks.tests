@@ -82,6 +82,16 @@ test "running out of budget isn't the end, and the end needs no budget to repeat
   expect search.next(plenty) == :no_more_answers and search.next(0) == :no_more_answers
 }
 
+test "the work of checking an answer is paid for before the next one" {
+  var graph = Graph()
+  tokens = List.filled_by(3_200, number => "{number}")
+  graph.add_record("thing", tokens)
+  graph.add_record("thing", ["7"])
+  var search = Search(graph, ["7"])
+  expect search.next(1) is :answer(_)
+  expect search.next(100) == :out_of_budget and search.next(1) is :answer(_)
+}
+
 test "a keyword that no record has ends the search at once, and is named" {
   var search = Search(each(Graph(), hub_and_detour()), ["Zebra", "a"])
   expect search.next(0) == :no_more_answers

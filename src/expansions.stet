@@ -8,6 +8,7 @@
 // isn't due until the search has got to twice its cost, and each side only goes halfway.
 
 import ./graphs { Arc, LinkId, RecordId }
+import ./meters { Meter }
 import ./queries { KeywordSet, Query }
 
 // What an expansion moves over. It must be given the same one at every step.
@@ -81,9 +82,9 @@ pub type Expansion {
 pub fn Expansion.new() -> Expansion { Expansion {} }
 
 // Tries one start, one task, one join or one link. The first meeting is that of a cheapest tree.
-pub fn Expansion.step(edit self, terrain: any Terrain) -> Progress {
+pub fn Expansion.step(edit self, terrain: any Terrain, edit meter: Meter) -> Progress {
   if @settling is some(settling) {
-    @settling = @settle_further(terrain, settling)
+    @settling = @settle_further(terrain, settling, edit meter)
   } else if @next_start < terrain.start_count() {
     if terrain.start(@next_start) is some(record) { @start_at(terrain, record) }
     @next_start += 1
@@ -148,18 +149,29 @@ fn Expansion.begin_settling(edit self, id: LabelId) {
   @settling = Settling { label: id, partner: @newest_at[label.record] }
 }
 
-fn Expansion.settle_further(edit self, terrain: any Terrain, settling: Settling) -> Settling? {
+fn Expansion.settle_further(
+  edit self,
+  terrain: any Terrain,
+  settling: Settling,
+  edit meter: Meter,
+) -> Settling? {
   if settling.partner is some(partner) {
-    @join(terrain, settling.label, partner)
+    @join(terrain, settling.label, partner, edit meter)
     return Settling { ..settling, partner: @labels[partner].older }
   }
 
   arc = try terrain.arcs_from(@labels[settling.label].record).get(settling.next_arc)
-  @follow(terrain, settling.label, arc)
+  @follow(terrain, settling.label, arc, edit meter)
   Settling { ..settling, next_arc: settling.next_arc + 1 }
 }
 
-fn Expansion.join(edit self, terrain: any Terrain, id: LabelId, partner_id: LabelId) {
+fn Expansion.join(
+  edit self,
+  terrain: any Terrain,
+  id: LabelId,
+  partner_id: LabelId,
+  edit meter: Meter,
+) {
   label = @labels[id]
   partner = @labels[partner_id]
   keywords = label.keywords | partner.keywords
@@ -168,11 +180,12 @@ fn Expansion.join(edit self, terrain: any Terrain, id: LabelId, partner_id: Labe
   if [label.keywords, partner.keywords, terrain.goal()].has(keywords) { return }
   if partner.is_settled and terrain.may_join(label.record, label.keywords, partner.keywords) {
     cost = label.cost + partner.cost
-    @offer(terrain, Label { record: label.record, keywords, cost, origin: :joined(id, partner_id) })
+    joined = Label { record: label.record, keywords, cost, origin: :joined(id, partner_id) }
+    @offer(terrain, joined, edit meter)
   }
 }
 
-fn Expansion.follow(edit self, terrain: any Terrain, id: LabelId, arc: Arc) {
+fn Expansion.follow(edit self, terrain: any Terrain, id: LabelId, arc: Arc, edit meter: Meter) {
   label = @labels[id]
   fare = terrain.fare(label.record, arc, label.keywords) else return
   found = terrain.keywords_at(arc.to)
@@ -181,12 +194,14 @@ fn Expansion.follow(edit self, terrain: any Terrain, id: LabelId, arc: Arc) {
 
   toll = if label.origin is :start { 0 } else { terrain.toll(label.record) }
   cost = label.cost + toll + fare
-  @offer(terrain, Label { record: arc.to, keywords, cost, origin: :followed(id, arc.link) })
+  followed = Label { record: arc.to, keywords, cost, origin: :followed(id, arc.link) }
+  @offer(terrain, followed, edit meter)
 }
 
-// Keeps a label if it's the cheapest of its kind, and schedules what follows from it.
-fn Expansion.offer(edit self, terrain: any Terrain, label: Label) {
-  id = @keep_if_cheapest(label) else return
+// Keeps a label if it's the cheapest of its kind, and schedules what follows from it. That reads
+// the record's labels, of which there can be one for each set of keywords.
+fn Expansion.offer(edit self, terrain: any Terrain, label: Label, edit meter: Meter) {
+  id = @keep_if_cheapest(label, edit meter) else return
   if label.keywords == terrain.goal() {
     @schedule(label.cost, :meet(id, none))
     return
@@ -197,6 +212,7 @@ fn Expansion.offer(edit self, terrain: any Terrain, label: Label) {
 
   var next: LabelId? = @newest_at[label.record]
   while next is some(other_id) {
+    meter.add_reads(1)
     other = @labels[other_id]
     if (label.keywords | other.keywords) == terrain.goal()
         and terrain.may_join(label.record, label.keywords, other.keywords) {
@@ -207,9 +223,10 @@ fn Expansion.offer(edit self, terrain: any Terrain, label: Label) {
   }
 }
 
-fn Expansion.keep_if_cheapest(edit self, label: Label) -> LabelId? {
+fn Expansion.keep_if_cheapest(edit self, label: Label, edit meter: Meter) -> LabelId? {
   var next: LabelId? = @newest_at.get(label.record)
   while next is some(id) {
+    meter.add_reads(1)
     known = @labels[id]
     if known.keywords == label.keywords {
       if known.cost <= label.cost { return none }

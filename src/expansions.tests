@@ -2,8 +2,9 @@ import ./model { random_case }
 import ./samples { graph_of, query_for }
 
 fn Expansion.next_meeting(edit self, query: Query) -> Meeting? {
+  var meter = Meter()
   loop {
-    match @step(query) {
+    match @step(query, edit meter) {
       :searching => {}
       :met(meeting) => return meeting
       :exhausted => return none

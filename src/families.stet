@@ -10,6 +10,7 @@
 
 import ./expansions { Terrain }
 import ./graphs { Arc, Graph, LinkId, RecordId }
+import ./meters { Meter }
 import ./queries { KeywordSet, Query }
 import ./trees { Tree }
 
@@ -111,9 +112,14 @@ fn Family.path_to_aim(self, query: Query, tree: Tree) -> List<Arc> {
 }
 
 // Whether the path plainly has nowhere to go, which saves an expansion from finding that out.
-pub fn Family.is_stuck(self, terrain: any Terrain) -> Bool {
+pub fn Family.is_stuck(self, terrain: any Terrain, edit meter: Meter) -> Bool {
   tip = @tip else return false
-  terrain.arcs_from(tip).all(arc => @trunk.has(arc.to) or @barred.has(arc.link))
+  for arc in terrain.arcs_from(tip) {
+    if not @trunk.has(arc.to) and not @barred.has(arc.link) { return false }
+    meter.add_steps(1)
+  }
+
+  true
 }
 
 // Whether the path to the aim may leave the trunk from this record by this link.
@@ -204,10 +210,22 @@ fn Trunk.root(self) -> RecordId? {
   if @size == 0 { none } else { @records.value.key_at(0) }
 }
 
-fn Trunk.links(self) -> List<LinkId> { @records.value.values()[..@size].filter_map(link => link) }
+// This and `records_then` read only the trunk's own part of the map, as the rest may be far longer.
+fn Trunk.links(self) -> List<LinkId> {
+  var links = List<LinkId>()
+  for position in 0..@size {
+    if @records.value.value_at(position) is some(link) { links.push(link) }
+  }
+
+  links
+}
 
 fn Trunk.records_then(self, root: RecordId, path: [Arc]) -> Map<RecordId, LinkId?> {
-  var records = @records.value.filter((record, _) => @has(record))
+  var records = Map<RecordId, LinkId?>()
+  for position in 0..@size {
+    records[@records.value.key_at(position)] = @records.value.value_at(position)
+  }
+
   records[root] = none
   for arc in path { records[arc.to] = arc.link }
   records

@@ -5,6 +5,7 @@
 
 import ./expansions { Expansion, Meeting, Terrain }
 import ./families { Confined, Family, first_families }
+import ./meters { Meter }
 import ./queries { Query }
 import ./trees { Tree }
 
@@ -27,13 +28,20 @@ pub fn Ranking.new(query: Query) -> Ranking {
   Ranking { waiting: Heap.of(candidates, is_ahead) }
 }
 
+pub fn Ranking.family_count(self) -> Size { @waiting.unordered().size }
+
 // The least that the next answer can cost, or none if there can't be one.
 pub fn Ranking.floor(self) -> Int? { @active?.floor else @waiting.peek()?.floor }
 
 // The terrain is the query's graph or a piece of it, and must be the same at every step.
-pub fn Ranking.step(edit self, query: Query, terrain: any Terrain) -> RankingProgress {
+pub fn Ranking.step(
+  edit self,
+  query: Query,
+  terrain: any Terrain,
+  edit meter: Meter,
+) -> RankingProgress {
   if @active is not none {
-    @advance(terrain)
+    @advance(terrain, edit meter)
     return :searching
   }
 
@@ -45,17 +53,20 @@ pub fn Ranking.step(edit self, query: Query, terrain: any Terrain) -> RankingPro
 
   tree = candidate.family.complete(query, candidate.expansion.links_to(meeting))
   cost = candidate.floor
+  meter.add_steps(tree.records.size)
   for family in take candidate.family.split(query, tree) {
-    if not family.is_stuck(terrain) { @waiting.push(Candidate { family, floor: cost }, is_ahead) }
+    if not family.is_stuck(terrain, edit meter) {
+      @waiting.push(Candidate { family, floor: cost }, is_ahead)
+    }
   }
 
   :found(Ranked { tree, cost })
 }
 
 // Steps the active candidate, and sends it back to wait if it finds its answer or its floor rises.
-fn Ranking.advance(edit self, terrain: any Terrain) {
+fn Ranking.advance(edit self, terrain: any Terrain, edit meter: Meter) {
   edit candidate = @active else return
-  match candidate.expansion.step(Confined { base: terrain, family: candidate.family }) {
+  match candidate.expansion.step(Confined { base: terrain, family: candidate.family }, edit meter) {
     :searching => {}
     :met(meeting) => candidate.meeting = meeting
     :exhausted => {

@@ -2,9 +2,9 @@ import ./model { Expected, random_case }
 import ./samples { query_for }
 
 fn all_ranked(query: Query) -> List<Expected> {
-  var ranking = Ranking(query), found = List<Expected>()
+  var ranking = Ranking(query), found = List<Expected>(), meter = Meter()
   loop {
-    match ranking.step(query, query) {
+    match ranking.step(query, query, edit meter) {
       :searching => {}
       :found(Ranked { tree, cost }) => {
         found.push(Expected { cost, records: tree.records.sorted(), links: tree.links.sorted() })

@@ -5,6 +5,7 @@
 
 import ./expansions { Expansion, Terrain }
 import ./graphs { Arc, RecordId }
+import ./meters { Meter }
 import ./queries { KeywordSet, Query }
 
 pub type Region {
@@ -40,13 +41,13 @@ pub fn Region.new(query: Query) -> Region { Region { all: query.all } }
 pub fn Region.horizon(self) -> Int { @expansion.horizon }
 
 // Does one step of widening.
-pub fn Region.step(edit self, query: Query) {
+pub fn Region.step(edit self, query: Query, edit meter: Meter) {
   if @linking is some(linking) {
     @linking = @link_further(query, linking)
     return
   }
 
-  match @expansion.step(query) {
+  match @expansion.step(query, edit meter) {
     :searching => {}
     :met(meeting) => @admit(query, meeting.record)
     :exhausted => @is_complete = true

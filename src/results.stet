@@ -1,6 +1,7 @@
 // The answers that a search has given. Each passes through here, to be checked and to lose repeats.
 
 import ./graphs { Graph, LinkId, RecordId }
+import ./meters { Meter }
 import ./patterns { pattern_of }
 import ./trees { Tree, answers }
 
@@ -44,12 +45,20 @@ type Members { records: List<RecordId>, links: List<LinkId> }
 pub fn Results.new(graph: Graph, keywords: [Text]) -> Results { Results { graph, keywords } }
 
 // Records a tree as the next answer, or returns none if it has been given already.
-pub fn Results.add(edit self, found: Tree, cost: Int) -> Answer? {
+pub fn Results.add(edit self, found: Tree, cost: Int, edit meter: Meter) -> Answer? {
   claim @given == if result is some(added) { old @given + [added] } else { old @given }
 
   tree = found.in_standard_order(@graph)
   key = members(tree.records, tree.links)
   if @seen.has(key) { return none }
+
+  // The check looks through each record's tokens for each keyword, and the pattern spells its type.
+  for id in tree.records {
+    record = @graph.records()[id]
+    for _ in @keywords { meter.add_reads(record.tokens.size) }
+    meter.add_reads(record.kind.size)
+  }
+
   if not tree.is_answer(@graph, @keywords) { panic("the search found a tree that isn't an answer") }
   if @given.last() is some(last) and cost < last.cost { panic("the search found an answer late") }
 

@@ -8,15 +8,15 @@ fn no_results() -> Results {
 }
 
 test "a tree isn't given again under another root" {
-  var results = no_results()
-  expect results.add(Tree { records: [0, 2, 1], links: [1, 2] }, 2) is not none
-  expect results.add(Tree { records: [2, 1, 0], links: [2, 1] }, 2) is none
+  var results = no_results(), meter = Meter()
+  expect results.add(Tree { records: [0, 2, 1], links: [1, 2] }, 2, edit meter) is not none
+  expect results.add(Tree { records: [2, 1, 0], links: [2, 1] }, 2, edit meter) is none
   expect results.given.size == 1
 }
 
 test "a tree with a spare leaf, or one that comes late, stops the search" {
-  var results = no_results()
-  expect results.add(Tree { records: [0, 2, 1], links: [1, 2] }, 2) is not none
+  var results = no_results(), meter = Meter()
+  expect results.add(Tree { records: [0, 2, 1], links: [1, 2] }, 2, edit meter) is not none
   (tree, cost) =
     each((Tree { records: [0, 1, 3], links: [0, 3] }, 2), (Tree { records: [0, 1], links: [0] }, 1))
 
@@ -25,6 +25,7 @@ test "a tree with a spare leaf, or one that comes late, stops the search" {
 }
 
 fn with_added(take results: Results, tree: Tree, cost: Int) -> Results {
-  _ = results.add(tree, cost)
+  var meter = Meter()
+  _ = results.add(tree, cost, edit meter)
   results
 }

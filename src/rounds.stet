@@ -3,6 +3,7 @@
 // The ranking starts over whenever the region has grown, so it repeats its earlier answers. An
 // answer that's new never costs less than one that came before it.
 
+import ./meters { Meter }
 import ./queries { Query }
 import ./rankings { Ranking, RankingProgress }
 import ./regions { Region }
@@ -25,17 +26,18 @@ pub fn Rounds.new(query: Query) -> Rounds {
   Rounds { region: Region(query), ranking: Ranking(query) }
 }
 
-pub fn Rounds.step(edit self, query: Query) -> RankingProgress {
+pub fn Rounds.step(edit self, query: Query, edit meter: Meter) -> RankingProgress {
   if @widening_steps < @widen_until and not @region.is_complete {
     @widening_steps += 1
-    @region.step(query)
+    @region.step(query, edit meter)
   } else if @ranked_size != @region.size {
     @ranking = Ranking(query)
+    meter.add_steps(@ranking.family_count())
     @ranked_size = @region.size
     @ranking_steps = 0
   } else if @region.is_complete or @ranking.floor() is some(floor) and floor <= @region.horizon() {
     @ranking_steps += 1
-    return @ranking.step(query, @region)
+    return @ranking.step(query, @region, edit meter)
   } else {
     // Widening for as long as the ranking took keeps the restarts to about half of all the work.
     @widen_until += 1 + max(@ranking_steps, @widening_steps / growth_divisor)

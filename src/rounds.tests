@@ -33,6 +33,7 @@ fn first_costs(step: fn() -> RankingProgress) -> List<Int> {
 
 test "ranking in rounds agrees with ranking the whole graph" (seed: Int) {
   query = random_query(seed)
-  var rounds = Rounds(query), whole = Ranking(query)
-  expect first_costs(() => rounds.step(query)) == first_costs(() => whole.step(query, query))
+  var rounds = Rounds(query), whole = Ranking(query), meter = Meter()
+  expect first_costs(() => rounds.step(query, edit meter))
+    == first_costs(() => whole.step(query, query, edit meter))
 }

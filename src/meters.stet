@@ -1,0 +1,23 @@
+// Keeps count of work that couldn't pause, until the steps after it have paid for it.
+
+// About this many labels, tokens or letters can be read in the time that it takes to follow a link.
+pub const reads_per_step = 32
+
+// The total stops at the largest Int, which is more than any budget could pay for.
+pub type Meter { pub readonly reads: Int = 0 } where reads >= 0
+
+pub fn Meter.new() -> Meter { Meter {} }
+
+pub fn Meter.add_reads(edit self, count: Size) { @reads = @reads.saturating_add(count) }
+
+pub fn Meter.add_steps(edit self, count: Size) {
+  @reads = @reads.saturating_add(count * reads_per_step)
+}
+
+// Spends a step on the work that's owed, or returns false if there's less than a step of it. That
+// much is let off, as part of the step that did it.
+pub fn Meter.pay_step(edit self) -> Bool {
+  is_owed = @reads >= reads_per_step
+  @reads = if is_owed { @reads - reads_per_step } else { 0 }
+  is_owed
+}

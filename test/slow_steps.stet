@@ -1,0 +1,115 @@
+// Checks that a budget limits time: on graphs made to slow a step down, steps still take about as
+// long as those of an ordinary search. Times are only compared with each other, so the speed of the
+// machine doesn't matter.
+import keylinks { Graph, Search }
+import random
+
+const budget = 1_000_000
+
+// How many times as long as an ordinary step one may take, on average.
+const max_slowdown = 5
+
+data Sample { graph: Graph, keywords: List<Text> }
+
+fn ordinary() -> Sample {
+  var graph = Graph(), rng = random.new(1)
+  for record in 0..100_000 {
+    graph.add_record("thing", ["{record}"])
+    for _ in 0..2 {
+      graph.add_link(record, rng.below(record + 1), 1 + rng.below(9))
+    }
+  }
+
+  Sample { graph, keywords: ["50000", "60000", "70000", "80000"] }
+}
+
+// The center gets a label for every subset of the keywords.
+fn star(leaf_count: Size) -> Sample {
+  var graph = Graph()
+  center = graph.add_record("center", [])
+  keywords = List.filled_by(leaf_count, leaf => "{leaf}")
+  for keyword in keywords { graph.add_link(center, graph.add_record("leaf", [keyword])) }
+  Sample { graph, keywords }
+}
+
+// The answers are long, and differ only near one end, so each takes few steps to find.
+fn broom() -> Sample {
+  var graph = Graph()
+  var last = graph.add_record("end", ["a"])
+  for position in 0..5_000 {
+    next = graph.add_record("middle", [])
+    graph.add_link(last, next)
+    if position >= 4_980 { graph.add_link(last, next) }
+    last = next
+  }
+
+  graph.add_link(last, graph.add_record("end", ["b"]))
+  Sample { graph, keywords: ["a", "b"] }
+}
+
+// A path that has got to the middle record has 100,000 links that lead back.
+fn parallel_links() -> Sample {
+  var graph = Graph()
+  for tokens in ["a", "", "b"] { graph.add_record("thing", [tokens]) }
+  for _ in 0..100_000 { graph.add_link(0, 1) }
+  for _ in 0..1_000 { graph.add_link(1, 2) }
+  Sample { graph, keywords: ["a", "b"] }
+}
+
+// Every answer has the same large record, whose keyword is the last of its tokens.
+fn large_record(token_count: Size, kind_size: Size) -> Sample {
+  var graph = Graph()
+  var tokens = List.filled_by(token_count, n => "{n}")
+  tokens.push("a")
+  var last = graph.add_record("x".repeat(kind_size), tokens)
+  for _ in 0..20 {
+    next = graph.add_record("middle", [])
+    for _ in 0..2 { graph.add_link(last, next) }
+    last = next
+  }
+
+  graph.add_link(last, graph.add_record("end", ["b"]))
+  Sample { graph, keywords: ["a", "b"] }
+}
+
+// Each answer is one record that has all 64 keywords.
+fn lone_records() -> Sample {
+  var graph = Graph()
+  keywords = List.filled_by(64, n => "{n}")
+  tokens = keywords.map(keyword => keyword[..])
+  for _ in 0..10_000 { graph.add_record("thing", tokens) }
+  Sample { graph, keywords }
+}
+
+// The best of a few runs, since a busy machine can only make one slower.
+fn nanoseconds_a_step(sample: Sample) -> Int {
+  keywords = sample.keywords.map(keyword => keyword[..])
+  var best = Int.max_value()
+  for _ in 0..3 {
+    var search = Search(sample.graph, keywords)
+    start = Clock.monotonic()
+    while search.next(budget - search.steps) is :answer(_) {}
+    best = min(best, (Clock.monotonic() - start).micros() * 1_000 / search.steps)
+  }
+
+  best
+}
+
+fn main() {
+  usual = nanoseconds_a_step(ordinary())
+  Console.print("an ordinary search: {usual} ns a step")
+  for (name, sample) in [
+    ("a star of 10 keywords", star(10)),
+    ("a star of 14 keywords", star(14)),
+    ("a star of 64 keywords", star(64)),
+    ("long answers", broom()),
+    ("parallel links", parallel_links()),
+    ("many tokens", large_record(token_count: 100_000, kind_size: 1)),
+    ("a long type name", large_record(token_count: 0, kind_size: 100_000)),
+    ("lone records", lone_records()),
+  ] {
+    time = nanoseconds_a_step(sample)
+    Console.print("{name}: {time} ns a step")
+    if time > max_slowdown * usual { panic("the steps are too slow") }
+  }
+}
