@@ -32,6 +32,41 @@ test "three keywords are joined by a record that has none of them" {
   expect summary(Search(graph, ["acme", "MALMO", "bolt"])) == [(6, [0, 1, 2, 3])]
 }
 
+fn matches(token: Str, keyword: Str) -> Bool {
+  var graph = Graph()
+  graph.add_record("thing", ["other", token])
+  not summary(Search(graph, [keyword])).is_empty()
+}
+
+test "a keyword and a token match whatever their case and accents" {
+  (first, second) = each(
+    ("ACME", "acme"),
+    ("Malmö", "MALMO"),
+    ("caf\u{e9}", "cafe\u{301}"),
+    ("İstanbul", "istanbul"),
+    ("ΑΘΗΝΑ", "Αθήνα"),
+    ("МОСКВА", "москва"),
+    ("東京", "東京"),
+    ("", ""),
+  )
+
+  expect matches(first, second) and matches(second, first)
+}
+
+test "nothing else about a keyword or a token is ignored" {
+  (first, second) = each(
+    ("bolt", "bolts"),
+    ("bolt", " bolt"),
+    ("bolt", "hex bolt"),
+    ("bolt", ""),
+    ("a-1", "a1"),
+    ("7", "07"),
+    ("東京", "京都"),
+  )
+
+  expect not matches(first, second) and not matches(second, first)
+}
+
 test "a record that has every keyword comes first, and is in no other answer" {
   graph = graph_of(["a", "b", "a b"], [(0, 1, 5), (0, 2, 1), (2, 1, 1)])
   expect summary(Search(graph, ["a", "b"])) == [(0, [2]), (5, [0, 1])]

@@ -116,5 +116,12 @@ internal fn Link.other_end(self, record: RecordId) -> RecordId {
 
 // Drops case and accents, and then any repeats. Tokens and keywords both go through this.
 pub fn fold_words(words: [Str]) -> List<Text> {
+  claim every word in words { result.has(text_search.fold(word)) }
+  claim every folded in result {
+    any word in words { folded == text_search.fold(word) }
+  }
+
+  claim result.all_distinct(folded => folded)
+
   Set.of(words.map(word => text_search.fold(word))).keys()
 }
