@@ -1,5 +1,7 @@
 // The user's records and links, indexed for searching.
 
+must not panic
+
 import text_search
 import ./islands { Islands }
 
@@ -33,6 +35,7 @@ LinkError is Shown {
 // A copy shares its contents until it's changed, so each search keeps the graph that it began with.
 pub type Graph { contents: Frozen<Contents> }
 
+// The last three fields are indexes, and the claims say that they agree with the first two.
 type Contents {
   records: List<Record> = [],
   links: List<Link> = [],
@@ -40,6 +43,17 @@ type Contents {
   holders: Map<Text, List<RecordId>> = Map(),
   islands: Islands = Islands(),
 }
+  claim @arcs.size == @records.size and @islands.leaders.size == @records.size
+  claim every link in @links { link.source < @records.size and link.target < @records.size }
+  claim every record, arcs in @arcs { arcs == arcs_among(@links, record) }
+  claim every token: Text {
+    every record: RecordId {
+      lists(@holders, token, record) == has_token(@records, record, token)
+    }
+  }
+  claim every link in @links {
+    @islands.leaders.get(link.source) == @islands.leaders.get(link.target)
+  }
 
 pub fn Graph.new() -> Graph { Graph { contents: Frozen.of(Contents {}) } }
 
@@ -56,13 +70,7 @@ pub fn Graph.add_record(edit self, kind: Str, tokens: [Str]) -> ignorable Record
 
   id = @records().size
   record = Record { kind, tokens: fold_words(tokens) }
-  @contents.edit_value(contents => {
-    for token in record.tokens { contents.holders.get_or_insert(token, []).push(id) }
-    contents.records.push(record)
-    contents.arcs.push([])
-    contents.islands.add_record()
-  })
-
+  @contents.edit_value(contents => contents.add_record(record))
   id
 }
 
@@ -85,30 +93,66 @@ pub fn Graph.add_link(edit self, source: Int, target: Int, weight: Int = 1) -> i
   link = Link { source, target, weight: Weight.of(weight) else fail :bad_weight(weight) }
 
   id = @links().size
-  @contents.edit_value(contents => {
-    contents.links.push(link)
-    contents.islands.connect(source, target)
-    if source != target {
-      contents.arcs[source].push(Arc { link: id, to: target, weight: link.weight })
-      contents.arcs[target].push(Arc { link: id, to: source, weight: link.weight })
-    }
-  })
-
+  @contents.edit_value(contents => contents.add_link(link))
   id
 }
 
+fn Contents.add_record(edit self, take record: Record) {
+  claim @records == old @records + [old record] and @links == old @links
+
+  id = @records.size
+  for done, token in record.tokens {
+    invariant every other: Text {
+      every holder: RecordId {
+        lists(@holders, other, holder)
+          == (lists(old @holders, other, holder)
+            or (holder == id and record.tokens[..done].has(other)))
+      }
+    }
+
+    @holders.get_or_insert(token, []).push(id)
+  }
+
+  @records.push(record)
+  @arcs.push([])
+  @islands.add_record()
+}
+
+fn Contents.add_link(edit self, link: Link) {
+  proved require link.source < @records.size and link.target < @records.size
+  claim @links == old @links + [link] and @records == old @records
+
+  id = @links.size
+  @links.push(link)
+  @islands.connect(link.source, link.target)
+  if link.source != link.target {
+    @arcs[link.source].push(Arc { link: id, to: link.target, weight: link.weight })
+    @arcs[link.target].push(Arc { link: id, to: link.source, weight: link.weight })
+  }
+}
+
 // The links between a record and other records.
-internal fn Graph.arcs(self, record: RecordId) -> [Arc] { @contents.arcs[record] }
+internal fn Graph.arcs(self, record: RecordId) -> [Arc] {
+  require record < @records().size
+  claim result == arcs_among(@links(), record)
+
+  @contents.arcs[record]
+}
 
 // The records that have a token, which must be folded already.
 internal fn Graph.holders(self, token: Str) -> [RecordId] {
   from self
+  claim every record: RecordId { result.has(record) == has_token(@records(), record, token) }
 
   @contents.holders.get(token) else []
 }
 
 // A number that two records share exactly when some path joins them.
-internal fn Graph.island_of(self, record: RecordId) -> Size { @contents.islands.leader_of(record) }
+internal fn Graph.island_of(self, record: RecordId) -> Size {
+  require record < @records().size
+
+  @contents.islands.leader_of(record)
+}
 
 internal fn Link.other_end(self, record: RecordId) -> RecordId {
   if record == @source { @target } else { @source }
@@ -124,4 +168,23 @@ pub fn fold_words(words: [Str]) -> List<Text> {
   claim result.all_distinct(folded => folded)
 
   Set.of(words.map(word => text_search.fold(word))).keys()
+}
+
+// The links that have just one end at a record, as they're seen from there.
+pub spec fn arcs_among(links: [Link], record: Int) -> [Arc] {
+  claim result.size == links.count(link => (link.source == record) != (link.target == record))
+
+  link = links.last() else return []
+  earlier = arcs_among(links[..links.size - 1], record)
+  if (link.source == record) == (link.target == record) { return earlier }
+  to = if link.source == record { link.target } else { link.source }
+  earlier + [Arc { link: links.size - 1, to, weight: link.weight }]
+}
+
+pub spec fn has_token(records: [Record], record: RecordId, token: Str) -> Bool {
+  record < records.size and records[record].tokens.has(token)
+}
+
+spec fn lists(holders: Map<Text, List<RecordId>>, token: Str, record: RecordId) -> Bool {
+  holders.get(token) is some(records) and records.has(record)
 }
