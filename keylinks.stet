@@ -48,12 +48,13 @@ pub fn Search.new(graph: Graph, keywords: [Str], hubs: HubCharge = HubCharge {})
   claim if succeeds {
     identical(result.results.graph, graph)
       and result.results.keywords == graphs.fold_words(keywords)
+      and result.results.hubs == hubs
       and result.answers().is_empty()
   }
 
   query = Query(graph, keywords, hubs)
   Search {
-    results: Results(graph, query.keywords),
+    results: Results(graph, query.keywords, hubs),
     lone_records: query.full_matches().reversed(),
     rounds: Rounds(query),
     is_finished: query.matches.is_empty(),
@@ -65,15 +66,18 @@ pub fn Search.new(graph: Graph, keywords: [Str], hubs: HubCharge = HubCharge {})
 // about the work of following one link. Longer work that can't pause, such as finishing an answer,
 // is done at once and paid for by the steps after it.
 pub fn Search.next(edit self, budget: Size) -> Outcome {
-  // The answer is sound, and the claims on Results say that it's new and in order.
+  // The answer is sound and rightly priced, and the claims on Results say that it's new and in
+  // order.
   claim if result is :answer(answer) {
     trees.answers(@results.graph, @results.keywords, answer.records, answer.links)
+      and answer.cost == trees.cost_of(@results.graph, @results.hubs, answer.records, answer.links)
       and @answers() == (old self).answers() + [answer]
   } else {
     @answers() == (old self).answers()
   }
 
   claim identical(@results.graph, old @results.graph) and @results.keywords == old @results.keywords
+  claim @results.hubs == old @results.hubs
   claim 0 <= @steps - old @steps <= budget
   claim if result is :out_of_budget { @steps == old @steps + budget }
   claim (result is :no_more_answers) == @is_finished

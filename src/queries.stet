@@ -17,9 +17,32 @@ pub type Toll = Int where 0 <= it <= 1_000_000_000
 // What it costs to pass through a record that has this many links.
 pub fn HubCharge.toll_for(self, link_count: Size) -> Int {
   claim if link_count > @free_links { result >= @toll } else { result == 0 }
+  claim result == @toll * doublings(@free_links, link_count)
 
+  proof doublings_are_bits(@free_links, link_count)
   if link_count <= @free_links { return 0 }
   @toll * ((link_count - 1) / @free_links).bit_width()
+}
+
+// How many times `allowed` has to be doubled to reach `link_count`.
+pub spec fn doublings(allowed: Int, link_count: Int) -> Int {
+  decreases link_count - allowed
+  claim result >= 0
+
+  if 1 <= allowed < link_count { 1 + doublings(2 * allowed, link_count) } else { 0 }
+}
+
+proof fn doublings_are_bits(allowed: Int, link_count: Size) {
+  require allowed >= 1
+  decreases link_count - allowed
+  claim if allowed < link_count {
+    doublings(allowed, link_count) == ((link_count - 1) / allowed).bit_width()
+  }
+
+  if allowed < link_count {
+    doublings_are_bits(2 * allowed, link_count)
+    prove (link_count - 1) / (2 * allowed) == (link_count - 1) / allowed / 2
+  }
 }
 
 pub proof fn more_links_never_cost_less(hubs: HubCharge, fewer: Size, more: Size) {
@@ -46,7 +69,7 @@ pub type Query {
   // Each record that holds a keyword, with all the keywords that it holds. Those that have no path
   // to some other keyword are left out, or a search would cover their whole island for nothing.
   pub readonly matches: Map<RecordId, KeywordSet>,
-  hubs: HubCharge,
+  pub readonly hubs: HubCharge,
 }
 
 pub fn Query.new(graph: Graph, words: [Str], hubs: HubCharge = HubCharge {}) -> Query

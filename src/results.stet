@@ -3,7 +3,8 @@
 import ./graphs { Graph, LinkId, RecordId }
 import ./meters { Meter }
 import ./patterns { pattern_of }
-import ./trees { Tree, answers }
+import ./queries { HubCharge }
+import ./trees { Tree, answers, cost_of }
 
 // A tree of records that has every keyword, and in which each leaf is the only holder of one.
 pub data Answer {
@@ -28,11 +29,15 @@ pub data Group {
 pub type Results {
   pub readonly graph: Graph,
   pub readonly keywords: List<Text>,
+  pub readonly hubs: HubCharge,
   pub readonly given: List<Answer> = [],
   seen: Set<Members> = Set(),
   by_pattern: Map<Text, List<Size>> = Map(),
 }
   claim every answer in @given { answers(@graph, @keywords, answer.records, answer.links) }
+  claim every answer in @given {
+    answer.cost == cost_of(@graph, @hubs, answer.records, answer.links)
+  }
   claim every i in 1..@given.size { @given[i - 1].cost <= @given[i].cost }
   claim every answer in @given { @seen.has(members(answer.records, answer.links)) }
   claim every i, answer in @given {
@@ -42,7 +47,9 @@ pub type Results {
 // What identifies a tree, whichever record it's drawn from. Both lists are in ascending order.
 type Members { records: List<RecordId>, links: List<LinkId> }
 
-pub fn Results.new(graph: Graph, keywords: [Text]) -> Results { Results { graph, keywords } }
+pub fn Results.new(graph: Graph, keywords: [Text], hubs: HubCharge) -> Results {
+  Results { graph, keywords, hubs }
+}
 
 // Records a tree as the next answer, or returns none if it has been given already.
 pub fn Results.add(edit self, found: Tree, cost: Int, edit meter: Meter) -> Answer? {
@@ -60,6 +67,7 @@ pub fn Results.add(edit self, found: Tree, cost: Int, edit meter: Meter) -> Answ
   }
 
   if not tree.is_answer(@graph, @keywords) { panic("the search found a tree that isn't an answer") }
+  if cost != tree.cost(@graph, @hubs) { panic("the search got an answer's cost wrong") }
   if @given.last() is some(last) and cost < last.cost { panic("the search found an answer late") }
 
   group = @by_pattern.position_or_insert(pattern_of(@graph, tree), [])

@@ -1,8 +1,9 @@
 // Trees of records, and the check that one is an answer.
 //
-// The check reads only the records and links as they were added, and none of the search's indexes.
+// The check is proved against the records and links as they were added, and not against any index.
 
 import ./graphs { Graph, LinkId, RecordId }
+import ./queries { HubCharge, doublings }
 
 // `links[i]` joins `records[i + 1]` to an earlier record.
 pub data Tree { records: List<RecordId>, links: List<LinkId> }
@@ -43,6 +44,20 @@ pub fn Tree.is_answer(self, graph: Graph, keywords: [Text]) -> Bool {
   @is_in(graph) and @covers(graph, keywords) and @needs_every_leaf(graph, keywords)
 }
 
+// Works out the cost from the finished tree, with none of the search's running totals.
+pub fn Tree.cost(self, graph: Graph, hubs: HubCharge) -> i128 {
+  claim result == cost_of(graph, hubs, @records, @links)
+
+  inner = @inner_records(graph)
+  var total: i128 = 0
+  for id in @links { total += graph.links()[id].weight }
+  for record in @records {
+    if inner.has(record) { total += hubs.toll_for(graph.arcs(record).size) }
+  }
+
+  total
+}
+
 fn Tree.is_in(self, graph: Graph) -> Bool {
   claim result == is_real_tree(graph, @records, @links)
 
@@ -78,6 +93,14 @@ fn Tree.needs_every_leaf(self, graph: Graph, keywords: [Text]) -> Bool {
     degree(graph, @links, record) >= 2 or is_needed(graph, keywords, @records, record)
   }
 
+  inner = @inner_records(graph)
+  @records.all(record => inner.has(record) or @needs(graph, keywords, record))
+}
+
+// The records that aren't leaves.
+fn Tree.inner_records(self, graph: Graph) -> Set<RecordId> {
+  claim every record: RecordId { result.has(record) == (degree(graph, @links, record) >= 2) }
+
   var linked = Set<RecordId>(), inner = Set<RecordId>()
   for i, id in @links {
     invariant every record: RecordId {
@@ -90,7 +113,7 @@ fn Tree.needs_every_leaf(self, graph: Graph, keywords: [Text]) -> Bool {
     if not linked.add(link.target) { inner.add(link.target) }
   }
 
-  @records.all(record => inner.has(record) or @needs(graph, keywords, record))
+  inner
 }
 
 fn Tree.needs(self, graph: Graph, keywords: [Text], record: RecordId) -> Bool {
@@ -109,6 +132,33 @@ pub spec fn answers(graph: Graph, keywords: [Text], records: [RecordId], links: 
     and every record in records {
       degree(graph, links, record) >= 2 or is_needed(graph, keywords, records, record)
     }
+}
+
+// The weights of the links, plus the toll of each record that isn't a leaf.
+pub spec fn cost_of(graph: Graph, hubs: HubCharge, records: [RecordId], links: [LinkId]) -> Int {
+  links.sum(id => graph.links().get(id)?.weight else 0)
+    + records.sum(record => if degree(graph, links, record) >= 2 {
+      toll_of(graph, hubs, record)
+    } else {
+      0
+    })
+}
+
+spec fn toll_of(graph: Graph, hubs: HubCharge, record: RecordId) -> Int {
+  hubs.toll * doublings(hubs.free_links, link_count(graph, record))
+}
+
+// A link from a record to itself doesn't count.
+spec fn link_count(graph: Graph, record: RecordId) -> Int {
+  graph.links().count(link => (link.source == record) != (link.target == record))
+}
+
+// No route through a hub is free, whatever else is in the tree.
+pub proof fn a_hub_costs_extra(graph: Graph, hubs: HubCharge, tree: Tree, hub: RecordId) {
+  require tree.records.has(hub) and degree(graph, tree.links, hub) >= 2
+  require link_count(graph, hub) > hubs.free_links
+  claim cost_of(graph, hubs, tree.records, tree.links)
+    >= tree.links.sum(id => graph.links().get(id)?.weight else 0) + hubs.toll
 }
 
 // Each record after the first is new, and hangs from an earlier one by one of the graph's links.

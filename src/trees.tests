@@ -35,3 +35,10 @@ test "a leaf needs a keyword that no other record has, but an inner record doesn
   expect not accepts([0, 2, 1, 3], [2, 1, 3], ["a", "b"])
   expect accepts([0, 2, 1, 3], [2, 1, 3], ["a", "b", "c"])
 }
+
+test "a tree costs its links' weights and the tolls of its inner hubs" {
+  hubs = HubCharge { free_links: 1, toll: 10 }
+  expect Tree { records: [1], links: [] }.cost(kite(), hubs) == 0
+  expect Tree { records: [0, 1], links: [0] }.cost(kite(), hubs) == 1
+  expect Tree { records: [0, 2, 1, 3], links: [2, 1, 3] }.cost(kite(), hubs) == 3 + 10 + 20
+}
