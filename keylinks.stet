@@ -97,7 +97,14 @@ pub fn Search.next(edit self, budget: Size) -> Outcome {
 pub fn Search.answers(self) -> [Answer] { @results.given }
 
 // Those answers grouped by their pattern of record types, in the order of each group's best answer.
-pub fn Search.groups(self) -> List<Group> { @results.groups() }
+pub fn Search.groups(self) -> List<Group> {
+  claim results.is_grouping(result, @answers())
+  claim every answer in @answers() {
+    result[answer.group].pattern == results.pattern_for(@results.graph, answer)
+  }
+
+  @results.groups()
+}
 
 // The keywords that no record has, without their case and accents. Even one rules out all answers.
 pub fn Search.unmatched_keywords(self) -> List<Text> { @query.unmatched_keywords() }

@@ -43,6 +43,16 @@ pub type Results {
   claim every i, answer in @given {
     every j in 0..i { not is_same_tree(@given[j], answer) }
   }
+  claim every answer in @given {
+    @by_pattern.position(pattern_for(@graph, answer)) == answer.group
+  }
+  claim every position, answer in @given { @by_pattern.value_at(answer.group).has(position) }
+  claim every group in 0..@by_pattern.size {
+    is_part_of(@by_pattern.value_at(group), @given, group)
+  }
+  claim every group in 1..@by_pattern.size {
+    @by_pattern.value_at(group - 1)[0] < @by_pattern.value_at(group)[0]
+  }
 
 // What identifies a tree, whichever record it's drawn from. Both lists are in ascending order.
 type Members { records: List<RecordId>, links: List<LinkId> }
@@ -84,7 +94,32 @@ pub fn Results.add(edit self, found: Tree, cost: Int, edit meter: Meter) -> Answ
 }
 
 pub fn Results.groups(self) -> List<Group> {
+  claim is_grouping(result, @given)
+  claim every answer in @given { result[answer.group].pattern == pattern_for(@graph, answer) }
+
   @by_pattern.map((pattern, positions) => Group { pattern, answers: positions })
+}
+
+pub fn pattern_for(graph: Graph, answer: Answer) -> Text {
+  pattern_of(graph, Tree { records: answer.records, links: answer.links })
+}
+
+// Each answer is listed once, in the group that it names and in no other. No group is empty, no two
+// have the same pattern, and they're in the order of their first answers.
+pub spec fn is_grouping(groups: [Group], given: [Answer]) -> Bool {
+  (every position, answer in given {
+    answer.group < groups.size and groups[answer.group].answers.has(position)
+  })
+    and (every number, group in groups { is_part_of(group.answers, given, number) })
+    and groups.all_distinct(group => group.pattern)
+    and every number in 1..groups.size { groups[number - 1].answers[0] < groups[number].answers[0] }
+}
+
+// These are the positions of one or more of a group's answers, in order.
+spec fn is_part_of(positions: [Size], given: [Answer], group: Int) -> Bool {
+  not positions.is_empty()
+    and (every position in positions { position < given.size and given[position].group == group })
+    and every i in 1..positions.size { positions[i - 1] < positions[i] }
 }
 
 fn members(records: [RecordId], links: [LinkId]) -> Members {
