@@ -150,8 +150,13 @@ internal fn Graph.holders(self, token: Str) -> [RecordId] {
 // A number that two records share exactly when some path joins them.
 internal fn Graph.island_of(self, record: RecordId) -> Size {
   require record < @records().size
+  claim result == @island(record)
 
   @contents.islands.leader_of(record)
+}
+
+internal spec fn Graph.island(self, record: RecordId) -> Size {
+  @contents.islands.leaders.get(record) else record
 }
 
 internal fn Link.other_end(self, record: RecordId) -> RecordId {

@@ -9,6 +9,8 @@ pub type Islands {
   members: List<Member> = [],
   // Where following each record ends up.
   pub readonly leaders: ProofOnly<List<Size>> = proof_only([]),
+  // The size of each record's island when it last led one. It rises along the way to a leader.
+  sizes: ProofOnly<List<Size>> = proof_only([]),
 }
   claim @leaders.size == @members.size
   claim every leader in @leaders { @members.get(leader) is some(:leader(_)) }
@@ -16,6 +18,13 @@ pub type Islands {
     match member {
       :leader(size) => @leaders.get(record) == record and size == @leaders.count_of(record)
       :follower(nearer) => nearer < @members.size and @leaders.get(nearer) == @leaders.get(record)
+    }
+  }
+  claim @sizes.size == @members.size and every size in @sizes { 1 <= size <= @members.size }
+  claim every record, member in @members {
+    match member {
+      :leader(size) => @sizes[record] == size
+      :follower(nearer) => @sizes[record] < @sizes[nearer]
     }
   }
 
@@ -32,6 +41,7 @@ pub fn Islands.add_record(edit self) {
   claim @leaders == old @leaders + [old @leaders.size]
 
   @leaders = proof_only(@leaders + [@members.size])
+  @sizes = proof_only(@sizes + [1])
   @members.push(:leader(1))
 }
 
@@ -67,14 +77,17 @@ pub fn Islands.connect(edit self, first: Size, second: Size) {
   @members[smaller] = :follower(larger)
   @members[larger] = :leader(first_size + second_size)
   @leaders = proof_only(merged(@leaders, smaller, larger))
+  @sizes = proof_only(@sizes.with_item_at(larger, first_size + second_size))
 }
 
 fn Islands.size_and_leader(self, record: Size) -> (Size, Size) {
   proved require record < @leaders.size
   claim result.1 == @leaders[record] and result.0 == @leaders.count_of(result.1)
+  claim terminates
 
   var at = record
   loop {
+    decreases @members.size - @sizes[at]
     invariant at < @members.size and @leaders[at] == @leaders[record]
 
     match @members[at] {

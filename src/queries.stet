@@ -1,6 +1,10 @@
 // What one search asks of a graph: which records hold its keywords, and what each hub costs.
 
-import ./graphs { Graph, RecordId, fold_words }
+must not panic
+
+part matches
+
+import ./graphs { Graph, RecordId, fold_words, has_token }
 
 // A set of a query's keywords, in which bit i stands for keyword i.
 pub type KeywordSet = u64
@@ -71,36 +75,51 @@ pub type Query {
   pub readonly matches: Map<RecordId, KeywordSet>,
   pub readonly hubs: HubCharge,
 }
+  claim 1 <= @keywords.size <= max_keywords
+  claim every index in 0..64 { includes(@all, index) == (index < @keywords.size) }
+  claim every record, held in @matches { is_held_by(@graph, @keywords, record, held) }
+  claim every record in 0..@graph.records().size {
+    @matches.has(record)
+      == (has_any(@graph, @keywords, record) and reaches_all(@graph, @keywords, record))
+  }
 
 pub fn Query.new(graph: Graph, words: [Str], hubs: HubCharge = HubCharge {}) -> Query
     fails QueryError {
+  claim succeeds == (1 <= fold_words(words).size <= max_keywords)
+  claim if succeeds {
+    identical(result.graph, graph) and result.keywords == fold_words(words) and result.hubs == hubs
+  }
+
   keywords = fold_words(words)
   if keywords.is_empty() { fail :no_keywords }
   if keywords.size > max_keywords { fail :too_many_keywords(keywords.size) }
 
-  var all: KeywordSet = 0, matches = Map<RecordId, KeywordSet>()
-  for index, keyword in keywords {
-    bit = u64(1) << index
-    all |= bit
-    for record in graph.holders(keyword) { matches.get_or_insert(record, 0) |= bit }
-  }
-
-  var on_island = Map<Size, KeywordSet>()
-  for record, held in matches { on_island.get_or_insert(graph.island_of(record), 0) |= held }
-  matches.retain((record, _) => on_island[graph.island_of(record)] == all)
-
+  all = first_keywords(keywords.size)
+  matches = reaching_all(graph, keywords, all, matches_of(graph, keywords))
   Query { graph, keywords, all, matches, hubs }
 }
 
 pub fn Query.held_by(self, record: RecordId) -> KeywordSet { @matches.get(record) else 0 }
 
-pub fn Query.toll_at(self, record: RecordId) -> Int { @hubs.toll_for(@graph.arcs(record).size) }
+pub fn Query.toll_at(self, record: RecordId) -> Int {
+  require record < @graph.records().size
+
+  @hubs.toll_for(@graph.arcs(record).size)
+}
 
 // The records that have every keyword.
 pub fn Query.full_matches(self) -> List<RecordId> {
+  claim every record: RecordId { result.has(record) == has_all(@graph, @keywords, record) }
+
   @matches.filter((_, held) => held == @all).keys()
 }
 
 pub fn Query.unmatched_keywords(self) -> List<Text> {
+  claim every keyword: Text {
+    result.has(keyword)
+      == (@keywords.has(keyword)
+        and not any record in @graph.records() { record.tokens.has(keyword) })
+  }
+
   @keywords.filter(keyword => @graph.holders(keyword).is_empty())
 }

@@ -1,0 +1,171 @@
+// Finds which records hold a query's keywords.
+
+part of queries
+
+fn first_keywords(count: Size) -> KeywordSet {
+  require 1 <= count <= max_keywords
+  claim every index in 0..64 { includes(result, index) == (index < count) } by bits
+
+  u64.max_value() >> (64 - count)
+}
+
+fn with_keyword(set: KeywordSet, added: Size) -> KeywordSet {
+  require added < max_keywords
+  claim every index in 0..64 {
+    includes(result, index) == (includes(set, index) or index == added)
+  } by bits
+
+  set | (u64(1) << added)
+}
+
+fn union(first: KeywordSet, second: KeywordSet) -> KeywordSet {
+  claim every index in 0..64 {
+    includes(result, index) == (includes(first, index) or includes(second, index))
+  } by bits
+
+  first | second
+}
+
+fn matches_of(graph: Graph, keywords: [Text]) -> Map<RecordId, KeywordSet> {
+  require keywords.size <= max_keywords
+  claim every record, held in result { is_held_by(graph, keywords, record, held) }
+  claim every record: RecordId { result.has(record) == has_any(graph, keywords, record) }
+
+  var matches = Map<RecordId, KeywordSet>()
+  for index, keyword in keywords {
+    invariant every record: RecordId {
+      matches.has(record) == has_any(graph, keywords[..index], record)
+    }
+
+    invariant every record: RecordId {
+      every other in 0..64 {
+        includes(matches.get(record) else 0, other)
+          == (other < index and has_token(graph.records(), record, keywords[other]))
+      }
+    }
+
+    holders = graph.holders(keyword)
+    for done, record in holders {
+      invariant every each: RecordId {
+        matches.has(each) == (has_any(graph, keywords[..index], each) or holders[..done].has(each))
+      }
+
+      invariant every each: RecordId {
+        every other in 0..64 {
+          includes(matches.get(each) else 0, other)
+            == ((other < index and has_token(graph.records(), each, keywords[other]))
+              or (other == index and holders[..done].has(each)))
+        }
+      }
+
+      edit held = matches.get_or_insert(record, 0)
+      held = with_keyword(held, index)
+    }
+  }
+
+  matches
+}
+
+// Leaves out the matches on islands that lack a keyword.
+fn reaching_all(
+  graph: Graph,
+  keywords: [Text],
+  all: KeywordSet,
+  take matches: Map<RecordId, KeywordSet>,
+) -> Map<RecordId, KeywordSet> {
+  proved require keywords.size <= max_keywords
+  proved require every index in 0..64 { includes(all, index) == (index < keywords.size) }
+  proved require every record, held in matches { is_held_by(graph, keywords, record, held) }
+  proved require every record: RecordId { matches.has(record) == has_any(graph, keywords, record) }
+  claim every record, held in result { is_held_by(graph, keywords, record, held) }
+  claim every record in 0..graph.records().size {
+    result.has(record)
+      == (has_any(graph, keywords, record) and reaches_all(graph, keywords, record))
+  }
+
+  on_island = keywords_by_island(graph, keywords, matches)
+  prove every record, _ in matches {
+    (on_island[graph.island(record)] == all) == reaches_all(graph, keywords, record)
+  } by {
+    same_keywords(on_island[graph.island(record)], all)
+  }
+
+  matches.retain((record, _) => on_island[graph.island_of(record)] == all)
+  matches
+}
+
+fn keywords_by_island(
+  graph: Graph,
+  keywords: [Text],
+  matches: Map<RecordId, KeywordSet>,
+) -> Map<Size, KeywordSet> {
+  proved require every record, held in matches { is_held_by(graph, keywords, record, held) }
+  proved require every record: RecordId { matches.has(record) == has_any(graph, keywords, record) }
+  claim every record, _ in matches { result.has(graph.island(record)) }
+  claim every island, found in result {
+    every index in 0..64 {
+      includes(found, index) == (index < keywords.size and is_on(graph, island, keywords[index]))
+    }
+  }
+
+  var on_island = Map<Size, KeywordSet>()
+  for record, held in matches {
+    invariant every each, _ in matches { _rest.has(each) or on_island.has(graph.island(each)) }
+    invariant every each, its in matches {
+      every index in 0..64 {
+        if not _rest.has(each) and includes(its, index) {
+          includes(on_island.get(graph.island(each)) else 0, index)
+        }
+      }
+    }
+
+    invariant every island, found in on_island {
+      every index in 0..64 {
+        if includes(found, index) {
+          index < keywords.size and is_on(graph, island, keywords[index])
+        }
+      }
+    }
+
+    edit found = on_island.get_or_insert(graph.island_of(record), 0)
+    found = union(found, held)
+  }
+
+  on_island
+}
+
+spec fn includes(set: KeywordSet, index: Int) -> Bool {
+  0 <= index < 64 and ((set >> index) & 1) == 1
+}
+
+// The set is just those of the keywords that the record has.
+spec fn is_held_by(graph: Graph, keywords: [Text], record: RecordId, set: KeywordSet) -> Bool {
+  record < graph.records().size and every index in 0..64 {
+    includes(set, index)
+      == (index < keywords.size and has_token(graph.records(), record, keywords[index]))
+  }
+}
+
+pub spec fn has_any(graph: Graph, keywords: [Text], record: RecordId) -> Bool {
+  any keyword in keywords { has_token(graph.records(), record, keyword) }
+}
+
+pub spec fn has_all(graph: Graph, keywords: [Text], record: RecordId) -> Bool {
+  every keyword in keywords { has_token(graph.records(), record, keyword) }
+}
+
+// Each keyword is somewhere on the record's island.
+pub spec fn reaches_all(graph: Graph, keywords: [Text], record: RecordId) -> Bool {
+  every keyword in keywords { is_on(graph, graph.island(record), keyword) }
+}
+
+spec fn is_on(graph: Graph, island: Size, keyword: Text) -> Bool {
+  any record: RecordId {
+    has_token(graph.records(), record, keyword) and graph.island(record) == island
+  }
+}
+
+proof fn same_keywords(first: KeywordSet, second: KeywordSet) {
+  claim (first == second)
+    == every index in 0..64 { includes(first, index) == includes(second, index) } by bits
+}
