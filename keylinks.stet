@@ -39,6 +39,16 @@ pub type Search {
   rounds: Rounds,
   is_finished: Bool = false,
 }
+  claim identical(@query.graph, @results.graph)
+  claim @query.keywords == @results.keywords and @query.hubs == @results.hubs
+  claim every record: RecordId {
+    if queries.has_all(@query.graph, @query.keywords, record) {
+      @lone_records.has(record) or results.includes_tree(@results.given, [record], [])
+    }
+  }
+  claim if @is_finished {
+    @lone_records.is_empty() and (@query.matches.is_empty() or @rounds.is_exhausted())
+  }
 
 // A keyword matches a whole token, whatever its case and accents. This takes time in proportion to
 // the number of matches, and leaves the rest of the work to `next`.
@@ -83,11 +93,28 @@ pub fn Search.next(edit self, budget: Size) -> Outcome {
   claim (result is :no_more_answers) == @is_finished
   claim if old @is_finished { @is_finished }
 
+  // It doesn't give up. That the rounds find every answer of two or more records is only tested.
+  claim if result is :no_more_answers {
+    (@rounds.is_exhausted() or @has_no_answer()) and every record: RecordId {
+      if queries.has_all(@results.graph, @results.keywords, record) {
+        results.includes_tree(@answers(), [record], [])
+      }
+    }
+  }
+
   for _ in 0..budget {
     if @is_finished { break }
     @steps += 1
     if @meter.pay_step() { continue }
     if @step() is some(answer) { return :answer(answer) }
+  }
+
+  prove every tree: Tree {
+    if trees.answers(@query.graph, @query.keywords, tree.records, tree.links) {
+      not @query.matches.is_empty()
+    }
+  } by {
+    trees.no_answer_loses_a_match(@query, tree.records, tree.links)
   }
 
   if @is_finished { :no_more_answers } else { :out_of_budget }
@@ -107,9 +134,25 @@ pub fn Search.groups(self) -> List<Group> {
 }
 
 // The keywords that no record has, without their case and accents. Even one rules out all answers.
-pub fn Search.unmatched_keywords(self) -> List<Text> { @query.unmatched_keywords() }
+pub fn Search.unmatched_keywords(self) -> List<Text> {
+  claim every keyword: Text {
+    result.has(keyword)
+      == (@results.keywords.has(keyword)
+        and not any record in @results.graph.records() { record.tokens.has(keyword) })
+  }
+
+  @query.unmatched_keywords()
+}
+
+spec fn Search.has_no_answer(self) -> Bool {
+  every tree: Tree {
+    not trees.answers(@results.graph, @results.keywords, tree.records, tree.links)
+  }
+}
 
 fn Search.step(edit self) -> Answer? {
+  proved require not @is_finished
+
   if @lone_records.pop() is some(record) {
     return @results.add(Tree { records: [record], links: [] }, 0, edit @meter)
   }

@@ -83,6 +83,8 @@ pub fn Expansion.new() -> Expansion { Expansion {} }
 
 // Tries one start, one task, one join or one link. The first meeting is that of a cheapest tree.
 pub fn Expansion.step(edit self, terrain: any Terrain, edit meter: Meter) -> Progress {
+  claim if result is :exhausted { @is_idle() and @next_start >= terrain.start_count() }
+
   if @settling is some(settling) {
     @settling = @settle_further(terrain, settling, edit meter)
   } else if @next_start < terrain.start_count() {
@@ -99,6 +101,9 @@ pub fn Expansion.step(edit self, terrain: any Terrain, edit meter: Meter) -> Pro
 
   :searching
 }
+
+// Nothing that it has begun is left to do.
+pub spec fn Expansion.is_idle(self) -> Bool { @settling is none and @tasks.is_empty() }
 
 // The links that a meeting's branches followed.
 pub fn Expansion.links_to(self, meeting: Meeting) -> List<LinkId> {

@@ -159,6 +159,11 @@ internal spec fn Graph.island(self, record: RecordId) -> Size {
   @contents.islands.leaders.get(record) else record
 }
 
+internal proof fn a_link_stays_on_its_island(graph: Graph, id: LinkId) {
+  require id < graph.links().size
+  claim graph.island(graph.links()[id].source) == graph.island(graph.links()[id].target)
+}
+
 internal fn Link.other_end(self, record: RecordId) -> RecordId {
   if record == @source { @target } else { @source }
 }

@@ -40,6 +40,9 @@ pub fn Ranking.step(
   terrain: any Terrain,
   edit meter: Meter,
 ) -> RankingProgress {
+  claim (result is :exhausted) == ((old self).floor() is none)
+  claim if result is :exhausted { @floor() is none }
+
   if @active is not none {
     @advance(terrain, edit meter)
     return :searching

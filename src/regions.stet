@@ -42,6 +42,8 @@ pub fn Region.horizon(self) -> Int { @expansion.horizon }
 
 // Does one step of widening.
 pub fn Region.step(edit self, query: Query, edit meter: Meter) {
+  claim if @is_complete and not old @is_complete { @expansion.is_idle() and @linking is none }
+
   if @linking is some(linking) {
     @linking = @link_further(query, linking)
     return

@@ -40,6 +40,9 @@ pub type Results {
   }
   claim every i in 1..@given.size { @given[i - 1].cost <= @given[i].cost }
   claim every answer in @given { @seen.has(members(answer.records, answer.links)) }
+  claim every key in @seen {
+    any answer in @given { members(answer.records, answer.links) == key }
+  }
   claim every i, answer in @given {
     every j in 0..i { not is_same_tree(@given[j], answer) }
   }
@@ -65,9 +68,13 @@ pub fn Results.new(graph: Graph, keywords: [Text], hubs: HubCharge) -> Results {
 pub fn Results.add(edit self, found: Tree, cost: Int, edit meter: Meter) -> Answer? {
   claim @given == if result is some(added) { old @given + [added] } else { old @given }
 
-  tree = found.in_standard_order(@graph)
-  key = members(tree.records, tree.links)
+  // Only a repeat is dropped.
+  claim includes_tree(@given, found.records, found.links)
+
+  key = members(found.records, found.links)
   if @seen.has(key) { return none }
+  tree = found.in_standard_order(@graph)
+  if members(tree.records, tree.links) != key { panic("the search found links that aren't a tree") }
 
   // The check looks through each record's tokens for each keyword, and the pattern spells its type.
   for id in tree.records {
@@ -87,9 +94,12 @@ pub fn Results.add(edit self, found: Tree, cost: Int, edit meter: Meter) -> Answ
     sorting_forgets_order(earlier.links, answer.links)
   }
 
+  proof sorting_forgets_order(answer.records, found.records)
+  proof sorting_forgets_order(answer.links, found.links)
   @by_pattern.value_at(group).push(@given.size)
   @seen.add(key)
   @given.push(answer)
+  prove @given[@given.size - 1] == answer
   answer
 }
 
@@ -126,17 +136,26 @@ fn members(records: [RecordId], links: [LinkId]) -> Members {
   Members { records: records.sorted(), links: links.sorted() }
 }
 
+// One of the answers has these records and links, in any order.
+pub spec fn includes_tree(given: [Answer], records: [RecordId], links: [LinkId]) -> Bool {
+  any answer in given {
+    is_permutation(answer.records, records) and is_permutation(answer.links, links)
+  }
+}
+
 // The same records and links, in any order.
 spec fn is_same_tree(a: Answer, b: Answer) -> Bool {
   is_permutation(a.records, b.records) and is_permutation(a.links, b.links)
 }
 
 proof fn sorting_forgets_order(a: [Size], b: [Size]) {
-  claim if is_permutation(a, b) { a.sorted() == b.sorted() }
+  claim is_permutation(a, b) == (a.sorted() == b.sorted())
 
   if is_permutation(a, b) {
     permutation_transitive(a.sorted(), a, b)
     permutation_transitive(a.sorted(), b, b.sorted())
     permutation_sorted(a.sorted(), b.sorted(), (x, y) => x < y)
+  } else if a.sorted() == b.sorted() {
+    permutation_transitive(a, a.sorted(), b)
   }
 }

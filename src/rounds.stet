@@ -27,6 +27,8 @@ pub fn Rounds.new(query: Query) -> Rounds {
 }
 
 pub fn Rounds.step(edit self, query: Query, edit meter: Meter) -> RankingProgress {
+  claim if result is :exhausted { @is_exhausted() }
+
   if @widening_steps < @widen_until and not @region.is_complete {
     @widening_steps += 1
     @region.step(query, edit meter)
@@ -44,4 +46,9 @@ pub fn Rounds.step(edit self, query: Query, edit meter: Meter) -> RankingProgres
   }
 
   :searching
+}
+
+// The region can't grow, the ranking began after it last did, and every family has been tried.
+pub spec fn Rounds.is_exhausted(self) -> Bool {
+  @region.is_complete and @ranked_size == @region.size and @ranking.floor() is none
 }

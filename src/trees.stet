@@ -2,8 +2,8 @@
 //
 // The check is proved against the records and links as they were added, and not against any index.
 
-import ./graphs { Graph, LinkId, RecordId }
-import ./queries { HubCharge, doublings }
+import ./graphs { Graph, LinkId, RecordId, a_link_stays_on_its_island }
+import ./queries { HubCharge, Query, doublings, has_any, reaches_all }
 
 // `links[i]` joins `records[i + 1]` to an earlier record.
 pub data Tree { records: List<RecordId>, links: List<LinkId> }
@@ -190,4 +190,29 @@ spec fn is_needed(graph: Graph, keywords: [Text], records: [RecordId], record: R
 
 spec fn holds(graph: Graph, record: RecordId, keyword: Text) -> Bool {
   record < graph.records().size and graph.records()[record].tokens.has(keyword)
+}
+
+// The matches that a query leaves out are in no answer. So if it has none, there's no answer.
+pub proof fn no_answer_loses_a_match(query: Query, records: [RecordId], links: [LinkId]) {
+  require answers(query.graph, query.keywords, records, links)
+  claim every record in records {
+    query.matches.has(record) == has_any(query.graph, query.keywords, record)
+  }
+
+  claim not query.matches.is_empty()
+
+  a_tree_is_on_one_island(query.graph, records, links, records.size)
+  prove every record in records { reaches_all(query.graph, query.keywords, record) }
+  prove any record in records { holds(query.graph, record, query.keywords[0]) }
+}
+
+proof fn a_tree_is_on_one_island(graph: Graph, records: [RecordId], links: [LinkId], count: Int) {
+  require is_real_tree(graph, records, links) and 1 <= count <= records.size
+  claim every i in 0..count { graph.island(records[i]) == graph.island(records[0]) }
+
+  if count > 1 {
+    a_tree_is_on_one_island(graph, records, links, count - 1)
+    a_link_stays_on_its_island(graph, links[count - 2])
+    prove hangs_from(graph, records[..count - 1], links[count - 2], records[count - 1])
+  }
 }
