@@ -1,10 +1,12 @@
 // The answers that a search has given. Each passes through here, to be checked and to lose repeats.
 
+must only panic explicitly
+
 import ./graphs { Graph, LinkId, RecordId }
 import ./meters { Meter }
 import ./patterns { pattern_of }
 import ./queries { HubCharge }
-import ./trees { Tree, answers, cost_of }
+import ./trees { Tree, answers, cost_of, is_real_tree }
 
 // A tree of records that has every keyword, and in which each leaf is the only holder of one.
 pub data Answer {
@@ -75,6 +77,7 @@ pub fn Results.add(edit self, found: Tree, cost: Int, edit meter: Meter) -> Answ
   if @seen.has(key) { return none }
   tree = found.in_standard_order(@graph)
   if members(tree.records, tree.links) != key { panic("the search found links that aren't a tree") }
+  if not tree.is_answer(@graph, @keywords) { panic("the search found a tree that isn't an answer") }
 
   // The check looks through each record's tokens for each keyword, and the pattern spells its type.
   for id in tree.records {
@@ -83,7 +86,6 @@ pub fn Results.add(edit self, found: Tree, cost: Int, edit meter: Meter) -> Answ
     meter.add_reads(record.kind.size)
   }
 
-  if not tree.is_answer(@graph, @keywords) { panic("the search found a tree that isn't an answer") }
   if cost != tree.cost(@graph, @hubs) { panic("the search got an answer's cost wrong") }
   if @given.last() is some(last) and cost < last.cost { panic("the search found an answer late") }
 
@@ -111,6 +113,8 @@ pub fn Results.groups(self) -> List<Group> {
 }
 
 pub fn pattern_for(graph: Graph, answer: Answer) -> Text {
+  proved require is_real_tree(graph, answer.records, answer.links)
+
   pattern_of(graph, Tree { records: answer.records, links: answer.links })
 }
 

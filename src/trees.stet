@@ -2,7 +2,9 @@
 //
 // The check is proved against the records and links as they were added, and not against any index.
 
-import ./graphs { Graph, LinkId, RecordId, a_link_stays_on_its_island }
+must only panic explicitly
+
+import ./graphs { Graph, Link, LinkId, RecordId, a_link_stays_on_its_island }
 import ./queries { HubCharge, Query, doublings, has_any, reaches_all }
 
 // `links[i]` joins `records[i + 1]` to an earlier record.
@@ -10,18 +12,20 @@ pub data Tree { records: List<RecordId>, links: List<LinkId> }
 
 // Arranges the links of a tree, given in any order, breadth first from one of its records.
 pub fn Tree.from_links(graph: Graph, root: RecordId, links: [LinkId]) -> Tree {
+  claim result.records.size == result.links.size + 1
+
   var links_at = Map<RecordId, List<LinkId>>()
   for id in links {
-    link = graph.links()[id]
+    link = link_in(graph, id)
     links_at.get_or_insert(link.source, []).push(id)
     links_at.get_or_insert(link.target, []).push(id)
   }
 
   var tree = Tree { records: [root], links: [] }
   for position in 0..links.size {
-    record = tree.records[position]
+    record = tree.records.get(position) else panic("the links form a tree around the root")
     for id in links_at.swap_remove(record) else panic("the links form a tree around the root") {
-      neighbor = graph.links()[id].other_end(record)
+      neighbor = link_in(graph, id).other_end(record)
       if links_at.has(neighbor) {
         tree.records.push(neighbor)
         tree.links.push(id)
@@ -32,6 +36,11 @@ pub fn Tree.from_links(graph: Graph, root: RecordId, links: [LinkId]) -> Tree {
   tree
 }
 
+// Looks up a link that a search has followed.
+pub fn link_in(graph: Graph, id: LinkId) -> Link {
+  graph.links().get(id) else panic("a search follows only its graph's links")
+}
+
 // The same tree, arranged in a way that doesn't depend on how it was found.
 pub fn Tree.in_standard_order(self, graph: Graph) -> Tree {
   Tree.from_links(graph, @records.min() else panic("a tree has a record"), @links.sorted())
@@ -40,12 +49,15 @@ pub fn Tree.in_standard_order(self, graph: Graph) -> Tree {
 // Whether this is a tree of real links that covers the keywords, and has no leaf to spare.
 pub fn Tree.is_answer(self, graph: Graph, keywords: [Text]) -> Bool {
   claim result == answers(graph, keywords, @records, @links)
+  claim never panics
 
   @is_in(graph) and @covers(graph, keywords) and @needs_every_leaf(graph, keywords)
 }
 
 // Works out the cost from the finished tree, with none of the search's running totals.
 pub fn Tree.cost(self, graph: Graph, hubs: HubCharge) -> i128 {
+  proved require is_real_tree(graph, @records, @links)
+  claim never panics
   claim result == cost_of(graph, hubs, @records, @links)
 
   inner = @inner_records(graph)
@@ -85,10 +97,13 @@ fn Tree.is_in(self, graph: Graph) -> Bool {
 }
 
 fn Tree.covers(self, graph: Graph, keywords: [Text]) -> Bool {
+  proved require is_real_tree(graph, @records, @links)
+
   keywords.all(keyword => @records.any(record => graph.records()[record].tokens.has(keyword)))
 }
 
 fn Tree.needs_every_leaf(self, graph: Graph, keywords: [Text]) -> Bool {
+  proved require is_real_tree(graph, @records, @links)
   claim result == every record in @records {
     degree(graph, @links, record) >= 2 or is_needed(graph, keywords, @records, record)
   }
@@ -99,6 +114,7 @@ fn Tree.needs_every_leaf(self, graph: Graph, keywords: [Text]) -> Bool {
 
 // The records that aren't leaves.
 fn Tree.inner_records(self, graph: Graph) -> Set<RecordId> {
+  proved require is_real_tree(graph, @records, @links)
   claim every record: RecordId { result.has(record) == (degree(graph, @links, record) >= 2) }
 
   var linked = Set<RecordId>(), inner = Set<RecordId>()
@@ -117,6 +133,8 @@ fn Tree.inner_records(self, graph: Graph) -> Set<RecordId> {
 }
 
 fn Tree.needs(self, graph: Graph, keywords: [Text], record: RecordId) -> Bool {
+  proved require is_real_tree(graph, @records, @links) and @records.has(record)
+
   keywords.any(keyword => {
     graph.records()[record].tokens.has(keyword)
       and @records.all(other => other == record or not graph.records()[other].tokens.has(keyword))
@@ -162,7 +180,7 @@ pub proof fn a_hub_costs_extra(graph: Graph, hubs: HubCharge, tree: Tree, hub: R
 }
 
 // Each record after the first is new, and hangs from an earlier one by one of the graph's links.
-spec fn is_real_tree(graph: Graph, records: [RecordId], links: [LinkId]) -> Bool {
+pub spec fn is_real_tree(graph: Graph, records: [RecordId], links: [LinkId]) -> Bool {
   records.size == links.size + 1
     and (every record in records { record < graph.records().size })
     and (every id in links { id < graph.links().size })
