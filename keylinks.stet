@@ -4,6 +4,9 @@
 
 pub module
 
+// A panic stops the caller, so every index and sum in the package has to be proved.
+must only panic explicitly
+
 import ./src/graphs
 import ./src/meters { Meter }
 import ./src/queries { Query }

@@ -15,10 +15,14 @@ import ./queries { KeywordSet, Query }
 pub trait Terrain {
   // The keywords that a tree has to gather.
   goal(self) -> KeywordSet
-  start_count(self) -> Size
+
+  // The starts are numbered from 0, with no gaps.
+  has_start(self, index: Size) -> Bool
 
   // A record to expand from, or none to skip this index.
   start(self, index: Size) -> RecordId?
+    proved require @has_start(index)
+
   keywords_at(self, record: RecordId) -> KeywordSet
   toll(self, record: RecordId) -> Int
   arcs_from(self, record: RecordId) -> [Arc]
@@ -28,14 +32,29 @@ pub trait Terrain {
   may_join(self, record: RecordId, first: KeywordSet, second: KeywordSet) -> Bool { true }
 }
 
+// Looks up a record that a search has reached.
+pub fn arcs_at(query: Query, record: RecordId) -> [Arc] {
+  if record >= query.graph.records().size { panic("a search reaches only its graph's records") }
+  query.graph.arcs(record)
+}
+
+pub fn toll_at(query: Query, record: RecordId) -> Int {
+  query.hubs.toll_for(arcs_at(query, record).size)
+}
+
+// Only a tree of more than a billion links could cost enough to overflow.
+pub fn add_costs(first: Int, second: Int) -> Int {
+  first.checked_add(second) else panic("a tree's cost fits in an Int")
+}
+
 // The whole graph, with nothing ruled out.
 pub Query is Terrain {
   fn goal(self) -> KeywordSet { @all }
-  fn start_count(self) -> Size { @matches.size }
+  fn has_start(self, index: Size) -> Bool { index < @matches.size }
   fn start(self, index: Size) -> RecordId? { @matches.key_at(index) }
   fn keywords_at(self, record: RecordId) -> KeywordSet { @held_by(record) }
-  fn toll(self, record: RecordId) -> Int { @toll_at(record) }
-  fn arcs_from(self, record: RecordId) -> [Arc] { @graph.arcs(record) }
+  fn toll(self, record: RecordId) -> Int { toll_at(self, record) }
+  fn arcs_from(self, record: RecordId) -> [Arc] { arcs_at(self, record) }
 }
 
 // Two branches that have every keyword between them, or one that gains the last at a leaf.
@@ -78,16 +97,25 @@ pub type Expansion {
   next_start: Size = 0,
   settling: Settling? = none,
 }
+  // Every id is that of a label. A record's labels get older along their list, so it ends.
+  claim every id, label in @labels {
+    label.refers_within(@labels.size) and is_below(label.older, id)
+  }
+  claim every _, id in @newest_at { id < @labels.size }
+  claim every label in @labels { label.is_settled or @newest_at.has(label.record) }
+  claim every task in @tasks.items() { task.action.refers_within(@labels.size) }
+  claim if @settling is some(settling) { settling.refers_within(@labels.size) }
 
 pub fn Expansion.new() -> Expansion { Expansion {} }
 
 // Tries one start, one task, one join or one link. The first meeting is that of a cheapest tree.
-pub fn Expansion.step(edit self, terrain: any Terrain, edit meter: Meter) -> Progress {
-  claim if result is :exhausted { @is_idle() and @next_start >= terrain.start_count() }
+internal fn Expansion.step(edit self, terrain: any Terrain, edit meter: Meter) -> Progress {
+  claim if result is :met(meeting) { @had(meeting) }
+  claim if result is :exhausted { @is_idle() and not terrain.has_start(@next_start) }
 
   if @settling is some(settling) {
     @settling = @settle_further(terrain, settling, edit meter)
-  } else if @next_start < terrain.start_count() {
+  } else if terrain.has_start(@next_start) {
     if terrain.start(@next_start) is some(record) { @start_at(terrain, record) }
     @next_start += 1
   } else {
@@ -107,9 +135,13 @@ pub spec fn Expansion.is_idle(self) -> Bool { @settling is none and @tasks.is_em
 
 // The links that a meeting's branches followed.
 pub fn Expansion.links_to(self, meeting: Meeting) -> List<LinkId> {
+  proved require @had(meeting)
+
   var links = List<LinkId>(), unvisited: List<LabelId> = [meeting.first]
   if meeting.second is some(second) { unvisited.push(second) }
   while unvisited.pop() is some(id) {
+    invariant every each in unvisited { each < @labels.size }
+
     match @labels[id].origin {
       :start => {}
       :followed(earlier, link) => {
@@ -137,6 +169,8 @@ fn Expansion.start_at(edit self, terrain: any Terrain, record: RecordId) {
 }
 
 fn Expansion.meet(edit self, first: LabelId, second: LabelId?, cost: Int) -> Meeting {
+  proved require first < @labels.size and is_below(second, @labels.size)
+
   // Each branch now runs on past halfway, back along the other, to meet it at each of its records.
   if second is some(other) {
     for id in [first, other] {
@@ -148,6 +182,8 @@ fn Expansion.meet(edit self, first: LabelId, second: LabelId?, cost: Int) -> Mee
 }
 
 fn Expansion.begin_settling(edit self, id: LabelId) {
+  proved require id < @labels.size
+
   edit label = @labels[id]
   if label.is_settled { return }
   label.is_settled = true
@@ -160,6 +196,9 @@ fn Expansion.settle_further(
   settling: Settling,
   edit meter: Meter,
 ) -> Settling? {
+  proved require settling.refers_within(@labels.size)
+  claim if result is some(next) { next.refers_within(@labels.size) }
+
   if settling.partner is some(partner) {
     @join(terrain, settling.label, partner, edit meter)
     return Settling { ..settling, partner: @labels[partner].older }
@@ -177,6 +216,9 @@ fn Expansion.join(
   partner_id: LabelId,
   edit meter: Meter,
 ) {
+  proved require id < @labels.size and partner_id < @labels.size
+  claim @labels.size >= old @labels.size
+
   label = @labels[id]
   partner = @labels[partner_id]
   keywords = label.keywords | partner.keywords
@@ -184,13 +226,16 @@ fn Expansion.join(
   // Each has to add something. If they make up the goal, their meeting is already scheduled.
   if [label.keywords, partner.keywords, terrain.goal()].has(keywords) { return }
   if partner.is_settled and terrain.may_join(label.record, label.keywords, partner.keywords) {
-    cost = label.cost + partner.cost
+    cost = add_costs(label.cost, partner.cost)
     joined = Label { record: label.record, keywords, cost, origin: :joined(id, partner_id) }
     @offer(terrain, joined, edit meter)
   }
 }
 
 fn Expansion.follow(edit self, terrain: any Terrain, id: LabelId, arc: Arc, edit meter: Meter) {
+  proved require id < @labels.size
+  claim @labels.size >= old @labels.size
+
   label = @labels[id]
   fare = terrain.fare(label.record, arc, label.keywords) else return
   found = terrain.keywords_at(arc.to)
@@ -198,7 +243,7 @@ fn Expansion.follow(edit self, terrain: any Terrain, id: LabelId, arc: Arc, edit
   if keywords == found { return }
 
   toll = if label.origin is :start { 0 } else { terrain.toll(label.record) }
-  cost = label.cost + toll + fare
+  cost = add_costs(label.cost, add_costs(toll, fare))
   followed = Label { record: arc.to, keywords, cost, origin: :followed(id, arc.link) }
   @offer(terrain, followed, edit meter)
 }
@@ -206,22 +251,27 @@ fn Expansion.follow(edit self, terrain: any Terrain, id: LabelId, arc: Arc, edit
 // Keeps a label if it's the cheapest of its kind, and schedules what follows from it. That reads
 // the record's labels, of which there can be one for each set of keywords.
 fn Expansion.offer(edit self, terrain: any Terrain, label: Label, edit meter: Meter) {
+  proved require label.refers_within(@labels.size)
+  claim @labels.size >= old @labels.size
+
   id = @keep_if_cheapest(label, edit meter) else return
   if label.keywords == terrain.goal() {
     @schedule(label.cost, :meet(id, none))
     return
   }
 
-  with_toll = label.cost + terrain.toll(label.record)
-  @schedule(with_toll + label.cost, :settle(id))
+  with_toll = add_costs(label.cost, terrain.toll(label.record))
+  @schedule(add_costs(with_toll, label.cost), :settle(id))
 
   var next: LabelId? = @newest_at[label.record]
   while next is some(other_id) {
+    invariant is_below(next, @labels.size)
+
     meter.add_reads(1)
     other = @labels[other_id]
     if (label.keywords | other.keywords) == terrain.goal()
         and terrain.may_join(label.record, label.keywords, other.keywords) {
-      @schedule(with_toll + other.cost, :meet(id, other_id))
+      @schedule(add_costs(with_toll, other.cost), :meet(id, other_id))
     }
 
     next = other.older
@@ -229,8 +279,14 @@ fn Expansion.offer(edit self, terrain: any Terrain, label: Label, edit meter: Me
 }
 
 fn Expansion.keep_if_cheapest(edit self, label: Label, edit meter: Meter) -> LabelId? {
+  proved require label.refers_within(@labels.size)
+  claim @labels.size >= old @labels.size
+  claim if result is some(id) { id < @labels.size and @newest_at.has(label.record) }
+
   var next: LabelId? = @newest_at.get(label.record)
   while next is some(id) {
+    invariant is_below(next, @labels.size)
+
     meter.add_reads(1)
     known = @labels[id]
     if known.keywords == label.keywords {
@@ -248,5 +304,32 @@ fn Expansion.keep_if_cheapest(edit self, label: Label, edit meter: Meter) -> Lab
 }
 
 fn Expansion.schedule(edit self, due: Int, action: Action) {
+  proved require action.refers_within(@labels.size)
+
   @tasks.push(Task { due, action }, is_sooner)
 }
+
+pub spec fn Expansion.had(self, meeting: Meeting) -> Bool {
+  meeting.first < @labels.size and is_below(meeting.second, @labels.size)
+}
+
+spec fn Label.refers_within(self, count: Int) -> Bool {
+  match @origin {
+    :start => true
+    :followed(earlier, _) => earlier < count
+    :joined(first, second) => first < count and second < count
+  }
+}
+
+spec fn Action.refers_within(self, count: Int) -> Bool {
+  match self {
+    :settle(id) => id < count
+    :meet(first, second) => first < count and is_below(second, count)
+  }
+}
+
+spec fn Settling.refers_within(self, count: Int) -> Bool {
+  @label < count and is_below(@partner, count)
+}
+
+spec fn is_below(id: LabelId?, limit: Int) -> Bool { id is none or (id is some(n) and n < limit) }

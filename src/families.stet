@@ -8,11 +8,11 @@
 // answer. Families can overlap, since an answer can be built toward its keywords in more than one
 // way.
 
-import ./expansions { Terrain }
+import ./expansions { Terrain, add_costs, toll_at }
 import ./graphs { Arc, Graph, LinkId, RecordId }
 import ./meters { Meter }
 import ./queries { KeywordSet, Query }
-import ./trees { Tree }
+import ./trees { Tree, link_in }
 
 pub type Family {
   trunk: Trunk = Trunk {},
@@ -35,7 +35,7 @@ type Trunk {
   size: Size = 0,
   keywords: KeywordSet = 0,
   cost: Int = 0,
-}
+} where size <= records.value.size and cost >= 0
 
 // Families that between them have every answer of two or more records.
 pub fn first_families(query: Query) -> List<Family> {
@@ -49,9 +49,11 @@ pub fn Family.trunk_cost(self) -> Int { @trunk.cost }
 
 // The answer that an expansion's links make with the trunk, arranged from its first leaf.
 pub fn Family.complete(self, query: Query, branches: [LinkId]) -> Tree {
+  claim result.records.size == result.links.size + 1
+
   var links = @trunk.links(), root = @trunk.root()
   for id in branches {
-    link = query.graph.links()[id]
+    link = link_in(query.graph, id)
     if @trunk.has(link.source) and @trunk.has(link.target) { continue }
     links.push(id)
     for end in [link.source, link.target] {
@@ -65,6 +67,8 @@ pub fn Family.complete(self, query: Query, branches: [LinkId]) -> Tree {
 // Divides a family by where each answer's path to the aim turns off from that of `best`, which
 // came from `complete`. Those that follow it to the end are divided by their next leaf's keyword.
 pub fn Family.split(take self, query: Query, best: Tree) -> List<Family> {
+  proved require best.records.size == best.links.size + 1
+
   path = @path_to_aim(query, best)
   root = best.records[0]
   var trunk = Trunk {
@@ -77,10 +81,13 @@ pub fn Family.split(take self, query: Query, best: Tree) -> List<Family> {
   (reserved, aim) = (@reserved, @aim)
   var families = List<Family>(), following = take self
   for position, arc in path {
+    invariant trunk.size + path.size - position == trunk.records.value.size
+
     is_leaf = position == path.size - 1
     trunk.size += 1
     trunk.keywords |= query.held_by(arc.to)
-    trunk.cost += arc.weight + if is_leaf { 0 } else { query.toll_at(arc.to) }
+    trunk.cost = add_costs(trunk.cost, arc.weight)
+    if not is_leaf { trunk.cost = add_costs(trunk.cost, toll_at(query, arc.to)) }
 
     following.barred.add(arc.link)
     families.push(replace(edit following, Family { trunk, reserved, aim, tip: arc.to }))
@@ -96,13 +103,15 @@ pub fn Family.split(take self, query: Query, best: Tree) -> List<Family> {
 }
 
 fn Family.path_to_aim(self, query: Query, tree: Tree) -> List<Arc> {
+  proved require tree.records.size == tree.links.size + 1
+
   var record = tree.records.first_where(each => overlap(query.held_by(each), @aim))
     else panic("an answer has every keyword")
 
   var path = List<Arc>()
   for i, id in reverse tree.links {
     if tree.records[i + 1] == record and not @trunk.has(record) {
-      link = query.graph.links()[id]
+      link = link_in(query.graph, id)
       path.push(Arc { link: id, to: record, weight: link.weight })
       record = link.other_end(record)
     }
@@ -134,7 +143,10 @@ pub data Confined<Base: Terrain> { base: read Base, family: read Family }
 pub Confined<Base: Terrain> is Terrain {
   fn goal(self) -> KeywordSet { @base.goal() }
   fn arcs_from(self, record: RecordId) -> [Arc] { @base.arcs_from(record) }
-  fn start_count(self) -> Size { @trunk_start_count() + @base.start_count() }
+
+  fn has_start(self, index: Size) -> Bool {
+    index < @trunk_start_count() or @base.has_start(index - @trunk_start_count())
+  }
 
   fn start(self, index: Size) -> RecordId? {
     trunk = @family.trunk
@@ -221,6 +233,8 @@ fn Trunk.links(self) -> List<LinkId> {
 }
 
 fn Trunk.records_then(self, root: RecordId, path: [Arc]) -> Map<RecordId, LinkId?> {
+  claim result.size == max(@size, 1) + path.size
+
   var records = Map<RecordId, LinkId?>()
   for position in 0..@size {
     records[@records.value.key_at(position)] = @records.value.value_at(position)
@@ -228,6 +242,7 @@ fn Trunk.records_then(self, root: RecordId, path: [Arc]) -> Map<RecordId, LinkId
 
   records[root] = none
   for arc in path { records[arc.to] = arc.link }
+  if records.size != max(@size, 1) + path.size { panic("a path leads only to new records") }
   records
 }
 

@@ -101,12 +101,6 @@ pub fn Query.new(graph: Graph, words: [Str], hubs: HubCharge = HubCharge {}) -> 
 
 pub fn Query.held_by(self, record: RecordId) -> KeywordSet { @matches.get(record) else 0 }
 
-pub fn Query.toll_at(self, record: RecordId) -> Int {
-  require record < @graph.records().size
-
-  @hubs.toll_for(@graph.arcs(record).size)
-}
-
 // The records that have every keyword.
 pub fn Query.full_matches(self) -> List<RecordId> {
   claim every record: RecordId { result.has(record) == has_all(@graph, @keywords, record) }

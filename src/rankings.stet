@@ -3,7 +3,7 @@
 //
 // Each family has an expansion of its own, and only the one that could be cheapest is advanced.
 
-import ./expansions { Expansion, Meeting, Terrain }
+import ./expansions { Expansion, Meeting, Terrain, add_costs }
 import ./families { Confined, Family, first_families }
 import ./meters { Meter }
 import ./queries { Query }
@@ -22,6 +22,7 @@ type Candidate {
   expansion: Expansion = Expansion(),
   meeting: Meeting? = none,
 }
+  claim if @meeting is some(meeting) { @expansion.had(meeting) }
 
 pub fn Ranking.new(query: Query) -> Ranking {
   candidates = first_families(query).map(family => Candidate { family, floor: 0 })
@@ -34,7 +35,7 @@ pub fn Ranking.family_count(self) -> Size { @waiting.unordered().size }
 pub fn Ranking.floor(self) -> Int? { @active?.floor else @waiting.peek()?.floor }
 
 // The terrain is the query's graph or a piece of it, and must be the same at every step.
-pub fn Ranking.step(
+internal fn Ranking.step(
   edit self,
   query: Query,
   terrain: any Terrain,
@@ -78,7 +79,7 @@ fn Ranking.advance(edit self, terrain: any Terrain, edit meter: Meter) {
     }
   }
 
-  floor = candidate.family.trunk_cost() + candidate.expansion.horizon
+  floor = add_costs(candidate.family.trunk_cost(), candidate.expansion.horizon)
   if candidate.meeting is none and floor <= candidate.floor { return }
   candidate.floor = floor
   if @active.take() is some(paused) { @waiting.push(paused, is_ahead) }

@@ -3,7 +3,7 @@
 // Ranking takes many expansions. One expansion of the whole graph finds the few records that can be
 // in a cheap answer, so that the others need cover only those.
 
-import ./expansions { Expansion, Terrain }
+import ./expansions { Expansion, Terrain, arcs_at, toll_at }
 import ./graphs { Arc, RecordId }
 import ./meters { Meter }
 import ./queries { KeywordSet, Query }
@@ -19,6 +19,7 @@ pub type Region {
   matches: List<RecordId> = [],
   linking: Linking? = none,
 }
+  claim if @linking is some(linking) { @sites.has(linking.record) }
 
 // The arcs are just those to other records of the region.
 type Site { keywords: KeywordSet, toll: Int, arcs: List<Arc> = [] }
@@ -28,11 +29,11 @@ type Linking { record: RecordId, next_arc: Size = 0 }
 
 pub Region is Terrain {
   fn goal(self) -> KeywordSet { @all }
-  fn start_count(self) -> Size { @matches.size }
+  fn has_start(self, index: Size) -> Bool { index < @matches.size }
   fn start(self, index: Size) -> RecordId? { @matches[index] }
-  fn keywords_at(self, record: RecordId) -> KeywordSet { @sites[record].keywords }
-  fn toll(self, record: RecordId) -> Int { @sites[record].toll }
-  fn arcs_from(self, record: RecordId) -> [Arc] { @sites[record].arcs }
+  fn keywords_at(self, record: RecordId) -> KeywordSet { @site(record).keywords }
+  fn toll(self, record: RecordId) -> Int { @site(record).toll }
+  fn arcs_from(self, record: RecordId) -> [Arc] { @site(record).arcs }
 }
 
 pub fn Region.new(query: Query) -> Region { Region { all: query.all } }
@@ -56,17 +57,23 @@ pub fn Region.step(edit self, query: Query, edit meter: Meter) {
   }
 }
 
+fn Region.site(self, record: RecordId) -> read Site {
+  @sites.get(record) else panic("a ranking stays within its region")
+}
+
 fn Region.admit(edit self, query: Query, record: RecordId) {
   if @sites.has(record) { return }
   keywords = query.held_by(record)
-  @sites[record] = Site { keywords, toll: query.toll_at(record) }
+  @sites[record] = Site { keywords, toll: toll_at(query, record) }
   if keywords != 0 { @matches.push(record) }
   @size += 1
   @linking = Linking { record }
 }
 
 fn Region.link_further(edit self, query: Query, linking: Linking) -> Linking? {
-  arc = try query.graph.arcs(linking.record).get(linking.next_arc)
+  proved require @sites.has(linking.record)
+
+  arc = try arcs_at(query, linking.record).get(linking.next_arc)
   if @sites.has(arc.to) {
     @sites[linking.record].arcs.push(arc)
     @sites[arc.to].arcs.push(Arc { ..arc, to: linking.record })

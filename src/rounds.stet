@@ -16,8 +16,8 @@ pub type Rounds {
   ranking: Ranking,
   // The region's size when this ranking began.
   ranked_size: Int = 0,
-  ranking_steps: Int = 0,
-  widening_steps: Int = 0,
+  ranking_steps: Size = 0,
+  widening_steps: Size = 0,
   // It's the region's turn until `widening_steps` gets to this.
   widen_until: Int = 0,
 }
@@ -42,7 +42,7 @@ pub fn Rounds.step(edit self, query: Query, edit meter: Meter) -> RankingProgres
     return @ranking.step(query, @region, edit meter)
   } else {
     // Widening for as long as the ranking took keeps the restarts to about half of all the work.
-    @widen_until += 1 + max(@ranking_steps, @widening_steps / growth_divisor)
+    @widen_until = @widening_steps + 1 + max(@ranking_steps, @widening_steps / growth_divisor)
   }
 
   :searching
