@@ -154,7 +154,8 @@ spec fn Search.has_no_answer(self) -> Bool {
 }
 
 fn Search.step(edit self) -> Answer? {
-  proved require not @is_finished
+  // No more work is done until the last has been paid for.
+  proved require not @is_finished and @meter.reads == 0
 
   if @lone_records.pop() is some(record) {
     return @results.add(Tree { records: [record], links: [] }, 0, edit @meter)

@@ -8,6 +8,8 @@ pub type Meter { pub readonly reads: Int = 0 } where reads >= 0
 
 pub fn Meter.new() -> Meter { Meter {} }
 
+pub fn Meter.add_read(edit self) { @reads += 1 }
+
 pub fn Meter.add_reads(edit self, count: Size) { @reads = @reads.saturating_add(count) }
 
 pub fn Meter.add_steps(edit self, count: Size) {
@@ -17,6 +19,8 @@ pub fn Meter.add_steps(edit self, count: Size) {
 // Spends a step on the work that's owed, or returns false if there's less than a step of it. That
 // much is let off, as part of the step that did it.
 pub fn Meter.pay_step(edit self) -> Bool {
+  claim if result { @reads == old @reads - reads_per_step } else { old @reads < reads_per_step }
+
   is_owed = @reads >= reads_per_step
   @reads = if is_owed { @reads - reads_per_step } else { 0 }
   is_owed
