@@ -57,6 +57,7 @@ pub type Search {
 // the number of matches, and leaves the rest of the work to `next`.
 pub fn Search.new(graph: Graph, keywords: [Str], hubs: HubCharge = HubCharge {}) -> Search
     fails QueryError {
+  claim never panics
   claim succeeds == (1 <= graphs.fold_words(keywords).size <= 64)
   claim if succeeds {
     identical(result.results.graph, graph)
@@ -128,6 +129,7 @@ pub fn Search.answers(self) -> [Answer] { @results.given }
 
 // Those answers grouped by their pattern of record types, in the order of each group's best answer.
 pub fn Search.groups(self) -> List<Group> {
+  claim never panics
   claim results.is_grouping(result, @answers())
   claim every answer in @answers() {
     result[answer.group].pattern == results.pattern_for(@results.graph, answer)
@@ -138,6 +140,7 @@ pub fn Search.groups(self) -> List<Group> {
 
 // The keywords that no record has, without their case and accents. Even one rules out all answers.
 pub fn Search.unmatched_keywords(self) -> List<Text> {
+  claim never panics
   claim every keyword: Text {
     result.has(keyword)
       == (@results.keywords.has(keyword)
