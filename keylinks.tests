@@ -194,11 +194,17 @@ test "with up to 8 keywords, no cheaper answer is passed over" (seed: Int) {
   expect_none_passed_over(large_case(seed, size: 12, keyword_count, extra_links: 3), 20)
 }
 
-// Scatters 64 keywords over the case's own, each of which is then held wherever that one is.
+// Has 64 keywords, each held wherever one of the case's own is. Some stand for the first, and the
+// rest are shuffled among the places after those, so that even the last place can matter.
 fn with_synonyms(case: Case, seed: Int) -> Case {
   var rng = random.new(seed), meanings = copy case.keywords
-  while meanings.size < 64 { meanings.push(case.keywords[rng.below(case.keywords.size)]) }
+  for _ in 0..[0, 30, 59][rng.below(3)] {
+    meanings.push(case.keywords[rng.below(case.keywords.size)])
+  }
+
   rng.shuffle(edit meanings)
+  meanings = List.filled(64 - meanings.size, case.keywords[0]) + meanings
+
   keywords = List.filled_by(64, number => "{meanings[number]}.{number}")
   tokens = case.tokens.map(held => keywords.filter(keyword => held.has(keyword.cut('.').0)))
   Case { ..case, keywords, tokens }
@@ -208,9 +214,32 @@ test "with 64 keywords that stand for a few, no cheaper answer is passed over" (
   expect_none_passed_over(with_synonyms(random_case(seed), seed), 5)
 }
 
+// The dearer links add 1, 2, 4 and so on, so each total can be made in just one way.
+test "a star with two links to each of 8 leaves has all 256 answers" {
+  var graph = Graph()
+  center = graph.add_record("center", [])
+  keywords = List.filled_by(8, number => "{number}")
+  for number, keyword in keywords {
+    leaf = graph.add_record("leaf", [keyword])
+    for weight in [1, 1 + (1 << number)] { graph.add_link(center, leaf, weight) }
+  }
+
+  answers = Search(graph, keywords, HubCharge { toll: 0 }).run_to_end()
+  expect answers.map(answer => answer.cost) == List.filled_by(256, extra => 8 + extra)
+}
+
 test "the answers are the same however the budget is doled out" (seed: Int, extra: u8) {
-  search = search_for(random_case(seed))
-  expect search.run_to_end(1 + Int(extra)) == search.run_to_end()
+  case = random_case(seed)
+  expect search_for(case).run_to_end(1 + Int(extra)) == search_for(case).run_to_end()
+}
+
+test "a search that pauses after every step ends up just like one that doesn't" (seed: Int) {
+  case = large_case(seed, size: 30, keyword_count: 5, extra_links: 10)
+  var whole = search_for(case), paused = search_for(case)
+  while whole.next(20_000 - whole.steps) is :answer(_) {}
+  for _ in 0..20_000 { _ = paused.next(1) }
+  expect paused.answers() == whole.answers() and paused.steps == whole.steps
+  expect paused.next(plenty) == whole.next(plenty)
 }
 
 test "answers with the same pattern share a group, even when others come between them" {
@@ -232,9 +261,8 @@ test "answers with the same pattern share a group, even when others come between
   ]
 }
 
-test "two answers share a group exactly when the model gives them one shape" (seed: Int) {
-  case = random_case(seed)
-  var search = search_for(case), by_shape = Map<Text, List<Size>>()
+fn expect_grouped_by_shape(take search: Search, case: Case) {
+  var by_shape = Map<Text, List<Size>>()
   while search.next(plenty) is :answer(answer) {
     shape = case.shape_of(answer.records, answer.links)
     by_shape.get_or_insert(shape, []).push(search.answers().size - 1)
@@ -242,4 +270,21 @@ test "two answers share a group exactly when the model gives them one shape" (se
   }
 
   expect search.groups().map(group => group.answers) == by_shape.values()
+}
+
+test "two answers share a group exactly when the model gives them one shape" (seed: Int) {
+  case = random_case(seed)
+  expect_grouped_by_shape(search_for(case), case)
+}
+
+test "larger answers are grouped by their shape too" (seed: Int) {
+  case = large_case(seed, size: 40, keyword_count: 3, extra_links: 3)
+  expect_grouped_by_shape(search_for(case), case)
+}
+
+test "the groups are the same whatever the types are called" (seed: Int) {
+  case = random_case(seed)
+  other = each("", " a", "A", "a, a", "a(a)", "a(a", "a)", `a\`)
+  kinds = case.kinds.map(kind => if kind == "kind0" { "a" } else { Text(other) })
+  expect_grouped_by_shape(search_for(Case { ..case, kinds }), case)
 }

@@ -16,16 +16,17 @@ pub fn large_case(seed: Int, size: Size, keyword_count: Size, extra_links: Size)
     }
   }
 
-  max_weight = [1, 4, 50][rng.below(3)]
+  // The last of these makes costs that are large and nearly tie.
+  (least, spread) = [(1, 1), (1, 4), (1, 50), (1_000, 4)][rng.below(4)]
   var links = List<(Int, Int, Int)>()
   for record in 1..size {
     if rng.chance(0.98) {
-      links.push((record, rng.below(1 + rng.below(record)), 1 + rng.below(max_weight)))
+      links.push((record, rng.below(1 + rng.below(record)), least + rng.below(spread)))
     }
   }
 
   for _ in 0..extra_links {
-    links.push((rng.below(size), rng.below(size), 1 + rng.below(max_weight)))
+    links.push((rng.below(size), rng.below(size), least + rng.below(spread)))
   }
 
   Case {
@@ -34,7 +35,7 @@ pub fn large_case(seed: Int, size: Size, keyword_count: Size, extra_links: Size)
     links,
     keywords,
     free_links: 1 + rng.below(4),
-    toll: [0, 1, max_weight][rng.below(3)],
+    toll: [0, 1, spread][rng.below(3)],
   }
 }
 
