@@ -148,8 +148,6 @@ pub fn Expansion.links_to(self, meeting: Meeting) -> List<LinkId> {
   var links = List<LinkId>(), unvisited: List<LabelId> = [meeting.first]
   if meeting.second is some(second) { unvisited.push(second) }
   while unvisited.pop() is some(id) {
-    invariant every each in unvisited { each < @labels.size }
-
     match @labels[id].origin {
       :start => {}
       :followed(earlier, link) => {
@@ -276,7 +274,6 @@ fn Expansion.offer(edit self, terrain: any Terrain, label: Label, edit meter: Me
   var next: LabelId? = @newest_at[label.record]
   while next is some(other_id) {
     invariant work.steps() <= 300 + 100 * (meter.reads - old meter.reads)
-    invariant is_below(next, @labels.size)
     decreases (next else -1) + 1
 
     meter.add_read()

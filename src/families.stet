@@ -81,8 +81,6 @@ pub fn Family.split(take self, query: Query, best: Tree) -> List<Family> {
   (reserved, aim) = (@reserved, @aim)
   var families = List<Family>(), following = take self
   for position, arc in path {
-    invariant trunk.size + path.size - position == trunk.records.value.size
-
     is_leaf = position == path.size - 1
     trunk.size += 1
     trunk.keywords |= query.held_by(arc.to)

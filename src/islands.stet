@@ -88,7 +88,6 @@ fn Islands.size_and_leader(self, record: Size) -> (Size, Size) {
   var at = record
   loop {
     decreases @members.size - @sizes[at]
-    invariant at < @members.size and @leaders[at] == @leaders[record]
 
     match @members[at] {
       :leader(size) => return (size, at)

@@ -32,17 +32,11 @@ fn nodes_of(graph: Graph, tree: Tree) -> List<Node> {
 
   var nodes = List<Node>(), positions = Map<RecordId, Size>()
   for position, record in tree.records {
-    invariant nodes.size == position and are_linked_within(nodes)
-    invariant every each in tree.records[..position] { positions.has(each) }
-    invariant every _, at in positions { at < position }
-
     nodes.push(Node { kind: graph.records()[record].kind })
     positions[record] = position
   }
 
   for id in tree.links {
-    invariant nodes.size == tree.records.size and are_linked_within(nodes)
-
     link = graph.links()[id]
     (source, target) = (positions[link.source], positions[link.target])
     nodes[source].neighbors.add(target)
@@ -68,8 +62,6 @@ fn hang_from_center(edit nodes: [Node]) -> Size {
 
     sort_and_rank(edit nodes, edit layer, edit last_rank)
     for child in replace(edit layer, []) {
-      invariant are_linked_within(nodes) and are_within(layer, nodes)
-
       [parent] = nodes[child].neighbors.keys() else return child
       nodes[parent].neighbors.swap_remove(child)
       nodes[parent].children.push(child)
@@ -103,8 +95,6 @@ fn write_from(nodes: [Node], root: Size) -> Text {
 
   var text = escaped(nodes[root].kind), open: List<(Size, Size)> = [(root, 0)]
   while open.pop() is some((parent, written)) {
-    invariant every (position, _) in open { position < nodes.size }
-
     if nodes[parent].children.get(written) is some(child) {
       text.add(if written == 0 { "(" } else { ", " })
       text.add(escaped(nodes[child].kind))

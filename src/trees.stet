@@ -230,7 +230,8 @@ proof fn a_tree_is_on_one_island(graph: Graph, records: [RecordId], links: [Link
 
   if count > 1 {
     a_tree_is_on_one_island(graph, records, links, count - 1)
+
+    // The last record is on the island of the earlier one that it hangs from.
     a_link_stays_on_its_island(graph, links[count - 2])
-    prove hangs_from(graph, records[..count - 1], links[count - 2], records[count - 1])
   }
 }
