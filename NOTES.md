@@ -11,9 +11,10 @@
 1. Every answer is a tree of links that I added, and its records have all my keywords between them.
 2. No answer has a leaf that I could drop without losing a keyword.
 3. I never get the same tree twice, whichever record it's drawn from.
-4. Closer answers come first, and passing through a hub costs extra.
+4. Closer answers come first, and passing through a hub costs extra. An answer's cost is just its links' weights and its inner hubs' tolls.
 5. "No more answers" means that I've had them all. Running out of budget is reported as that, and loses nothing.
 6. Two answers are in one group exactly when they have the same pattern of record types.
+7. A budget limits the time that `next` takes, give or take one piece of work that can't pause, whatever the graph and the keywords.
 
 ## Other rules
 - Two links between the same records are different links, so they make different answers.

@@ -60,7 +60,7 @@ demo/main.stet is a longer example to start from. Build it with `stet build demo
 
 **A hub** is a record with more than 4 links. Its toll is 1 for up to 8 links, 2 for up to 16, and so on. It's paid once, and not at all by a leaf. If your weights are larger, scale it to suit, by passing something like `HubCharge { free_links: 10, toll: 50 }`. A toll of 0 turns it off.
 
-**The budget** counts steps, each about the work of following one link. Steps take longer with many keywords, and the one that finishes an answer takes time for each of its records. Starting a search reads all the keywords' matches, outside any budget. A search's memory grows with the steps that it has used, until you drop it.
+**The budget** counts steps, each about the work of following one link. Some work can't pause, such as finishing a long answer, or comparing the many branches that meet at one record when there are many keywords. That's done at once, and the steps after it pay for it, even in a later call. So a call can overrun by one such piece of work, and may spend its whole budget on paying for the last. Starting a search reads all the keywords' matches, outside any budget. A search's memory grows with the steps that it has used, until you drop it.
 
 **A search keeps the graph as it was,** and can be stored for a later page of results. They share their memory, but changing the graph while a search holds it makes a copy.
 
@@ -74,23 +74,47 @@ The ranking is exact, so the work grows exponentially with the number of keyword
 | 4, far apart | 3 s (8.8 million steps) | 7 s | 13 s |
 
 ## How it works
-src/expansions.stet expands from every keyword's matches until the searches meet. The records where they meet make up a small region (regions.stet). Its answers are divided into families (families.stet), and ranked by finding the best of each (rankings.stet). The region is widened as more answers are asked for (rounds.stet). Each answer is then checked, dropped if it's a repeat, and grouped (results.stet).
+src/expansions.stet expands from every keyword's matches until the searches meet. The records where they meet make up a small region (regions.stet). Its answers are divided into families (families.stet), and ranked by finding the best of each (rankings.stet). The region is widened as more answers are asked for (rounds.stet). Each answer is then checked, dropped if it's a repeat, and grouped (results.stet). Work that can't pause is charged to the budget by meters.stet.
 
 ## What's proved, checked and tested
 **Proved**
-- A search never gives two answers with the same records and links, in whatever order they're listed.
-- `next` counts no more steps than its budget, and says `:out_of_budget` only when it has used them all. Once it has said `:no_more_answers`, it says nothing else.
-- The toll for a number of links is 0 up to `free_links` and at least `toll` beyond, and more links never make it less.
-- A link is refused exactly when a record is unknown or the weight is out of range, and then the graph is unchanged.
+- **Links.** A link is refused exactly when a record is unknown or the weight is out of range, and then the graph is unchanged.
+- **Keywords.** A search is refused exactly when it has no keywords, or more than 64 different ones. It uses the graph, keywords and `hubs` that it was given. Each token and keyword is kept once, as std's `text_search.fold` writes it, and nothing is added. `unmatched_keywords()` has just those that no record has.
+- **Indexes.** The lists of each record's links and each token's records agree with what you added. A match is left out of a search only if it's in no answer.
+- **Tolls.** A toll is `toll` for each doubling of `free_links`, so more links never make it less. Passing through a hub adds at least `toll` to a tree's cost.
+- **Repeats.** A search never gives two answers with the same records and links, in whatever order they're listed. A tree that it finds is dropped only if it has been given already.
+- **The end.** `:no_more_answers` comes only after every record that has all the keywords by itself has been given, which for one keyword is every answer. And it comes only if there's no answer at all, or the region has stopped growing and its ranking has no family left. After that, `next` says nothing else. That those families hold every larger answer is only tested.
+- **Groups.** `groups()` lists each answer once, in the group that its `group` names and under the text written for its pattern. No group is empty, no two have the same text, and they're in the order of their first answers. That the texts are the same just when the shapes are is only tested.
+- **The budget.** `next` counts no more steps than its budget, and says `:out_of_budget` only when it has used them all. It does no more work while a step's worth is unpaid. Following a link or joining two branches takes a fixed amount of work for each unit that it's charged, by Stet's model of cost, which takes a hash lookup to be constant. Taking an item off a heap, finishing an answer and starting a ranking have no such proof.
+- **Panics.** Building a graph, starting a search, `groups()` and `unmatched_keywords()` never panic. In `next`, no index, lookup or sum of the package's fails unannounced: it can panic only at a `panic` call, or if a counter passes 2^56. Those calls are listed below. None of this covers running out of memory.
 
 **Checked on every answer**
 - It's a tree of the graph's links that has every keyword, and each leaf has a keyword that none of its other records has.
+- Its cost is the sum of its links' weights and the tolls of its inner hubs, counted from the links that you added.
 - Its cost is no less than that of the answer before it.
 
-It's proved that the check means just that, and that no answer skips it. An answer that failed would be a bug in this package, and would panic.
+It's proved that the checks mean just that, and that no answer skips them.
+
+**Where `next` could still panic**, which would stop your program. Each would be a bug in this package, apart from the last, and it isn't proved that they can't happen.
+- An answer fails one of those checks.
+- The links that the search has followed aren't a tree that has every keyword.
+- It reaches a record or a link that's outside its graph or its region.
+- A cost doesn't fit in an Int, which would take more than a billion links.
 
 **Only tested**
-- That `:no_more_answers` comes only after every answer, that no cheaper answer is passed over, and that costs and groups are right. These are compared with a brute-force model on small random graphs, and with known counts of trees and of paths across a grid.
-- That small budgets give the same answers as one large one.
-- That case and accents are ignored.
-- That searches end and don't panic, including on a chain of 100,000 links and beside a large clique, and that a hub of 300,000 links still yields answers.
+- That no answer of two or more records is missed or passed over for a dearer one. Searches are compared with two models that use none of the package's code:
+
+  | Graphs | Keywords | What's compared |
+  |-|-|-|
+  | Up to 9 records | 1 to 5 | Every answer, with a model that tries every subset of the links |
+  | 150 records, with a few cycles | 2 or 3 | Every answer, with a model that builds them path by path |
+  | 100 records, with about 50 cycles | 2 to 4 | The first 40 answers |
+  | 12 records | 6 to 8 | The first 20 answers |
+  | Up to 9 records | 64, in up to 5 sets that go together | The first 5 answers |
+
+  They're also compared with the known answers for a grid, and for a star of 8 keywords.
+- That two answers have the same pattern text exactly when they have the same shape. That's compared with a model and with known counts of trees, and tried with punctuation in the names of types.
+- That small budgets give the same answers as one large one, even with a pause at every step.
+- That a budget limits time. On stars of up to 64 keywords, answers of 5,000 records and records of 100,000 tokens, a step takes at most 5 times as long as in an ordinary search, on average.
+- That `text_search.fold` drops case and accents, and keeps spaces, digits and punctuation.
+- That searches end and reach none of those panics, including on a chain of 100,000 links and beside a large clique, and that a hub of 300,000 links still yields answers.
