@@ -85,7 +85,7 @@ src/expansions.stet expands from every keyword's matches until the searches meet
 - **Repeats.** A search never gives two answers with the same records and links, in whatever order they're listed. A tree that it finds is dropped only if it has been given already.
 - **The end.** `:no_more_answers` comes only after every record that has all the keywords by itself has been given, which for one keyword is every answer. And it comes only if there's no answer at all, or the region has stopped growing and its ranking has no family left. After that, `next` says nothing else. That those families hold every larger answer is only tested.
 - **Groups.** `groups()` lists each answer once, in the group that its `group` names and under the text written for its pattern. No group is empty, no two have the same text, and they're in the order of their first answers. That the texts are the same just when the shapes are is only tested.
-- **The budget.** `next` counts no more steps than its budget, and says `:out_of_budget` only when it has used them all. It does no more work while a step's worth is unpaid. Following a link or joining two branches takes a fixed amount of work for each unit that it's charged, by Stet's model of cost, which takes a hash lookup to be constant. Taking an item off a heap, finishing an answer and starting a ranking have no such proof.
+- **The budget.** `next` counts no more steps than its budget, and says `:out_of_budget` only when it has used them all. It does no more work while a step's worth is unpaid. That it's charged for all its work is only tested.
 - **Panics.** Building a graph, starting a search, `groups()` and `unmatched_keywords()` never panic. In `next`, no index, lookup or sum of the package's fails unannounced: it can panic only at a `panic` call, or if a counter passes 2^56. Those calls are listed below. None of this covers running out of memory.
 
 **Checked on every answer**
@@ -115,6 +115,6 @@ It's proved that the checks mean just that, and that no answer skips them.
   They're also compared with the known answers for a grid, and for a star of 8 keywords.
 - That two answers have the same pattern text exactly when they have the same shape. That's compared with a model and with known counts of trees, and tried with punctuation in the names of types.
 - That small budgets give the same answers as one large one, even with a pause at every step.
-- That a budget limits time. On stars of up to 64 keywords, answers of 5,000 records and records of 100,000 tokens, a step takes at most 5 times as long as in an ordinary search, on average.
+- That a budget limits time. A step is charged for the branches that it compares, and on stars of up to 64 keywords, answers of 5,000 records and records of 100,000 tokens, a step takes at most 5 times as long as in an ordinary search, on average.
 - That `text_search.fold` drops case and accents, and keeps spaces, digits and punctuation.
 - That searches end and reach none of those panics, including on a chain of 100,000 links and beside a large clique, and that a hub of 300,000 links still yields answers.

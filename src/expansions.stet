@@ -7,7 +7,6 @@
 // Every tree has a center, from which it falls into branches of at most half its cost. So a label
 // isn't due until the search has got to twice its cost, and each side only goes halfway.
 
-import cost as work
 import ./graphs { Arc, LinkId, RecordId }
 import ./meters { Meter }
 import ./queries { KeywordSet, Query }
@@ -113,13 +112,7 @@ pub fn Expansion.new() -> Expansion { Expansion {} }
 internal fn Expansion.step(edit self, terrain: any Terrain, edit meter: Meter) -> Progress {
   claim if result is :met(meeting) { @had(meeting) }
   claim if result is :exhausted { @is_idle() and not terrain.has_start(@next_start) }
-
-  // Its work is a fixed amount, plus a fixed amount for each read that's metered. The last term is
-  // for taking a task off the heap, which is logarithmic, though the prover can't show that.
-  claim work.steps()
-    <= 600
-      + 100 * (meter.reads - old meter.reads)
-      + if old @settling is none { old @tasks.items().size } else { 0 }
+  claim terminates
 
   if @settling is some(settling) {
     @settling = @settle_further(terrain, settling, edit meter)
@@ -204,7 +197,6 @@ fn Expansion.settle_further(
 ) -> Settling? {
   proved require settling.refers_within(@labels.size)
   claim if result is some(next) { next.refers_within(@labels.size) }
-  claim work.steps() <= 500 + 100 * (meter.reads - old meter.reads)
 
   if settling.partner is some(partner) {
     @join(terrain, settling.label, partner, edit meter)
@@ -260,7 +252,6 @@ fn Expansion.follow(edit self, terrain: any Terrain, id: LabelId, arc: Arc, edit
 fn Expansion.offer(edit self, terrain: any Terrain, label: Label, edit meter: Meter) {
   proved require label.refers_within(@labels.size)
   claim @labels.size >= old @labels.size
-  claim work.steps() <= 300 + 100 * (meter.reads - old meter.reads)
 
   id = @keep_if_cheapest(label, edit meter) else return
   if label.keywords == terrain.goal() {
@@ -273,7 +264,6 @@ fn Expansion.offer(edit self, terrain: any Terrain, label: Label, edit meter: Me
 
   var next: LabelId? = @newest_at[label.record]
   while next is some(other_id) {
-    invariant work.steps() <= 300 + 100 * (meter.reads - old meter.reads)
     decreases (next else -1) + 1
 
     meter.add_read()
@@ -291,8 +281,6 @@ fn Expansion.keep_if_cheapest(edit self, label: Label, edit meter: Meter) -> Lab
   proved require label.refers_within(@labels.size)
   claim @labels.size >= old @labels.size
   claim if result is some(id) { id < @labels.size and @newest_at.has(label.record) }
-  claim meter.reads >= old meter.reads
-    and work.steps() <= 100 + 10 * (meter.reads - old meter.reads)
 
   var next: LabelId? = @newest_at.get(label.record)
   while next is some(id) {

@@ -45,3 +45,29 @@ test "an answer below the horizon has had a meeting at each of its records" (see
 
   expect answers.all(answer => met.has_all(Set.of(answer.records)))
 }
+
+test "a step that adds a label is charged for reading its record's others twice" {
+  keywords = List.filled_by(8, number => "{number}")
+  star =
+    graph_of(["", "0", "1", "2", "3", "4", "5", "6", "7"], List.filled_by(8, i => (0, i + 1, 1)))
+  query = Query(star, keywords)
+  var expansion = Expansion(), most_read = 0
+  loop {
+    var meter = Meter()
+    count_before = expansion.labels.size
+    if expansion.step(query, edit meter) is not :searching { break }
+    added = expansion.labels.get(count_before) else continue
+
+    // A start isn't on its record's list, so it's never read.
+    others = expansion.labels.count(
+      label => label.record == added.record and label.origin is not :start
+    ) - 1
+    if added.origin is not :start and added.keywords != query.all {
+      expect meter.reads >= 2 * others
+    }
+
+    most_read = max(most_read, meter.reads)
+  }
+
+  expect most_read > 100
+}
