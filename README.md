@@ -118,3 +118,4 @@ It's proved that the checks mean just that, and that no answer skips them.
 - That a budget limits time. A step is charged for the branches that it compares, and on stars of up to 64 keywords, answers of 5,000 records and records of 100,000 tokens, a step takes at most 5 times as long as in an ordinary search, on average.
 - That `text_search.fold` drops case and accents, and keeps spaces, digits and punctuation.
 - That searches end and reach none of those panics, including on a chain of 100,000 links and beside a large clique, and that a hub of 300,000 links still yields answers.
+- That a project which adds the package can run the example above, and passes `stet prove`. That proves some of the package's claims again, which takes a few seconds the first time.

@@ -132,7 +132,7 @@ pub fn Search.groups(self) -> List<Group> {
   claim never panics
   claim results.is_grouping(result, @answers())
   claim every answer in @answers() {
-    result[answer.group].pattern == results.pattern_for(@results.graph, answer)
+    results.pattern_for(@results.graph, answer) == result[answer.group].pattern
   }
 
   @results.groups()

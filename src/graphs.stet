@@ -182,6 +182,7 @@ pub fn fold_words(words: [Str]) -> List<Text> {
 
 // The links that have just one end at a record, as they're seen from there.
 pub spec fn arcs_among(links: [Link], record: Int) -> [Arc] {
+  require links.size <= Size.max_items()
   claim result.size == links.count(link => (link.source == record) != (link.target == record))
 
   link = links.last() else return []

@@ -6,7 +6,7 @@ import ./graphs { Graph, LinkId, RecordId }
 import ./meters { Meter }
 import ./patterns { pattern_of }
 import ./queries { HubCharge }
-import ./trees { Tree, answers, cost_of, is_real_tree }
+import ./trees { Tree, answers, cost_of }
 
 // A tree of records that has every keyword, and in which each leaf is the only holder of one.
 pub data Answer {
@@ -49,7 +49,7 @@ pub type Results {
     every j in 0..i { not is_same_tree(@given[j], answer) }
   }
   claim every answer in @given {
-    @by_pattern.position(pattern_for(@graph, answer)) == answer.group
+    pattern_for(@graph, answer) is some(pattern) and @by_pattern.position(pattern) == answer.group
   }
   claim every position, answer in @given { @by_pattern.value_at(answer.group).has(position) }
   claim every group in 0..@by_pattern.size {
@@ -107,15 +107,15 @@ pub fn Results.add(edit self, found: Tree, cost: Int, edit meter: Meter) -> Answ
 
 pub fn Results.groups(self) -> List<Group> {
   claim is_grouping(result, @given)
-  claim every answer in @given { result[answer.group].pattern == pattern_for(@graph, answer) }
+  claim every answer in @given { pattern_for(@graph, answer) == result[answer.group].pattern }
 
   @by_pattern.map((pattern, positions) => Group { pattern, answers: positions })
 }
 
-pub fn pattern_for(graph: Graph, answer: Answer) -> Text {
-  proved require is_real_tree(graph, answer.records, answer.links)
-
-  pattern_of(graph, Tree { records: answer.records, links: answer.links })
+// A claim on Results calls this, and importers can't prove that if it has a `proved require`.
+pub fn pattern_for(graph: Graph, answer: Answer) -> Text? {
+  tree = Tree { records: answer.records, links: answer.links }
+  if tree.is_in(graph) { pattern_of(graph, tree) } else { none }
 }
 
 // Each answer is listed once, in the group that it names and in no other. No group is empty, no two
@@ -153,6 +153,7 @@ spec fn is_same_tree(a: Answer, b: Answer) -> Bool {
 }
 
 proof fn sorting_forgets_order(a: [Size], b: [Size]) {
+  require a.size <= Size.max_items() and b.size <= Size.max_items()
   claim is_permutation(a, b) == (a.sorted() == b.sorted())
 
   if is_permutation(a, b) {

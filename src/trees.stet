@@ -70,7 +70,7 @@ pub fn Tree.cost(self, graph: Graph, hubs: HubCharge) -> i128 {
   total
 }
 
-fn Tree.is_in(self, graph: Graph) -> Bool {
+pub fn Tree.is_in(self, graph: Graph) -> Bool {
   claim result == is_real_tree(graph, @records, @links)
 
   if @records.size != @links.size + 1 { return false }
