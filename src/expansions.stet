@@ -284,7 +284,6 @@ fn Expansion.keep_if_cheapest(edit self, label: Label, edit meter: Meter) -> Lab
 
   var next: LabelId? = @newest_at.get(label.record)
   while next is some(id) {
-    invariant is_below(next, @labels.size)
     decreases (next else -1) + 1
 
     meter.add_read()

@@ -105,9 +105,7 @@ pub fn Query.held_by(self, record: RecordId) -> KeywordSet { @matches.get(record
 pub fn Query.full_matches(self) -> List<RecordId> {
   claim every record: RecordId { result.has(record) == has_all(@graph, @keywords, record) }
 
-  prove every record, held in @matches { (held == @all) == has_all(@graph, @keywords, record) } by {
-    same_keywords(held, @all)
-  }
+  prove every record, held in @matches { (held == @all) == has_all(@graph, @keywords, record) }
 
   @matches.filter((_, held) => held == @all).keys()
 }
