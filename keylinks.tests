@@ -46,8 +46,20 @@ test "a keyword and a token match whatever their case and accents" {
     ("İstanbul", "istanbul"),
     ("ΑΘΗΝΑ", "Αθήνα"),
     ("МОСКВА", "москва"),
+    ("ᏣᎳᎩ", "ꮳꮃꭹ"),
     ("東京", "東京"),
     ("", ""),
+  )
+
+  expect matches(first, second) and matches(second, first)
+}
+
+// Each pair looks the same. The file names on a Mac are one source of the longer forms.
+test "a letter matches whether it's written as one character or in parts" {
+  (first, second) = each(
+    ("서울", "\u{1109}\u{1165}\u{110b}\u{116e}\u{11af}"),
+    ("ガス", "カ\u{3099}ス"),
+    ("\u{95b}र", "\u{91c}\u{93c}र"),
   )
 
   expect matches(first, second) and matches(second, first)
@@ -62,6 +74,9 @@ test "nothing else about a keyword or a token is ignored" {
     ("a-1", "a1"),
     ("7", "07"),
     ("東京", "京都"),
+    ("ガス", "カス"),
+    ("мой", "мои"),
+    ("दिल", "दाल"),
   )
 
   expect not matches(first, second) and not matches(second, first)
