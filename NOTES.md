@@ -20,3 +20,4 @@
 - Two links between the same records are different links, so they make different answers.
 - A link from a record to itself is accepted. It's in no answer, and doesn't count toward making a hub.
 - Answers of equal cost come in no promised order, but the same graph and keywords always give the same order.
+- Case is ignored letter for letter. Common letters whose capital is two, such as ß, match those too, but rare ones such as ᾳ don't.

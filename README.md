@@ -54,7 +54,7 @@ demo/main.stet is a longer example to start from. Build it with `stet build demo
 | `search.unmatched_keywords()` | The keywords that no record has. |
 | `search.steps` | How much budget it has used. |
 
-**Keywords** match whole tokens, whatever their case and accents. Splitting text into tokens is up to you.
+**Keywords** match whole tokens, whatever their case and accents, and whether a letter is written as one character or in parts. Splitting text into tokens is up to you.
 
 **An answer** has `records`, `links`, a `cost` and a `group`. Its cost is the sum of its links' weights and its hubs' tolls. Two answers share a group if they have the same shape, with the same kinds of record in the same places.
 
@@ -79,7 +79,7 @@ src/expansions.stet expands from every keyword's matches until the searches meet
 ## What's proved, checked and tested
 **Proved**
 - **Links.** A link is refused exactly when a record is unknown or the weight is out of range, and then the graph is unchanged.
-- **Keywords.** A search is refused exactly when it has no keywords, or more than 64 different ones. It uses the graph, keywords and `hubs` that it was given. Each token and keyword is kept once, as std's `text_search.fold` writes it, and nothing is added. `unmatched_keywords()` has just those that no record has.
+- **Keywords.** A search is refused exactly when it has no keywords, or more than 64 different ones. It uses the graph, keywords and `hubs` that it was given. Each token and keyword is kept once, in its folded form, and nothing is added. What folding does is only tested. `unmatched_keywords()` has just those that no record has.
 - **Indexes.** The lists of each record's links and each token's records agree with what you added. A match is left out of a search only if it's in no answer.
 - **Tolls.** A toll is `toll` for each doubling of `free_links`, so more links never make it less. Passing through a hub adds at least `toll` to a tree's cost.
 - **Repeats.** A search never gives two answers with the same records and links, in whatever order they're listed. A tree that it finds is dropped only if it has been given already.
@@ -116,6 +116,6 @@ It's proved that the checks mean just that, and that no answer skips them.
 - That two answers have the same pattern text exactly when they have the same shape. That's compared with a model and with known counts of trees, and tried with punctuation in the names of types.
 - That small budgets give the same answers as one large one, even with a pause at every step.
 - That a budget limits time. A step is charged for the branches that it compares, and on stars of up to 64 keywords, answers of 5,000 records and records of 100,000 tokens, a step takes at most 5 times as long as in an ordinary search, on average.
-- That `text_search.fold` drops case and accents, and keeps spaces, digits and punctuation.
+- That folding drops case and accents, and keeps spaces, digits and punctuation. Every character is tried in both cases, and both whole and in parts.
 - That searches end and reach none of those panics, including on a chain of 100,000 links and beside a large clique, and that a hub of 300,000 links still yields answers.
 - That a project which adds the package can run the example above, and passes `stet prove`. That proves some of the package's claims again, which takes a few seconds the first time.

@@ -47,6 +47,7 @@ test "a keyword and a token match whatever their case and accents" {
     ("ΑΘΗΝΑ", "Αθήνα"),
     ("МОСКВА", "москва"),
     ("ᏣᎳᎩ", "ꮳꮃꭹ"),
+    ("STRASSE", "Straße"),
     ("東京", "東京"),
     ("", ""),
   )

@@ -3,6 +3,7 @@
 must not panic
 
 import text_search
+import unicode
 import ./islands { Islands }
 
 // Records and links are each numbered from 0, in the order that they were added.
@@ -170,15 +171,18 @@ internal fn Link.other_end(self, record: RecordId) -> RecordId {
 
 // Drops case and accents, and then any repeats. Tokens and keywords both go through this.
 pub fn fold_words(words: [Str]) -> List<Text> {
-  claim every word in words { result.has(text_search.fold(word)) }
+  claim every word in words { result.has(fold(word)) }
   claim every folded in result {
-    any word in words { folded == text_search.fold(word) }
+    any word in words { folded == fold(word) }
   }
 
   claim result.all_distinct(folded => folded)
 
-  Set.of(words.map(word => text_search.fold(word))).keys()
+  Set.of(words.map(word => fold(word))).keys()
 }
+
+// `text_search.fold` needs its letters composed, and doesn't know every alphabet's capitals.
+fn fold(word: Str) -> Text { text_search.fold(unicode.fold_simple(unicode.nfc(word))) }
 
 // The links that have just one end at a record, as they're seen from there.
 pub spec fn arcs_among(links: [Link], record: Int) -> [Arc] {
