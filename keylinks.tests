@@ -143,6 +143,19 @@ test "the work of checking an answer is paid for before the next one" {
   expect search.next(100) == :out_of_budget and search.next(1) is :answer(_)
 }
 
+test "looking through long tokens that begin alike is paid for too" {
+  var graph = Graph()
+  tokens = List.filled_by(100, number => "x".repeat(10_000) + number.zero_pad(2))
+  graph.add_record("thing", tokens)
+  graph.add_record("thing", [tokens[99]])
+  var search = Search(graph, [tokens[99]])
+  expect search.next(1) is :answer(_)
+
+  // A megabyte was compared, which takes far longer than following 100 links.
+  expect search.next(100) is :out_of_budget
+  expect search.next(plenty) is :answer(_)
+}
+
 test "a keyword that no record has ends the search at once, and is named" {
   var search = Search(each(Graph(), hub_and_detour()), ["Zebra", "a"])
   expect search.next(0) == :no_more_answers
