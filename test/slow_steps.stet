@@ -81,6 +81,27 @@ fn lone_records() -> Sample {
   Sample { graph, keywords }
 }
 
+// Every answer goes through a record whose tokens differ from the keywords only at the very end.
+// Each leaf has one keyword of its own, and they all share the rest.
+fn lookalikes(
+  token_count: Size,
+  token_size: Size,
+  keyword_count: Size,
+  leaf_count: Size,
+) -> Sample {
+  var graph = Graph()
+  keywords = List.filled_by(keyword_count, n => "{n}".pad_start(token_size, 'x'))
+  tokens = List.filled_by(token_count, n => "{keyword_count + n}".pad_start(token_size, 'x'))
+  center = graph.add_record("center", tokens)
+  for own in keywords[..leaf_count] {
+    held = keywords[leaf_count..] + [own]
+    leaf = graph.add_record("leaf", held)
+    for _ in 0..50 { graph.add_link(center, leaf) }
+  }
+
+  Sample { graph, keywords }
+}
+
 // The best of a few runs, since a busy machine can only make one slower.
 fn nanoseconds_a_step(sample: Sample) -> Int {
   keywords = sample.keywords.map(keyword => keyword[..])
@@ -93,6 +114,12 @@ fn nanoseconds_a_step(sample: Sample) -> Int {
   }
 
   best
+}
+
+fn check(name: Str, sample: Sample, usual: Int) {
+  time = nanoseconds_a_step(sample)
+  Console.print("{name}: {time} ns a step")
+  if time > max_slowdown * usual { panic("the steps are too slow") }
 }
 
 fn main() {
@@ -108,8 +135,13 @@ fn main() {
     ("a long type name", large_record(token_count: 0, kind_size: 100_000)),
     ("lone records", lone_records()),
   ] {
-    time = nanoseconds_a_step(sample)
-    Console.print("{name}: {time} ns a step")
-    if time > max_slowdown * usual { panic("the steps are too slow") }
+    check(name, sample, usual)
+  }
+
+  for (count, size) in [(50_000, 8), (50_000, 100), (5_000, 1_000), (50, 100_000), (0, 100_000)] {
+    for (keywords, leaves) in [(2, 2), (64, 2), (64, 4)] {
+      name = "{count} tokens of {size} bytes, and {keywords} keywords in {leaves} leaves"
+      check(name, lookalikes(count, size, keywords, leaves), usual)
+    }
   }
 }
