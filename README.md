@@ -115,7 +115,7 @@ It's proved that the checks mean just that, and that no answer skips them.
   They're also compared with the known answers for a grid, and for a star of 8 keywords.
 - That two answers have the same pattern text exactly when they have the same shape. That's compared with a model and with known counts of trees, and tried with punctuation in the names of types.
 - That small budgets give the same answers as one large one, even with a pause at every step.
-- That a budget limits time. A step is charged for the branches that it compares, and on stars of up to 64 keywords, answers of 5,000 records and records of 100,000 tokens, a step takes at most 5 times as long as in an ordinary search, on average.
+- That a budget limits time. A step is charged for the branches that it compares, and on stars of up to 64 keywords, answers of 5,000 records, records of 100,000 tokens and tokens of 100 KB, a step takes at most 5 times as long as in an ordinary search, on average.
 - That folding drops case and accents, and keeps spaces, digits and punctuation. Every character is tried in both cases, and both whole and in parts.
 - That searches end and reach none of those panics, including on a chain of 100,000 links and beside a large clique, and that a hub of 300,000 links still yields answers.
 - That a project which adds the package can run the example above, and passes `stet prove`. That proves some of the package's claims again, which takes a few seconds the first time.

@@ -82,7 +82,7 @@ pub fn Results.add(edit self, found: Tree, cost: Int, edit meter: Meter) -> Answ
   // The check looks through each record's tokens for each keyword, and the pattern spells its type.
   for id in tree.records {
     record = @graph.records()[id]
-    for _ in @keywords { meter.add_reads(record.tokens.size) }
+    for keyword in @keywords { meter.add_lookup(keyword, record.tokens) }
     meter.add_reads(record.kind.size)
   }
 
