@@ -160,6 +160,9 @@ fn Search.step(edit self) -> Answer? {
   // No more work is done until the last has been paid for.
   proved require not @is_finished and @meter.reads == 0
 
+  // Every tree that's found goes to the results, which drop only a repeat.
+  claim after Rounds.step returned :found(ranked) { Results.add(found: ranked.tree) called }
+
   if @lone_records.pop() is some(record) {
     return @results.add(Tree { records: [record], links: [] }, 0, edit @meter)
   }

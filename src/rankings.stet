@@ -43,6 +43,7 @@ internal fn Ranking.step(
 ) -> RankingProgress {
   claim (result is :exhausted) == ((old self).floor() is none)
   claim if result is :exhausted { @floor() is none }
+  claim every Family.complete returned tree { result is :found(ranked) and ranked.tree == tree }
 
   if @active is not none {
     @advance(terrain, edit meter)

@@ -28,6 +28,7 @@ pub fn Rounds.new(query: Query) -> Rounds {
 
 pub fn Rounds.step(edit self, query: Query, edit meter: Meter) -> RankingProgress {
   claim if result is :exhausted { @is_exhausted() }
+  claim every Ranking.step returned progress { result == progress }
 
   if @widening_steps < @widen_until and not @region.is_complete {
     @widening_steps += 1
