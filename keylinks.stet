@@ -97,7 +97,8 @@ pub fn Search.next(edit self, budget: Size) -> Outcome {
   claim (result is :no_more_answers) == @is_finished
   claim if old @is_finished { @is_finished }
 
-  // It doesn't give up. That the rounds find every answer of two or more records is only tested.
+  // It ends only when it runs out of work. That the work reaches every answer of two or more
+  // records is only tested.
   claim if result is :no_more_answers {
     (@rounds.is_exhausted() or @has_no_answer()) and every record: RecordId {
       if queries.has_all(@results.graph, @results.keywords, record) {

@@ -111,7 +111,7 @@ pub fn Expansion.new() -> Expansion { Expansion {} }
 // Tries one start, one task, one join or one link. The first meeting is that of a cheapest tree.
 internal fn Expansion.step(edit self, terrain: any Terrain, edit meter: Meter) -> Progress {
   claim if result is :met(meeting) { @had(meeting) }
-  claim if result is :exhausted { @is_idle() and not terrain.has_start(@next_start) }
+  claim if result is :exhausted { @is_done(terrain) }
   claim terminates
 
   if @settling is some(settling) {
@@ -131,8 +131,10 @@ internal fn Expansion.step(edit self, terrain: any Terrain, edit meter: Meter) -
   :searching
 }
 
-// Nothing that it has begun is left to do.
-pub spec fn Expansion.is_idle(self) -> Bool { @settling is none and @tasks.is_empty() }
+// It has no start left to try, and nothing that it has begun is left to do.
+internal spec fn Expansion.is_done(self, terrain: any Terrain) -> Bool {
+  not terrain.has_start(@next_start) and @settling is none and @tasks.is_empty()
+}
 
 // The links that a meeting's branches followed.
 pub fn Expansion.links_to(self, meeting: Meeting) -> List<LinkId> {

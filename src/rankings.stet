@@ -45,6 +45,9 @@ internal fn Ranking.step(
   claim if result is :exhausted { @floor() is none }
   claim every Family.complete returned tree { result is :found(ranked) and ranked.tree == tree }
 
+  // A family stays until its best answer is given, or its expansion has nothing left to try.
+  claim result is :found(_) or Expansion.step returned :exhausted or @size() == (old self).size()
+
   if @active is not none {
     @advance(terrain, edit meter)
     return :searching
@@ -84,6 +87,10 @@ fn Ranking.advance(edit self, terrain: any Terrain, edit meter: Meter) {
   if candidate.meeting is none and floor <= candidate.floor { return }
   candidate.floor = floor
   if @active.take() is some(paused) { @waiting.push(paused, is_ahead) }
+}
+
+spec fn Ranking.size(self) -> Int {
+  @family_count() + if @active is none { 0 } else { 1 }
 }
 
 fn is_ahead(a: Candidate, b: Candidate) -> Bool { a.precedence() < b.precedence() }

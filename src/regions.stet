@@ -36,14 +36,18 @@ pub Region is Terrain {
   fn arcs_from(self, record: RecordId) -> [Arc] { @site(record).arcs }
 }
 
-pub fn Region.new(query: Query) -> Region { Region { all: query.all } }
+pub fn Region.new(query: Query) -> Region {
+  claim not result.is_complete
+
+  Region { all: query.all }
+}
 
 // Each answer of two or more records that costs less than this lies wholly in the region.
 pub fn Region.horizon(self) -> Int { @expansion.horizon }
 
 // Does one step of widening.
 pub fn Region.step(edit self, query: Query, edit meter: Meter) {
-  claim if @is_complete and not old @is_complete { @expansion.is_idle() and @linking is none }
+  claim if @is_complete and not old @is_complete { @expansion.is_done(query) and @linking is none }
 
   if @linking is some(linking) {
     @linking = @link_further(query, linking)
