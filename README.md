@@ -112,9 +112,9 @@ It's proved that the checks mean just that, and that no answer skips them.
   | 12 records | 6 to 8 | The first 20 answers |
   | Up to 9 records | 64, in up to 5 sets that go together | The first 5 answers |
 
-  They're also compared with the known answers for a grid, and for a star of 8 keywords.
+  They're also compared with the known answers for a grid, and for a star of 8 keywords. On 300 records with about 300 cycles, the first 30 costs are the same when the records, links and keywords are given in reverse.
 - That two answers have the same pattern text exactly when they have the same shape. That's compared with a model and with known counts of trees, and tried with punctuation in the names of types.
-- That small budgets give the same answers as one large one, even with a pause at every step.
+- That small budgets give the same answers as one large one, even with a pause at every step, or with other tasks searching the same graph.
 - That a budget limits time. A step is charged for the branches that it compares, and on stars of up to 64 keywords, answers of 5,000 records, records of 100,000 tokens and tokens of 100 KB, a step takes at most 5 times as long as in an ordinary search, on average.
 - That folding drops case and accents, and keeps spaces, digits and punctuation. Every character is tried in both cases, and both whole and in parts.
 - That searches end and reach none of those panics, including on a chain of 100,000 links and beside a large clique, and that a hub of 300,000 links still yields answers.

@@ -1,4 +1,5 @@
 import random
+import tasks
 import ./src/large_model { answers_up_to, any_cost, large_case }
 import ./src/model { Case, Expected, random_case }
 import ./src/samples { graph_for, graph_of, hubs_for }
@@ -177,6 +178,19 @@ test "a search keeps the graph that it began with" {
   expect summary(Search(graph, ["a", "b"])).size == 2
 }
 
+fn summary_with_pauses(graph: Graph, keywords: [Str]) -> List<(Int, List<RecordId>)> {
+  var search = Search(graph, keywords)
+  while search.next(10) is not :no_more_answers { _ = tasks.sleep(1ms) }
+  search.answers().map(answer => (answer.cost, answer.records.sorted()))
+}
+
+test "tasks can search one graph at the same time" {
+  graph = hub_and_detour()
+  queries = ["a b", "a hub", "b hub a", "a b"]
+  expect tasks.map(queries, query => summary_with_pauses(graph, query.words().list()))
+    == queries.map(query => summary(Search(graph, query.words().list())))
+}
+
 fn as_expected(answers: [Answer]) -> List<Expected> {
   answers.map(answer => {
     Expected { cost: answer.cost, records: answer.records.sorted(), links: answer.links.sorted() }
@@ -241,6 +255,40 @@ fn with_synonyms(case: Case, seed: Int) -> Case {
 
 test "with 64 keywords that stand for a few, no cheaper answer is passed over" (seed: Int) {
   expect_none_passed_over(with_synonyms(random_case(seed), seed), 5)
+}
+
+// Has keywords that are common and overlap, and weights of very different sizes.
+fn tangled_case(seed: Int) -> Case {
+  var rng = random.new(seed)
+  case = large_case(seed, size: 300, keyword_count: 2 + rng.below(5), extra_links: 300)
+  tokens = case.tokens.map(held => held + case.keywords.filter(_ => rng.chance(0.1)))
+  links = case.links.map(((source, target, _)) => (source, target, 1 << rng.below(30)))
+  Case { ..case, tokens, links, toll: 1 << rng.below(30) }
+}
+
+// The same case with its records, links and keywords each in the opposite order.
+fn mirrored(case: Case) -> Case {
+  last = case.tokens.size - 1
+  links = case.links.map(((source, target, weight)) => (last - source, last - target, weight))
+  Case {
+    ..case,
+    kinds: case.kinds.reversed(),
+    tokens: case.tokens.reversed(),
+    links: links.reversed(),
+    keywords: case.keywords.reversed(),
+  }
+}
+
+fn first_costs(take search: Search, count: Size) -> List<Int> {
+  while search.answers().size < count and search.next(plenty) is :answer(_) {}
+  search.answers().map(answer => answer.cost)
+}
+
+// The models are too slow for these. The keywords' order decides how the answers are divided into
+// families, so an answer that one division loses would show as a difference.
+test "the costs don't depend on the order of the records, links or keywords" (seed: Int) {
+  case = tangled_case(seed)
+  expect first_costs(search_for(case), 30) == first_costs(search_for(mirrored(case)), 30)
 }
 
 // The dearer links add 1, 2, 4 and so on, so each total can be made in just one way.
