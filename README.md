@@ -46,7 +46,7 @@ demo/main.stet is a longer example to start from. Build it with `stet build demo
 | Call | What it does |
 |-|-|
 | `graph.add_record(kind, tokens)` | Adds a record, and returns its id. Ids count up from 0, so they can index a list of your own. |
-| `graph.add_link(source, target, weight)` | Adds a link, which is followed both ways, and returns its id. The weight is a distance from 1 (the default) to 1,000,000,000. It fails for a bad weight or an unknown record. |
+| `graph.add_link(source, target, weight)` | Adds a link, which is followed both ways, and returns its id. The weight is a distance from 1 (the default) to 1,000,000,000. It fails for a bad weight or an unknown record. If two records refer to each other, add one link, since a second makes each answer through them come twice. |
 | `graph.records()`, `graph.links()` | What was added, by id. |
 | `Search(graph, keywords, hubs)` | Starts a search for 1 to 64 keywords, and fails otherwise. `hubs` is optional. |
 | `search.next(budget)` | Returns `:answer(answer)`, `:out_of_budget` or `:no_more_answers`. After `:out_of_budget`, another call carries on where it stopped. |
@@ -58,9 +58,9 @@ demo/main.stet is a longer example to start from. Build it with `stet build demo
 
 **An answer** has `records`, `links`, a `cost` and a `group`. Its cost is the sum of its links' weights and its hubs' tolls. Two answers share a group if they have the same shape, with the same kinds of record in the same places.
 
-**A hub** is a record with more than 4 links. Its toll is 1 for up to 8 links, 2 for up to 16, and so on. It's paid once, and not at all by a leaf. If your weights are larger, scale it to suit, by passing something like `HubCharge { free_links: 10, toll: 50 }`. A toll of 0 turns it off.
+**A hub** is a record with more than 4 links. Its toll is 1 for up to 8 links, 2 for up to 16, and so on. It's paid once, and not at all by a leaf. If your weights are larger, scale it to suit, by passing something like `HubCharge { free_links: 10, toll: 50 }`. A toll of 0 turns it off. `free_links` has to be at least 1, and `toll` from 0 to 1,000,000,000, or your code panics as it builds the `HubCharge`.
 
-**The budget** counts steps, each about the work of following one link. Some work can't pause, such as finishing a long answer, or comparing the many branches that meet at one record when there are many keywords. That's done at once, and the steps after it pay for it, even in a later call. So a call can overrun by one such piece of work, and may spend its whole budget on paying for the last. Starting a search reads all the keywords' matches, outside any budget. A search's memory grows with the steps that it has used, until you drop it.
+**The budget** counts steps, each about the work of following one link. It's a `Size`, so passing a negative one panics. Some work can't pause, such as finishing a long answer, or comparing the many branches that meet at one record when there are many keywords. That's done at once, and the steps after it pay for it, even in a later call. So a call can overrun by one such piece of work, and may spend its whole budget on paying for the last. Starting a search reads all the keywords' matches, outside any budget. A search's memory grows with the steps that it has used, until you drop it.
 
 **A search keeps the graph as it was,** and can be stored for a later page of results. They share their memory, but changing the graph while a search holds it makes a copy.
 
@@ -72,6 +72,15 @@ The ranking is exact, so the work grows exponentially with the number of keyword
 | 2 | 5 ms (27,000 steps) | 20 ms | 80 ms |
 | 3 | 0.1 s (540,000 steps) | 0.5 s | 1.5 s |
 | 4, far apart | 3 s (8.8 million steps) | 7 s | 13 s |
+
+A small graph can take many steps too, so always keep to a budget.
+
+| Case | Steps |
+|-|-|
+| 6, 8 or 10 keywords, each in its own record around one center | 27,000, 1.5 million or 44 million for the first answer |
+| 32 keywords along a chain of 32 records | No answer in 60 million |
+| 100,000 separate pairs of records that each make an answer | 600,000 for each answer, since each goes over the matches again |
+| One answer of 1,000 records, with a dead end at each | 32,000 to find it, and 6.6 million to learn that there are no more. That grows with the square of its length, and takes about 20 bytes a step |
 
 ## How it works
 src/expansions.stet expands from every keyword's matches until the searches meet. The records where they meet make up a small region (regions.stet). Its answers are divided into families (families.stet), and ranked by finding the best of each (rankings.stet). The region is widened as more answers are asked for (rounds.stet). Each answer is then checked, dropped if it's a repeat, and grouped (results.stet). Work that can't pause is charged to the budget by meters.stet.
