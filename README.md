@@ -92,7 +92,7 @@ src/expansions.stet expands from every keyword's matches until the searches meet
 - **Indexes.** The lists of each record's links and each token's records agree with what you added. A match is left out of a search only if it's in no answer.
 - **Tolls.** A toll is `toll` for each doubling of `free_links`, so more links never make it less. Passing through a hub adds at least `toll` to a tree's cost.
 - **Repeats.** A search never gives two answers with the same records and links, in whatever order they're listed. A tree that it finds is dropped only if it has been given already.
-- **The end.** `:no_more_answers` comes only after every record that has all the keywords by itself has been given, which for one keyword is every answer. And it comes only if there's no answer at all, or the search has run out of work: the region has expanded from every match, and each family in its ranking has been split or has nothing left to try. After that, `next` says nothing else. That this work reaches every larger answer is only tested.
+- **The end.** `:no_more_answers` comes only after every record that has all the keywords by itself has been given, which for one keyword is every answer. And it comes only if there's no answer at all, or the search has run out of work: the region has expanded from every match, and each family in its ranking has given its best answer or has nothing left to try. After that, `next` says nothing else. That this work reaches every larger answer is only tested.
 - **Groups.** `groups()` lists each answer once, in the group that its `group` names and under the text written for its pattern. No group is empty, no two have the same text, and they're in the order of their first answers. That the texts are the same just when the shapes are is only tested.
 - **The budget.** `next` counts no more steps than its budget, and says `:out_of_budget` only when it has used them all. It does no more work while a step's worth is unpaid. That it's charged for all its work is only tested.
 - **Panics.** Building a graph, starting a search, `groups()` and `unmatched_keywords()` never panic. In `next`, no index, lookup or sum of the package's fails unannounced: it can panic only at a `panic` call, or if a counter passes 2^56. Those calls are listed below. None of this covers running out of memory.

@@ -47,6 +47,7 @@ internal fn Ranking.step(
 
   // A family stays until its best answer is given, or its expansion has nothing left to try.
   claim result is :found(_) or Expansion.step returned :exhausted or @size() == (old self).size()
+  claim @size() >= (old self).size() - 1
 
   if @active is not none {
     @advance(terrain, edit meter)
