@@ -1,25 +1,32 @@
 # Notes
 
 ## Open questions about the spec
-- **What is "closeness"?** It's taken to be the sum of a tree's link weights and hub tolls, lowest first. The longest path in the tree would be another reading.
-- **How small is a "small" tree?** No size is refused. Large trees just come late.
-- **When is a leaf "needed"?** Only when it has a keyword that no other record in the tree has.
-- **Does grouping change the order?** It's taken not to, since a group can't be known to be complete until the search ends. Each answer names its group, and the groups so far can be listed.
-- **Do links have a direction?** A search follows them both ways, and patterns ignore direction.
-- **Are two links between the same records one tree or two?** They're taken as different links, so they make different answers and both count toward a hub. Someone who adds each reference both ways gets the same four records 8 times. The alternative is to keep only the lightest link of each pair.
-- **How many keywords are "a few"?** Up to 64 are accepted, and the ranking is exact, so ten in separate records can take seconds even in a tiny graph. The alternative is a ranking that's only roughly in order.
-- **Must a budget be a hard limit on time?** It's taken not to be. Starting a search is outside it, and a call can overrun by one piece of work that can't pause. On a million records, each of those was measured at up to 30 ms.
+- **Must the count of skipped answers be a field of `Group`?** It's taken not to be. A new field would stop a program from building if it takes a `Group` apart, and old programs have to build unchanged. So each group's count is in `search.skipped_counts()`, at the group's position.
 
 ## Rules that must always hold
-1. Every answer is a tree of links that I added, and its records have all my keywords between them.
-2. No answer has a leaf that I could drop without losing a keyword.
+1. Every answer is a tree of links that I added, and its records have all my keywords between them. It has each tied keyword in a record of that type.
+2. No answer has a leaf that I could drop without losing a keyword. A leaf is needed only when it has a keyword that no other record in the tree has.
 3. I never get the same tree twice, whichever record it's drawn from.
-4. Closer answers come first, and passing through a hub costs extra. An answer's cost is just its links' weights and its inner hubs' tolls.
-5. "No more answers" means that I've had them all. Running out of budget is reported as that, and loses nothing.
+4. Closer answers come first, exactly, and passing through a hub costs extra. An answer's cost is just its links' weights and its inner hubs' tolls.
+5. "No more answers" means that I've had all that my settings allow. Running out of budget is reported as that, and loses nothing.
 6. Two answers are in one group exactly when they have the same pattern of record types.
-7. A budget limits the time that `next` takes, give or take one piece of work that can't pause, whatever the graph and the keywords.
+7. A budget limits the time that `next` takes, give or take one piece of work that can't pause, whatever the graph, the keywords and the settings. Starting a search is outside it.
+8. No answer contains a record that I left out, or costs more than my ceiling, and no group has more answers than my cap.
+9. Leaving out, the ceiling and the cap only take answers away. Every other answer to the same keywords still comes, once, cheapest first, at the same cost, however small my budgets are.
+10. A group's count of skipped answers is of different answers that fit my other settings. Once the search has ended, it's all of them.
+11. A keyword is reported as unmatched exactly when no record that's left in has it.
+12. Bad settings are refused with an error that says why, and never with a panic.
+13. A program that uses no ties or settings builds as it did before there were any, gets the same answers, and is no slower. So `Group`, `Answer`, `Outcome` and `QueryError` gain no field or case for them.
 
 ## Other rules
+- No tree is refused for its size. Large trees just come late.
+- Grouping doesn't change the order of the answers.
+- Patterns ignore the direction of links.
+- Two links between the same records stay two. They make different answers, and both count toward a hub.
 - A link from a record to itself is accepted. It's in no answer, and doesn't count toward making a hub.
-- Answers of equal cost come in no promised order, but the same graph and keywords always give the same order.
+- The limits are 64 keywords, and 1,000,000,000 for a weight or a toll. A ceiling and a cap have no upper limit.
+- Many keywords, very long answers or thousands of answers may be slow, since the ranking stays exact.
+- Answers of equal cost come in no promised order, but the same graph, keywords and settings always give the same order. Other settings may give another.
 - Case is ignored letter for letter. Common letters whose capital is two, such as ß, match those too, but rare ones such as ᾳ don't.
+- A tie to the empty type is a tie like any other, and isn't the same as no tie.
+- A single record is an answer whose pattern is its type, so the cap applies to those too.
