@@ -8,6 +8,7 @@ pub module
 must only panic explicitly
 
 import ./src/graphs
+import ./src/keywords as words
 import ./src/meters { Meter }
 import ./src/queries { Query }
 import ./src/rounds { Rounds }
@@ -21,6 +22,7 @@ pub type Link = graphs.Link
 pub type LinkId = graphs.LinkId
 pub type Weight = graphs.Weight
 pub type LinkError = graphs.LinkError
+pub type Keyword = words.Keyword
 pub type HubCharge = queries.HubCharge
 pub type Toll = queries.Toll
 pub type QueryError = queries.QueryError
@@ -58,13 +60,18 @@ pub type Search {
 pub fn Search.new(graph: Graph, keywords: [Str], hubs: HubCharge = HubCharge {}) -> Search
     fails QueryError {
   claim never panics
-  claim succeeds == (1 <= graphs.fold_words(keywords).size <= 64)
-  claim if succeeds {
-    identical(result.results.graph, graph)
-      and result.results.keywords == graphs.fold_words(keywords)
-      and result.results.hubs == hubs
-      and result.answers().is_empty()
-  }
+  claim succeeds == (1 <= words.fold_keywords(words.untied(keywords)).size <= 64)
+  claim if succeeds { result.is_new(graph, words.untied(keywords), hubs) }
+
+  Search.narrowed(graph, words.untied(keywords), hubs)
+}
+
+// Like `new`, but any keyword may be tied to a type of record.
+pub fn Search.narrowed(graph: Graph, keywords: [Keyword], hubs: HubCharge = HubCharge {}) -> Search
+    fails QueryError {
+  claim never panics
+  claim succeeds == (1 <= words.fold_keywords(keywords).size <= 64)
+  claim if succeeds { result.is_new(graph, keywords, hubs) }
 
   query = Query(graph, keywords, hubs)
   Search {
@@ -140,15 +147,31 @@ pub fn Search.groups(self) -> List<Group> {
 }
 
 // The keywords that no record has, without their case and accents. Even one rules out all answers.
-pub fn Search.unmatched_keywords(self) -> List<Text> {
+pub fn Search.unmatched(self) -> List<Keyword> {
   claim never panics
-  claim every keyword: Text {
+  claim every keyword: Keyword {
     result.has(keyword)
       == (@results.keywords.has(keyword)
-        and not any record in @results.graph.records() { record.tokens.has(keyword) })
+        and not any record: RecordId { words.holds(@results.graph, record, keyword) })
   }
 
-  @query.unmatched_keywords()
+  @query.unmatched()
+}
+
+// Just the words of those keywords, for a search that has no ties.
+pub fn Search.unmatched_keywords(self) -> List<Text> {
+  claim never panics
+  claim result == @unmatched().map(keyword => keyword.word)
+
+  @unmatched().map(keyword => keyword.word)
+}
+
+// It uses what it was given, and has yet to give an answer.
+spec fn Search.is_new(self, graph: Graph, keywords: [Keyword], hubs: HubCharge) -> Bool {
+  identical(@results.graph, graph)
+    and @results.keywords == words.fold_keywords(keywords)
+    and @results.hubs == hubs
+    and @answers().is_empty()
 }
 
 spec fn Search.has_no_answer(self) -> Bool {

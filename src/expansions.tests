@@ -1,3 +1,4 @@
+import ./keywords { untied }
 import ./model { random_case }
 import ./samples { graph_of, query_for }
 
@@ -15,7 +16,7 @@ fn Expansion.next_meeting(edit self, query: Query) -> Meeting? {
 test "two searches meet halfway" {
   chain = graph_of(["a", "", "", "", "b"], [(0, 1, 1), (1, 2, 1), (2, 3, 1), (3, 4, 1)])
   var expansion = Expansion()
-  meeting = try expansion.next_meeting(Query(chain, ["a", "b"]))
+  meeting = try expansion.next_meeting(Query(chain, untied(["a", "b"])))
   expect meeting.record == 2 and meeting.cost == 4
 }
 
@@ -50,7 +51,7 @@ test "a step that adds a label is charged for reading its record's others twice"
   keywords = List.filled_by(8, number => "{number}")
   star =
     graph_of(["", "0", "1", "2", "3", "4", "5", "6", "7"], List.filled_by(8, i => (0, i + 1, 1)))
-  query = Query(star, keywords)
+  query = Query(star, untied(keywords))
   var expansion = Expansion(), most_read = 0
   loop {
     var meter = Meter()

@@ -169,7 +169,7 @@ internal fn Link.other_end(self, record: RecordId) -> RecordId {
   if record == @source { @target } else { @source }
 }
 
-// Drops case and accents, and then any repeats. Tokens and keywords both go through this.
+// Drops case and accents, and then any repeats.
 pub fn fold_words(words: [Str]) -> List<Text> {
   claim every word in words { result.has(fold(word)) }
   claim every folded in result {
@@ -181,8 +181,9 @@ pub fn fold_words(words: [Str]) -> List<Text> {
   Set.of(words.map(word => fold(word))).keys()
 }
 
-// `text_search.fold` needs its letters composed, and doesn't know every alphabet's capitals.
-fn fold(word: Str) -> Text { text_search.fold(unicode.fold_simple(unicode.nfc(word))) }
+// Tokens and keywords both go through this. `text_search.fold` needs its letters composed, and
+// doesn't know every alphabet's capitals.
+pub fn fold(word: Str) -> Text { text_search.fold(unicode.fold_simple(unicode.nfc(word))) }
 
 // The links that have just one end at a record, as they're seen from there.
 pub spec fn arcs_among(links: [Link], record: Int) -> [Arc] {

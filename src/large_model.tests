@@ -56,12 +56,12 @@ pub fn answers_up_to(case: Case, limit: Int) -> Set<Expected> {
     limit,
     links_at,
     tolls: List.filled_by(case.tokens.size, record => case.toll_at(record)),
-    distances: case.keywords.map(keyword => distances_to(case, keyword)),
+    distances: List.filled_by(case.keywords.size, keyword => distances_to(case, keyword)),
     degrees: List.filled(case.tokens.size, 0),
   }
 
-  for record, tokens in case.tokens {
-    if not tokens.has(case.keywords[0]) { continue }
+  for record in case.records() {
+    if not case.has(record, 0) { continue }
     walk.records = [record]
     walk.finish(0)
   }
@@ -124,8 +124,9 @@ fn Walk.gap(self, distances: [Int]) -> Int {
   least
 }
 
-fn distances_to(case: Case, keyword: Text) -> List<Int> {
-  var distances = case.tokens.map(tokens => if tokens.has(keyword) { 0 } else { any_cost + 1 })
+fn distances_to(case: Case, keyword: Size) -> List<Int> {
+  var distances =
+    case.records().map(record => if case.has(record, keyword) { 0 } else { any_cost + 1 })
   loop {
     before = copy distances
     for (source, target, weight) in case.links {
@@ -138,7 +139,7 @@ fn distances_to(case: Case, keyword: Text) -> List<Int> {
 }
 
 test "the two models agree, with a limit on cost and without" (seed: Int, limit: u8) {
-  case = random_case(seed)
+  case = each(random_case(seed), random_case(seed).with_ties(seed))
   all = Set.of(case.answers())
   expect answers_up_to(case, any_cost) == all
   expect answers_up_to(case, limit % 32) == all.filter(answer => answer.cost <= limit % 32)

@@ -26,7 +26,20 @@ fn union(first: KeywordSet, second: KeywordSet) -> KeywordSet {
   first | second
 }
 
-fn matches_of(graph: Graph, keywords: [Text]) -> Map<RecordId, KeywordSet> {
+fn holders_of(graph: Graph, keyword: Keyword) -> List<RecordId> {
+  claim every record: RecordId { result.has(record) == holds(graph, record, keyword) }
+
+  graph.holders(keyword.word).filter(record => keyword.suits(graph.records()[record]))
+}
+
+// This stops at the first holder, where `holders_of` would list them all.
+fn has_holder(graph: Graph, keyword: Keyword) -> Bool {
+  claim result == any record: RecordId { holds(graph, record, keyword) }
+
+  graph.holders(keyword.word).any(record => keyword.suits(graph.records()[record]))
+}
+
+fn matches_of(graph: Graph, keywords: [Keyword]) -> Map<RecordId, KeywordSet> {
   require keywords.size <= max_keywords
   claim every record, held in result { is_held_by(graph, keywords, record, held) }
   claim every record: RecordId { result.has(record) == has_any(graph, keywords, record) }
@@ -40,11 +53,11 @@ fn matches_of(graph: Graph, keywords: [Text]) -> Map<RecordId, KeywordSet> {
     invariant every record: RecordId {
       every other in 0..64 {
         includes(matches.get(record) else 0, other)
-          == (other < index and has_token(graph.records(), record, keywords[other]))
+          == (other < index and holds(graph, record, keywords[other]))
       }
     }
 
-    holders = graph.holders(keyword)
+    holders = holders_of(graph, keyword)
     for done, record in holders {
       invariant every each: RecordId {
         matches.has(each) == (has_any(graph, keywords[..index], each) or holders[..done].has(each))
@@ -53,7 +66,7 @@ fn matches_of(graph: Graph, keywords: [Text]) -> Map<RecordId, KeywordSet> {
       invariant every each: RecordId {
         every other in 0..64 {
           includes(matches.get(each) else 0, other)
-            == ((other < index and has_token(graph.records(), each, keywords[other]))
+            == ((other < index and holds(graph, each, keywords[other]))
               or (other == index and holders[..done].has(each)))
         }
       }
@@ -69,7 +82,7 @@ fn matches_of(graph: Graph, keywords: [Text]) -> Map<RecordId, KeywordSet> {
 // Leaves out the matches on islands that lack a keyword.
 fn reaching_all(
   graph: Graph,
-  keywords: [Text],
+  keywords: [Keyword],
   all: KeywordSet,
   take matches: Map<RecordId, KeywordSet>,
 ) -> Map<RecordId, KeywordSet> {
@@ -96,7 +109,7 @@ fn reaching_all(
 
 fn keywords_by_island(
   graph: Graph,
-  keywords: [Text],
+  keywords: [Keyword],
   matches: Map<RecordId, KeywordSet>,
 ) -> Map<Size, KeywordSet> {
   proved require every record, held in matches { is_held_by(graph, keywords, record, held) }
@@ -139,29 +152,28 @@ spec fn includes(set: KeywordSet, index: Int) -> Bool {
 }
 
 // The set is just those of the keywords that the record has.
-spec fn is_held_by(graph: Graph, keywords: [Text], record: RecordId, set: KeywordSet) -> Bool {
+spec fn is_held_by(graph: Graph, keywords: [Keyword], record: RecordId, set: KeywordSet) -> Bool {
   record < graph.records().size and every index in 0..64 {
-    includes(set, index)
-      == (index < keywords.size and has_token(graph.records(), record, keywords[index]))
+    includes(set, index) == (index < keywords.size and holds(graph, record, keywords[index]))
   }
 }
 
-pub spec fn has_any(graph: Graph, keywords: [Text], record: RecordId) -> Bool {
-  any keyword in keywords { has_token(graph.records(), record, keyword) }
+pub spec fn has_any(graph: Graph, keywords: [Keyword], record: RecordId) -> Bool {
+  any keyword in keywords { holds(graph, record, keyword) }
 }
 
-pub spec fn has_all(graph: Graph, keywords: [Text], record: RecordId) -> Bool {
-  every keyword in keywords { has_token(graph.records(), record, keyword) }
+pub spec fn has_all(graph: Graph, keywords: [Keyword], record: RecordId) -> Bool {
+  every keyword in keywords { holds(graph, record, keyword) }
 }
 
 // Each keyword is somewhere on the record's island.
-pub spec fn reaches_all(graph: Graph, keywords: [Text], record: RecordId) -> Bool {
+pub spec fn reaches_all(graph: Graph, keywords: [Keyword], record: RecordId) -> Bool {
   every keyword in keywords { is_on(graph, graph.island(record), keyword) }
 }
 
-spec fn is_on(graph: Graph, island: Size, keyword: Text) -> Bool {
+spec fn is_on(graph: Graph, island: Size, keyword: Keyword) -> Bool {
   any record: RecordId {
-    has_token(graph.records(), record, keyword) and graph.island(record) == island
+    holds(graph, record, keyword) and graph.island(record) == island
   }
 }
 

@@ -9,6 +9,8 @@ pub data Case {
   // Each is a source, a target and a weight.
   links: List<(Int, Int, Int)>,
   keywords: List<Text>,
+  // The type of each keyword that's tied to one, by the keyword's position.
+  ties: Map<Size, Text> = Map(),
   free_links: Int,
   toll: Int,
 }
@@ -51,6 +53,35 @@ pub fn random_case(seed: Int) -> Case {
   }
 }
 
+// Ties some of the keywords, mostly to the type of a record that has the word. Some words are asked
+// for twice, with the same tie or with different ones.
+pub fn Case.with_ties(take self, seed: Int) -> Case {
+  var rng = random.new(~seed), case = take self
+  if rng.chance(0.5) {
+    case.keywords.push(case.keywords[rng.below(case.keywords.size)])
+  }
+
+  for number, word in copy case.keywords {
+    if rng.chance(0.5) { continue }
+    holders = case.records().filter(record => case.tokens[record].has(word))
+    case.ties[number] = if rng.chance(0.9) {
+      case.kinds[holders[rng.below(holders.size)]]
+    } else {
+      "kind{rng.below(3)}"
+    }
+  }
+
+  case
+}
+
+pub fn Case.records(self) -> List<Size> { List.filled_by(@tokens.size, record => record) }
+
+// Whether a record has the keyword at this position.
+pub fn Case.has(self, record: Size, keyword: Size) -> Bool {
+  @tokens[record].has(@keywords[keyword])
+    and (not @ties.has(keyword) or @ties[keyword] == @kinds[record])
+}
+
 // Tries each record alone, and each subset of the links.
 pub fn Case.answers(self) -> List<Expected> {
   var found = List<Expected>()
@@ -87,7 +118,11 @@ pub fn Case.answer_with(self, links: [Size]) -> Expected? {
 }
 
 fn Case.covers(self, records: [Size]) -> Bool {
-  @keywords.all(keyword => records.any(record => @tokens[record].has(keyword)))
+  for keyword in 0..@keywords.size {
+    if not records.any(record => @has(record, keyword)) { return false }
+  }
+
+  true
 }
 
 fn Case.is_connected(self, links: [Size]) -> Bool {

@@ -4,7 +4,8 @@ must not panic
 
 part matches
 
-import ./graphs { Graph, RecordId, fold_words, has_token }
+import ./graphs { Graph, RecordId }
+import ./keywords { Keyword, fold_keywords, holds }
 
 // A set of a query's keywords, in which bit i stands for keyword i.
 pub type KeywordSet = u64
@@ -68,7 +69,7 @@ QueryError is Shown {
 pub type Query {
   pub readonly graph: Graph,
   // These are folded, and have no repeats.
-  pub readonly keywords: List<Text>,
+  pub readonly keywords: List<Keyword>,
   pub readonly all: KeywordSet,
   // Each record that holds a keyword, with all the keywords that it holds. Those that have no path
   // to some other keyword are left out, or a search would cover their whole island for nothing.
@@ -83,14 +84,16 @@ pub type Query {
       == (has_any(@graph, @keywords, record) and reaches_all(@graph, @keywords, record))
   }
 
-pub fn Query.new(graph: Graph, words: [Str], hubs: HubCharge = HubCharge {}) -> Query
+pub fn Query.new(graph: Graph, asked: [Keyword], hubs: HubCharge = HubCharge {}) -> Query
     fails QueryError {
-  claim succeeds == (1 <= fold_words(words).size <= max_keywords)
+  claim succeeds == (1 <= fold_keywords(asked).size <= max_keywords)
   claim if succeeds {
-    identical(result.graph, graph) and result.keywords == fold_words(words) and result.hubs == hubs
+    identical(result.graph, graph)
+      and result.keywords == fold_keywords(asked)
+      and result.hubs == hubs
   }
 
-  keywords = fold_words(words)
+  keywords = fold_keywords(asked)
   if keywords.is_empty() { fail :no_keywords }
   if keywords.size > max_keywords { fail :too_many_keywords(keywords.size) }
 
@@ -110,12 +113,11 @@ pub fn Query.full_matches(self) -> List<RecordId> {
   @matches.filter((_, held) => held == @all).keys()
 }
 
-pub fn Query.unmatched_keywords(self) -> List<Text> {
-  claim every keyword: Text {
+pub fn Query.unmatched(self) -> List<Keyword> {
+  claim every keyword: Keyword {
     result.has(keyword)
-      == (@keywords.has(keyword)
-        and not any record in @graph.records() { record.tokens.has(keyword) })
+      == (@keywords.has(keyword) and not any record: RecordId { holds(@graph, record, keyword) })
   }
 
-  @keywords.filter(keyword => @graph.holders(keyword).is_empty())
+  @keywords.filter(keyword => not has_holder(@graph, keyword))
 }

@@ -1,3 +1,5 @@
+import ./keywords { untied }
+
 test "a record matches the keywords that it holds, and a repeated keyword counts once" {
   var graph = Graph()
   graph.add_record("supplier", ["Acme", "bolt"])
@@ -5,14 +7,14 @@ test "a record matches the keywords that it holds, and a repeated keyword counts
   graph.add_record("product", ["bolts"])
   graph.add_link(0, 1)
   graph.add_link(0, 2)
-  query = Query(graph, ["ACME", "bolt", "acme"])
-  expect query.keywords == ["acme", "bolt"] and query.all == 0b11
+  query = Query(graph, untied(["ACME", "bolt", "acme"]))
+  expect query.keywords == untied(["acme", "bolt"]) and query.all == 0b11
   expect [0, 1, 2].map(record => query.held_by(record)) == [0b11, 0b10, 0]
 }
 
 test "a query has from 1 to 64 keywords" {
   numbers = List.filled_by(65, number => "{number}")
-  words = numbers.map(number => number[..])
+  words = untied(numbers)
   expect Query(Graph(), []) fails :no_keywords
   expect Query(Graph(), words[..64]).all == u64.max_value()
   expect Query(Graph(), words) fails :too_many_keywords(65)

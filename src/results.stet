@@ -3,6 +3,7 @@
 must only panic explicitly
 
 import ./graphs { Graph, LinkId, RecordId }
+import ./keywords { Keyword }
 import ./meters { Meter }
 import ./patterns { pattern_of }
 import ./queries { HubCharge }
@@ -30,7 +31,7 @@ pub data Group {
 
 pub type Results {
   pub readonly graph: Graph,
-  pub readonly keywords: List<Text>,
+  pub readonly keywords: List<Keyword>,
   pub readonly hubs: HubCharge,
   pub readonly given: List<Answer> = [],
   seen: Set<Members> = Set(),
@@ -62,7 +63,7 @@ pub type Results {
 // What identifies a tree, whichever record it's drawn from. Both lists are in ascending order.
 type Members { records: List<RecordId>, links: List<LinkId> }
 
-pub fn Results.new(graph: Graph, keywords: [Text], hubs: HubCharge) -> Results {
+pub fn Results.new(graph: Graph, keywords: [Keyword], hubs: HubCharge) -> Results {
   Results { graph, keywords, hubs }
 }
 
@@ -80,9 +81,10 @@ pub fn Results.add(edit self, found: Tree, cost: Int, edit meter: Meter) -> Answ
   if not tree.is_answer(@graph, @keywords) { panic("the search found a tree that isn't an answer") }
 
   // The check looks through each record's tokens for each keyword, and the pattern spells its type.
+  // A read for each byte of the type also covers comparing it with 64 ties.
   for id in tree.records {
     record = @graph.records()[id]
-    for keyword in @keywords { meter.add_lookup(keyword, record.tokens) }
+    for keyword in @keywords { meter.add_lookup(keyword.word, record.tokens) }
     meter.add_reads(record.kind.size)
   }
 

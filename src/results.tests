@@ -1,12 +1,13 @@
 import sim
 import tasks
+import ./keywords { untied }
 import ./samples { graph_of }
 
 // Two routes from "a" to "b", and a spare record.
 fn no_results() -> Results {
   Results(
     graph_of(["a", "b", "", ""], [(0, 1, 1), (0, 2, 1), (2, 1, 1), (1, 3, 1)]),
-    ["a", "b"],
+    untied(["a", "b"]),
     HubCharge {},
   )
 }

@@ -1,5 +1,6 @@
 import random
 import ./graphs { Graph, LinkId }
+import ./keywords { untied }
 
 // This is too large for the brute-force model, and so a region leaves most of it out.
 fn random_query(seed: Int) -> Query {
@@ -14,7 +15,7 @@ fn random_query(seed: Int) -> Query {
     }
   }
 
-  Query(graph, keywords)
+  Query(graph, untied(keywords))
 }
 
 // The costs of the first ten different answers.

@@ -1,6 +1,7 @@
 // Graphs for the other tests.
 
 import ./graphs { Graph }
+import ./keywords { Keyword }
 import ./model { Case }
 import ./queries { HubCharge, Query }
 
@@ -23,4 +24,10 @@ pub fn hubs_for(case: Case) -> HubCharge {
   HubCharge { free_links: case.free_links, toll: case.toll }
 }
 
-pub fn query_for(case: Case) -> Query { Query(graph_for(case), case.keywords, hubs_for(case)) }
+pub fn keywords_for(case: Case) -> List<Keyword> {
+  List.filled_by(case.keywords.size, number => {
+    Keyword { word: case.keywords[number], kind: case.ties.get(number) }
+  })
+}
+
+pub fn query_for(case: Case) -> Query { Query(graph_for(case), keywords_for(case), hubs_for(case)) }

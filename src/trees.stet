@@ -5,6 +5,7 @@
 must only panic explicitly
 
 import ./graphs { Graph, Link, LinkId, RecordId, a_link_stays_on_its_island }
+import ./keywords { Keyword, holds }
 import ./queries { HubCharge, Query, doublings, has_any, reaches_all }
 
 // `links[i]` joins `records[i + 1]` to an earlier record.
@@ -47,7 +48,7 @@ pub fn Tree.in_standard_order(self, graph: Graph) -> Tree {
 }
 
 // Whether this is a tree of real links that covers the keywords, and has no leaf to spare.
-pub fn Tree.is_answer(self, graph: Graph, keywords: [Text]) -> Bool {
+pub fn Tree.is_answer(self, graph: Graph, keywords: [Keyword]) -> Bool {
   claim result == answers(graph, keywords, @records, @links)
   claim never panics
 
@@ -96,13 +97,13 @@ pub fn Tree.is_in(self, graph: Graph) -> Bool {
   true
 }
 
-fn Tree.covers(self, graph: Graph, keywords: [Text]) -> Bool {
+fn Tree.covers(self, graph: Graph, keywords: [Keyword]) -> Bool {
   proved require is_real_tree(graph, @records, @links)
 
-  keywords.all(keyword => @records.any(record => graph.records()[record].tokens.has(keyword)))
+  keywords.all(keyword => @records.any(record => keyword.is_in(graph.records()[record])))
 }
 
-fn Tree.needs_every_leaf(self, graph: Graph, keywords: [Text]) -> Bool {
+fn Tree.needs_every_leaf(self, graph: Graph, keywords: [Keyword]) -> Bool {
   proved require is_real_tree(graph, @records, @links)
   claim result == every record in @records {
     degree(graph, @links, record) >= 2 or is_needed(graph, keywords, @records, record)
@@ -132,17 +133,22 @@ fn Tree.inner_records(self, graph: Graph) -> Set<RecordId> {
   inner
 }
 
-fn Tree.needs(self, graph: Graph, keywords: [Text], record: RecordId) -> Bool {
+fn Tree.needs(self, graph: Graph, keywords: [Keyword], record: RecordId) -> Bool {
   proved require is_real_tree(graph, @records, @links) and @records.has(record)
 
   keywords.any(keyword => {
-    graph.records()[record].tokens.has(keyword)
-      and @records.all(other => other == record or not graph.records()[other].tokens.has(keyword))
+    keyword.is_in(graph.records()[record])
+      and @records.all(other => other == record or not keyword.is_in(graph.records()[other]))
   })
 }
 
 // What an answer is, in the words of the spec.
-pub spec fn answers(graph: Graph, keywords: [Text], records: [RecordId], links: [LinkId]) -> Bool {
+pub spec fn answers(
+  graph: Graph,
+  keywords: [Keyword],
+  records: [RecordId],
+  links: [LinkId],
+) -> Bool {
   is_real_tree(graph, records, links)
     and (every keyword in keywords {
       any record in records { holds(graph, record, keyword) }
@@ -199,15 +205,16 @@ spec fn degree(graph: Graph, links: [LinkId], record: RecordId) -> Int {
     + links.count(id => graph.links().get(id)?.target == record)
 }
 
-spec fn is_needed(graph: Graph, keywords: [Text], records: [RecordId], record: RecordId) -> Bool {
+spec fn is_needed(
+  graph: Graph,
+  keywords: [Keyword],
+  records: [RecordId],
+  record: RecordId,
+) -> Bool {
   any keyword in keywords {
     holds(graph, record, keyword)
       and every other in records { other == record or not holds(graph, other, keyword) }
   }
-}
-
-spec fn holds(graph: Graph, record: RecordId, keyword: Text) -> Bool {
-  record < graph.records().size and graph.records()[record].tokens.has(keyword)
 }
 
 // The matches that a query leaves out are in no answer. So if it has none, there's no answer.

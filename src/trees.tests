@@ -1,3 +1,4 @@
+import ./keywords { untied }
 import ./samples { graph_of }
 
 // A triangle, with a tail at record 1.
@@ -6,7 +7,7 @@ fn kite() -> Graph {
 }
 
 fn accepts(records: List<RecordId>, links: List<LinkId>, keywords: List<Text>) -> Bool {
-  Tree { records, links }.is_answer(kite(), keywords)
+  Tree { records, links }.is_answer(kite(), untied(keywords))
 }
 
 test "links in any order are arranged from the root" {
@@ -41,4 +42,16 @@ test "a tree costs its links' weights and the tolls of its inner hubs" {
   expect Tree { records: [1], links: [] }.cost(kite(), hubs) == 0
   expect Tree { records: [0, 1], links: [0] }.cost(kite(), hubs) == 1
   expect Tree { records: [0, 2, 1, 3], links: [2, 1, 3] }.cost(kite(), hubs) == 3 + 10 + 20
+}
+
+test "a tied keyword counts only in a record of its type, even for whether a leaf is needed" {
+  var graph = Graph()
+  for kind in ["city", "supplier"] { graph.add_record(kind, ["oslo"]) }
+  graph.add_link(0, 1)
+  (city, supplier) =
+    (Keyword { word: "oslo", kind: "city" }, Keyword { word: "oslo", kind: "supplier" })
+  pair = Tree { records: [0, 1], links: [0] }
+  expect not Tree { records: [1], links: [] }.is_answer(graph, [city])
+  expect pair.is_answer(graph, [city, supplier])
+  expect not pair.is_answer(graph, [city, Keyword { word: "oslo" }])
 }
