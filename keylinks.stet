@@ -13,6 +13,7 @@ import ./src/meters { Meter }
 import ./src/queries { Query }
 import ./src/rounds { Rounds }
 import ./src/results { Results }
+import ./src/settings as narrowing { Limits }
 import ./src/trees { Tree }
 
 pub type Graph = graphs.Graph
@@ -26,6 +27,8 @@ pub type Keyword = words.Keyword
 pub type HubCharge = queries.HubCharge
 pub type Toll = queries.Toll
 pub type QueryError = queries.QueryError
+pub type Settings = narrowing.Settings
+pub type SettingsError = narrowing.SettingsError
 pub type Answer = results.Answer
 pub type Group = results.Group
 
@@ -46,8 +49,9 @@ pub type Search {
 }
   claim identical(@query.graph, @results.graph)
   claim @query.keywords == @results.keywords and @query.hubs == @results.hubs
+  claim identical(@query.limits, @results.limits)
   claim every record: RecordId {
-    if queries.has_all(@query.graph, @query.keywords, record) {
+    if queries.has_all(@query.graph, @query.limits, @query.keywords, record) {
       @lone_records.has(record) or results.includes_tree(@results.given, [record], [])
     }
   }
@@ -61,21 +65,30 @@ pub fn Search.new(graph: Graph, keywords: [Str], hubs: HubCharge = HubCharge {})
     fails QueryError {
   claim never panics
   claim succeeds == (1 <= words.fold_keywords(words.untied(keywords)).size <= 64)
-  claim if succeeds { result.is_new(graph, words.untied(keywords), hubs) }
+  claim if succeeds {
+    result.is_new(graph, words.untied(keywords), Settings {}, hubs)
+  }
 
-  Search.narrowed(graph, words.untied(keywords), hubs)
+  Search.of(Query(graph, words.untied(keywords), hubs))
 }
 
-// Like `new`, but any keyword may be tied to a type of record.
-pub fn Search.narrowed(graph: Graph, keywords: [Keyword], hubs: HubCharge = HubCharge {}) -> Search
-    fails QueryError {
+// Like `new`, but any keyword may be tied to a type of record, and the settings take answers away.
+pub fn Search.narrowed(
+  graph: Graph,
+  keywords: [Keyword],
+  settings: Settings = Settings {},
+  hubs: HubCharge = HubCharge {},
+) -> Search fails QueryError | SettingsError {
   claim never panics
-  claim succeeds == (1 <= words.fold_keywords(keywords).size <= 64)
-  claim if succeeds { result.is_new(graph, keywords, hubs) }
+  claim succeeds == (1 <= words.fold_keywords(keywords).size <= 64 and settings.are_valid(graph))
+  claim if succeeds { result.is_new(graph, keywords, settings, hubs) }
 
-  query = Query(graph, keywords, hubs)
+  Search.of(Query(graph, keywords, hubs, Limits(graph, settings)))
+}
+
+fn Search.of(take query: Query) -> Search {
   Search {
-    results: Results(graph, query.keywords, hubs),
+    results: Results(query.graph, query.keywords, query.hubs, query.limits),
     lone_records: query.full_matches().reversed(),
     rounds: Rounds(query),
     is_finished: query.matches.is_empty(),
@@ -92,13 +105,14 @@ pub fn Search.next(edit self, budget: Size) -> Outcome {
   claim if result is :answer(answer) {
     trees.answers(@results.graph, @results.keywords, answer.records, answer.links)
       and answer.cost == trees.cost_of(@results.graph, @results.hubs, answer.records, answer.links)
+      and @results.limits.keep_all(@results.graph, answer.records)
       and @answers() == (old self).answers() + [answer]
   } else {
     @answers() == (old self).answers()
   }
 
   claim identical(@results.graph, old @results.graph) and @results.keywords == old @results.keywords
-  claim @results.hubs == old @results.hubs
+  claim @results.hubs == old @results.hubs and identical(@results.limits, old @results.limits)
   claim 0 <= @steps - old @steps <= budget
   claim if result is :out_of_budget { @steps == old @steps + budget }
   claim (result is :no_more_answers) == @is_finished
@@ -108,7 +122,7 @@ pub fn Search.next(edit self, budget: Size) -> Outcome {
   // records is only tested.
   claim if result is :no_more_answers {
     (@rounds.is_exhausted() or @has_no_answer()) and every record: RecordId {
-      if queries.has_all(@results.graph, @results.keywords, record) {
+      if queries.has_all(@results.graph, @results.limits, @results.keywords, record) {
         results.includes_tree(@answers(), [record], [])
       }
     }
@@ -122,7 +136,8 @@ pub fn Search.next(edit self, budget: Size) -> Outcome {
   }
 
   prove every tree: Tree {
-    if trees.answers(@query.graph, @query.keywords, tree.records, tree.links) {
+    if trees.answers(@query.graph, @query.keywords, tree.records, tree.links)
+        and @query.limits.keep_all(@query.graph, tree.records) {
       not @query.matches.is_empty()
     }
   } by {
@@ -146,13 +161,15 @@ pub fn Search.groups(self) -> List<Group> {
   @results.groups()
 }
 
-// The keywords that no record has, without their case and accents. Even one rules out all answers.
+// The keywords that no record that's left in has, with their ties, and without their words' case
+// and accents. Even one rules out all answers.
 pub fn Search.unmatched(self) -> List<Keyword> {
   claim never panics
   claim every keyword: Keyword {
     result.has(keyword)
-      == (@results.keywords.has(keyword)
-        and not any record: RecordId { words.holds(@results.graph, record, keyword) })
+      == (@results.keywords.has(keyword) and not any record: RecordId {
+        queries.is_match(@results.graph, @results.limits, record, keyword)
+      })
   }
 
   @query.unmatched()
@@ -167,9 +184,16 @@ pub fn Search.unmatched_keywords(self) -> List<Text> {
 }
 
 // It uses what it was given, and has yet to give an answer.
-spec fn Search.is_new(self, graph: Graph, keywords: [Keyword], hubs: HubCharge) -> Bool {
+spec fn Search.is_new(
+  self,
+  graph: Graph,
+  keywords: [Keyword],
+  settings: Settings,
+  hubs: HubCharge,
+) -> Bool {
   identical(@results.graph, graph)
     and @results.keywords == words.fold_keywords(keywords)
+    and @results.limits.agree_with(settings)
     and @results.hubs == hubs
     and @answers().is_empty()
 }
@@ -177,6 +201,7 @@ spec fn Search.is_new(self, graph: Graph, keywords: [Keyword], hubs: HubCharge) 
 spec fn Search.has_no_answer(self) -> Bool {
   every tree: Tree {
     not trees.answers(@results.graph, @results.keywords, tree.records, tree.links)
+      or not @results.limits.keep_all(@results.graph, tree.records)
   }
 }
 

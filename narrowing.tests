@@ -1,6 +1,7 @@
 // Tests of ties and settings, through the calls that a user has.
 
-import ./keylinks { Graph, HubCharge, Keyword, RecordId, Search }
+import random
+import ./keylinks { Graph, HubCharge, Keyword, RecordId, Search, Settings, SettingsError }
 import ./src/large_model { answers_up_to, any_cost, large_case }
 import ./src/model { Case, Expected, random_case }
 import ./src/samples { graph_for, hubs_for, keywords_for }
@@ -83,29 +84,91 @@ test "a keyword is shown with its tie" {
   expect "{oslo}" == `"oslo"` and "{oslo_city}" == `"oslo" tied to "city"`
 }
 
-// Compares a search with the model, which found `all` for the same keywords.
-fn expect_as_modeled(case: Case, all: [Expected]) {
+test "no answer has a record that's left out, by its type or by its id" {
+  settings = Settings { left_out_kinds: ["carrier"], left_out_records: [3] }
+  expect summary(Search.narrowed(shop(), [acme, oslo], settings)) == [(1, [0, 2]), (2, [0, 1, 4])]
+}
+
+test "a keyword is unmatched just when no record that's left in has it" {
+  postal = Keyword { word: "postal" }
+  no_carrier = each(Settings { left_out_kinds: ["carrier"] }, Settings { left_out_records: [6] })
+  hidden = Search.narrowed(shop(), [acme, postal], no_carrier)
+  expect summary(hidden).is_empty() and hidden.unmatched() == [postal]
+
+  cut_off = Search.narrowed(shop(), [acme, oslo_city], Settings { left_out_kinds: ["order"] })
+  expect summary(cut_off).is_empty() and cut_off.unmatched().is_empty()
+
+  no_city = Settings { left_out_records: [1] }
+  expect Search.narrowed(shop(), [oslo, oslo_city], no_city).unmatched() == [oslo_city]
+}
+
+test "a toll still counts a hub's links to records that are left out" {
+  settings = Settings { left_out_records: [4, 5] }
+  hubs = HubCharge { free_links: 3, toll: 5 }
+  expect summary(Search.narrowed(shop(), [oslo_city, oslo_supplier], settings, hubs))
+    == [(8, [0, 1, 2, 3])]
+}
+
+test "leaving out a type that no record has, or a record twice, changes nothing" {
+  twice = Settings { left_out_kinds: ["planet", "Order", "planet"], left_out_records: [3, 3] }
+  once = Settings { left_out_records: [3] }
+  expect summary(Search.narrowed(shop(), [acme, oslo], twice))
+    == summary(Search.narrowed(shop(), [acme, oslo], once))
+}
+
+test "leaving out an unknown record is refused" {
+  id = each(7, -1, Int.min_value(), Int.max_value())
+  settings = Settings { left_out_records: [3, id] }
+  expect Search.narrowed(shop(), [acme, oslo], settings) fails SettingsError.unknown_record(id)
+  expect "{SettingsError.unknown_record(7)}" == "there is no record 7 to leave out"
+}
+
+test "the search doesn't explore beyond a record that's left out" {
+  var graph = shop()
+  gate = graph.add_record("secret", [])
+  graph.add_link(0, gate)
+  settings = each(Settings { left_out_kinds: ["secret"] }, Settings { left_out_records: [gate] })
+  steps = ended(Search.narrowed(graph, [acme, oslo], settings)).steps
+  for _ in 0..1_000 { graph.add_link(gate, graph.add_record("order", [])) }
+  expect ended(Search.narrowed(graph, [acme, oslo], settings)).steps == steps
+}
+
+// Each setting is used in some cases and not in others.
+fn random_settings(case: Case, seed: Int) -> Settings {
+  var rng = random.new(seed ^ 0x5e77), settings = Settings {}
+  if rng.chance(0.2) { settings.left_out_kinds.push("kind{rng.below(3)}") }
+  for _ in 0..rng.below(3) { settings.left_out_records.push(rng.below(case.kinds.size)) }
+  settings
+}
+
+fn is_left_in(case: Case, settings: Settings, record: Size) -> Bool {
+  not settings.left_out_records.has(record) and not settings.left_out_kinds.has(case.kinds[record])
+}
+
+// Compares a search with the model, which found `all` for the same keywords and no settings.
+fn expect_as_modeled(case: Case, settings: Settings, all: [Expected]) {
+  allowed = all.filter(answer => answer.records.all(record => is_left_in(case, settings, record)))
   keywords = keywords_for(case)
-  search = ended(Search.narrowed(graph_for(case), keywords, hubs_for(case)))
+  search = ended(Search.narrowed(graph_for(case), keywords, settings, hubs_for(case)))
   given = search.answers().map(answer => {
     Expected { cost: answer.cost, records: answer.records.sorted(), links: answer.links.sorted() }
   })
 
-  expect Set.of(given) == Set.of(all)
-  expect given.map(answer => answer.cost) == all.map(answer => answer.cost).sorted()
+  expect Set.of(given) == Set.of(allowed)
+  expect given.map(answer => answer.cost) == allowed.map(answer => answer.cost).sorted()
   for number, keyword in keywords {
-    expect search.unmatched().has(keyword)
-      == not case.records().any(record => case.has(record, number))
+    expect search.unmatched().has(keyword) == not case.records()
+      .any(record => is_left_in(case, settings, record) and case.has(record, number))
   }
 }
 
 test "a narrowed search gives just what the model allows" (seed: Int) {
   case = random_case(seed).with_ties(seed)
-  expect_as_modeled(case, case.answers())
+  expect_as_modeled(case, random_settings(case, seed), case.answers())
 }
 
 test "on 60 records too, a narrowed search gives just what the model allows" (seed: Int) {
   case =
     large_case(seed, size: 60, keyword_count: 2 + seed.floor_mod(2), extra_links: 5).with_ties(seed)
-  expect_as_modeled(case, answers_up_to(case, any_cost).keys())
+  expect_as_modeled(case, random_settings(case, seed), answers_up_to(case, any_cost).keys())
 }

@@ -27,6 +27,9 @@ pub trait Terrain {
   toll(self, record: RecordId) -> Int
   arcs_from(self, record: RecordId) -> [Arc]
 
+  // Whether the caller has left out a record that an arc leads to. No start is left out.
+  leaves_out(self, record: RecordId, edit meter: Meter) -> Bool { false }
+
   // What it costs a branch to leave a record by an arc, or none if it mustn't.
   fare(self, record: RecordId, arc: Arc, carried: KeywordSet) -> Int? { arc.weight }
   may_join(self, record: RecordId, first: KeywordSet, second: KeywordSet) -> Bool { true }
@@ -47,7 +50,7 @@ pub fn add_costs(first: Int, second: Int) -> Int {
   first.checked_add(second) else panic("a tree's cost fits in an Int")
 }
 
-// The whole graph, with nothing ruled out.
+// The whole graph, but for the records that the caller has left out.
 pub Query is Terrain {
   fn goal(self) -> KeywordSet { @all }
   fn has_start(self, index: Size) -> Bool { index < @matches.size }
@@ -55,6 +58,11 @@ pub Query is Terrain {
   fn keywords_at(self, record: RecordId) -> KeywordSet { @held_by(record) }
   fn toll(self, record: RecordId) -> Int { toll_at(self, record) }
   fn arcs_from(self, record: RecordId) -> [Arc] { arcs_at(self, record) }
+
+  fn leaves_out(self, record: RecordId, edit meter: Meter) -> Bool {
+    @limits.charge_for(@graph, record, edit meter)
+    @limits.leave_out(@graph, record)
+  }
 }
 
 // Two branches that have every keyword between them, or one that gains the last at a leaf.
@@ -237,6 +245,7 @@ fn Expansion.follow(edit self, terrain: any Terrain, id: LabelId, arc: Arc, edit
   proved require id < @labels.size
   claim @labels.size >= old @labels.size
 
+  if terrain.leaves_out(arc.to, edit meter) { return }
   label = @labels[id]
   fare = terrain.fare(label.record, arc, label.keywords) else return
   found = terrain.keywords_at(arc.to)

@@ -142,6 +142,10 @@ pub Confined<Base: Terrain> is Terrain {
   fn goal(self) -> KeywordSet { @base.goal() }
   fn arcs_from(self, record: RecordId) -> [Arc] { @base.arcs_from(record) }
 
+  fn leaves_out(self, record: RecordId, edit meter: Meter) -> Bool {
+    @base.leaves_out(record, edit meter)
+  }
+
   fn has_start(self, index: Size) -> Bool {
     index < @trunk_start_count() or @base.has_start(index - @trunk_start_count())
   }

@@ -6,6 +6,9 @@ pub const reads_per_step = 32
 // Comparing two texts takes about one more read for each run of this many bytes.
 const bytes_per_read = 64
 
+// Looking a text up in a set goes over its bytes more slowly, to hash them.
+const bytes_per_hashed_read = 16
+
 // The total stops at the largest Int, which is more than any budget could pay for.
 pub type Meter { pub readonly reads: Int = 0 } where reads >= 0
 
@@ -23,6 +26,8 @@ pub fn Meter.add_lookup(edit self, word: Str, among: [Text]) {
     if other.size == word.size { @add_reads(word.size / bytes_per_read) }
   }
 }
+
+pub fn Meter.add_hashing(edit self, text: Str) { @add_reads(text.size / bytes_per_hashed_read) }
 
 pub fn Meter.add_steps(edit self, count: Size) {
   @reads = @reads.saturating_add(count * reads_per_step)

@@ -6,6 +6,7 @@ part matches
 
 import ./graphs { Graph, RecordId }
 import ./keywords { Keyword, fold_keywords, holds }
+import ./settings { Limits }
 
 // A set of a query's keywords, in which bit i stands for keyword i.
 pub type KeywordSet = u64
@@ -71,26 +72,33 @@ pub type Query {
   // These are folded, and have no repeats.
   pub readonly keywords: List<Keyword>,
   pub readonly all: KeywordSet,
-  // Each record that holds a keyword, with all the keywords that it holds. Those that have no path
-  // to some other keyword are left out, or a search would cover their whole island for nothing.
+  // Each record that's left in and holds a keyword, with all that it holds. Those that have no path
+  // to some other keyword are dropped, or a search would cover their whole island for nothing.
   pub readonly matches: Map<RecordId, KeywordSet>,
   pub readonly hubs: HubCharge,
+  pub readonly limits: Limits,
 }
   claim 1 <= @keywords.size <= max_keywords
   claim every index in 0..64 { includes(@all, index) == (index < @keywords.size) }
-  claim every record, held in @matches { is_held_by(@graph, @keywords, record, held) }
+  claim every record, held in @matches { is_held_by(@graph, @limits, @keywords, record, held) }
   claim every record in 0..@graph.records().size {
     @matches.has(record)
-      == (has_any(@graph, @keywords, record) and reaches_all(@graph, @keywords, record))
+      == (has_any(@graph, @limits, @keywords, record)
+        and reaches_all(@graph, @limits, @keywords, record))
   }
 
-pub fn Query.new(graph: Graph, asked: [Keyword], hubs: HubCharge = HubCharge {}) -> Query
-    fails QueryError {
+pub fn Query.new(
+  graph: Graph,
+  asked: [Keyword],
+  hubs: HubCharge = HubCharge {},
+  take limits: Limits = Limits.of_none(),
+) -> Query fails QueryError {
   claim succeeds == (1 <= fold_keywords(asked).size <= max_keywords)
   claim if succeeds {
     identical(result.graph, graph)
       and result.keywords == fold_keywords(asked)
       and result.hubs == hubs
+      and identical(result.limits, old limits)
   }
 
   keywords = fold_keywords(asked)
@@ -98,17 +106,21 @@ pub fn Query.new(graph: Graph, asked: [Keyword], hubs: HubCharge = HubCharge {})
   if keywords.size > max_keywords { fail :too_many_keywords(keywords.size) }
 
   all = first_keywords(keywords.size)
-  matches = reaching_all(graph, keywords, all, matches_of(graph, keywords))
-  Query { graph, keywords, all, matches, hubs }
+  matches = reaching_all(graph, limits, keywords, all, matches_of(graph, limits, keywords))
+  Query { graph, keywords, all, matches, hubs, limits }
 }
 
 pub fn Query.held_by(self, record: RecordId) -> KeywordSet { @matches.get(record) else 0 }
 
-// The records that have every keyword.
+// The records that are left in and have every keyword.
 pub fn Query.full_matches(self) -> List<RecordId> {
-  claim every record: RecordId { result.has(record) == has_all(@graph, @keywords, record) }
+  claim every record: RecordId {
+    result.has(record) == has_all(@graph, @limits, @keywords, record)
+  }
 
-  prove every record, held in @matches { (held == @all) == has_all(@graph, @keywords, record) }
+  prove every record, held in @matches {
+    (held == @all) == has_all(@graph, @limits, @keywords, record)
+  }
 
   @matches.filter((_, held) => held == @all).keys()
 }
@@ -116,8 +128,9 @@ pub fn Query.full_matches(self) -> List<RecordId> {
 pub fn Query.unmatched(self) -> List<Keyword> {
   claim every keyword: Keyword {
     result.has(keyword)
-      == (@keywords.has(keyword) and not any record: RecordId { holds(@graph, record, keyword) })
+      == (@keywords.has(keyword)
+        and not any record: RecordId { is_match(@graph, @limits, record, keyword) })
   }
 
-  @keywords.filter(keyword => not has_holder(@graph, keyword))
+  @keywords.filter(keyword => not has_holder(@graph, @limits, keyword))
 }

@@ -7,6 +7,7 @@ import ./keywords { Keyword }
 import ./meters { Meter }
 import ./patterns { pattern_of }
 import ./queries { HubCharge }
+import ./settings { Limits }
 import ./trees { Tree, answers, cost_of }
 
 // A tree of records that has every keyword, and in which each leaf is the only holder of one.
@@ -33,6 +34,7 @@ pub type Results {
   pub readonly graph: Graph,
   pub readonly keywords: List<Keyword>,
   pub readonly hubs: HubCharge,
+  pub readonly limits: Limits,
   pub readonly given: List<Answer> = [],
   seen: Set<Members> = Set(),
   by_pattern: Map<Text, List<Size>> = Map(),
@@ -41,6 +43,7 @@ pub type Results {
   claim every answer in @given {
     answer.cost == cost_of(@graph, @hubs, answer.records, answer.links)
   }
+  claim every answer in @given { @limits.keep_all(@graph, answer.records) }
   claim every i in 1..@given.size { @given[i - 1].cost <= @given[i].cost }
   claim every answer in @given { @seen.has(members(answer.records, answer.links)) }
   claim every key in @seen {
@@ -63,8 +66,8 @@ pub type Results {
 // What identifies a tree, whichever record it's drawn from. Both lists are in ascending order.
 type Members { records: List<RecordId>, links: List<LinkId> }
 
-pub fn Results.new(graph: Graph, keywords: [Keyword], hubs: HubCharge) -> Results {
-  Results { graph, keywords, hubs }
+pub fn Results.new(graph: Graph, keywords: [Keyword], hubs: HubCharge, limits: Limits) -> Results {
+  Results { graph, keywords, hubs, limits }
 }
 
 // Records a tree as the next answer, or returns none if it has been given already.
@@ -79,9 +82,12 @@ pub fn Results.add(edit self, found: Tree, cost: Int, edit meter: Meter) -> Answ
   tree = found.in_standard_order(@graph)
   if members(tree.records, tree.links) != key { panic("the search found links that aren't a tree") }
   if not tree.is_answer(@graph, @keywords) { panic("the search found a tree that isn't an answer") }
+  if tree.records.any(id => @limits.leave_out(@graph, id)) {
+    panic("the search reached a record that's left out")
+  }
 
   // The check looks through each record's tokens for each keyword, and the pattern spells its type.
-  // A read for each byte of the type also covers comparing it with 64 ties.
+  // A read for each byte of the type also covers looking it up, and comparing it with 64 ties.
   for id in tree.records {
     record = @graph.records()[id]
     for keyword in @keywords { meter.add_lookup(keyword.word, record.tokens) }

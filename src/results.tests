@@ -1,15 +1,13 @@
 import sim
 import tasks
 import ./keywords { untied }
+import ./settings { Settings }
 import ./samples { graph_of }
 
 // Two routes from "a" to "b", and a spare record.
-fn no_results() -> Results {
-  Results(
-    graph_of(["a", "b", "", ""], [(0, 1, 1), (0, 2, 1), (2, 1, 1), (1, 3, 1)]),
-    untied(["a", "b"]),
-    HubCharge {},
-  )
+fn no_results(settings: Settings = Settings {}) -> Results {
+  graph = graph_of(["a", "b", "", ""], [(0, 1, 1), (0, 2, 1), (2, 1, 1), (1, 3, 1)])
+  Results(graph, untied(["a", "b"]), HubCharge {}, Limits(graph, settings))
 }
 
 test "a tree isn't given again under another root" {
@@ -30,6 +28,14 @@ test "a tree that has a spare leaf, comes late or has the wrong cost stops the s
 
   sim.allow_panics(1)
   expect tasks.isolated(() => with_added(results, tree, cost)) fails tasks.StopReport { .. }
+}
+
+test "a tree that has a record that's left out stops the search" {
+  results =
+    no_results(each(Settings { left_out_records: [2] }, Settings { left_out_kinds: ["thing"] }))
+  tree = Tree { records: [0, 2, 1], links: [1, 2] }
+  sim.allow_panics(1)
+  expect tasks.isolated(() => with_added(results, tree, 2)) fails tasks.StopReport { .. }
 }
 
 fn with_added(take results: Results, tree: Tree, cost: Int) -> Results {

@@ -217,17 +217,22 @@ spec fn is_needed(
   }
 }
 
-// The matches that a query leaves out are in no answer. So if it has none, there's no answer.
+// The matches that a query drops are in no answer whose records are all left in. So if it has none,
+// there's no such answer.
 pub proof fn no_answer_loses_a_match(query: Query, records: [RecordId], links: [LinkId]) {
   require answers(query.graph, query.keywords, records, links)
+  require query.limits.keep_all(query.graph, records)
   claim every record in records {
-    query.matches.has(record) == has_any(query.graph, query.keywords, record)
+    query.matches.has(record) == has_any(query.graph, query.limits, query.keywords, record)
   }
 
   claim not query.matches.is_empty()
 
   a_tree_is_on_one_island(query.graph, records, links, records.size)
-  prove every record in records { reaches_all(query.graph, query.keywords, record) }
+  prove every record in records {
+    reaches_all(query.graph, query.limits, query.keywords, record)
+  }
+
   prove any record in records { holds(query.graph, record, query.keywords[0]) }
 }
 

@@ -1,0 +1,79 @@
+// What a caller asks to have taken out of a search's answers.
+
+must not panic
+
+import ./graphs { Graph, RecordId }
+import ./meters { Meter }
+
+// The numbers are plain Ints, so that a bad one is refused by the search, and doesn't panic here.
+pub data Settings {
+  // No answer has a record of one of these types, which are compared exactly.
+  left_out_kinds: List<Text> = [],
+  // Nor does any have a record with one of these ids.
+  left_out_records: List<Int> = [],
+}
+
+pub type SettingsError = unknown_record(Int)
+
+SettingsError is Shown {
+  fn text(self) -> Text {
+    match self {
+      :unknown_record(id) => "there is no record {id} to leave out"
+    }
+  }
+}
+
+// Settings that have been checked, in a form that's quick to look things up in.
+pub type Limits { kinds: Set<Text> = Set(), records: Set<Int> = Set() }
+
+pub fn Limits.of_none() -> Limits {
+  claim result.agree_with(Settings {})
+
+  Limits {}
+}
+
+pub fn Limits.new(graph: Graph, settings: Settings) -> Limits fails SettingsError {
+  claim succeeds == settings.are_valid(graph)
+  claim if succeeds { result.agree_with(settings) }
+
+  for id in settings.left_out_records {
+    if not 0 <= id < graph.records().size { fail :unknown_record(id) }
+  }
+
+  Limits { kinds: Set.of(settings.left_out_kinds), records: Set.of(settings.left_out_records) }
+}
+
+pub fn Limits.leave_out(self, graph: Graph, record: RecordId) -> Bool {
+  claim result == @exclude(graph, record)
+
+  // The tests for emptiness save most searches from fetching the record and hashing its type.
+  (not @records.is_empty() and @records.has(record))
+    or (not @kinds.is_empty()
+      and graph.records().get(record) is some(found)
+      and @kinds.has(found.kind))
+}
+
+// Charges for a call of `leave_out`, which takes longer for a type with a long name.
+pub fn Limits.charge_for(self, graph: Graph, record: RecordId, edit meter: Meter) {
+  if not @kinds.is_empty() and graph.records().get(record) is some(found) {
+    meter.add_hashing(found.kind)
+  }
+}
+
+pub spec fn Limits.exclude(self, graph: Graph, record: RecordId) -> Bool {
+  @records.has(record)
+    or (record < graph.records().size and @kinds.has(graph.records()[record].kind))
+}
+
+pub spec fn Limits.keep_all(self, graph: Graph, records: [RecordId]) -> Bool {
+  every record in records { not @exclude(graph, record) }
+}
+
+pub spec fn Limits.agree_with(self, settings: Settings) -> Bool {
+  (every kind: Text { @kinds.has(kind) == settings.left_out_kinds.has(kind) })
+    and every id: Int { @records.has(id) == settings.left_out_records.has(id) }
+}
+
+pub spec fn Settings.are_valid(self, graph: Graph) -> Bool {
+  every id in @left_out_records { 0 <= id < graph.records().size }
+}
