@@ -56,7 +56,7 @@ pub type Search {
     }
   }
   claim if @is_finished {
-    @lone_records.is_empty() and (@query.matches.is_empty() or @rounds.is_exhausted())
+    @lone_records.is_empty() and (@query.matches.is_empty() or @rounds.is_exhausted(@query))
   }
 
 // A keyword matches a whole token, whatever its case and accents. This takes time in proportion to
@@ -106,6 +106,7 @@ pub fn Search.next(edit self, budget: Size) -> Outcome {
     trees.answers(@results.graph, @results.keywords, answer.records, answer.links)
       and answer.cost == trees.cost_of(@results.graph, @results.hubs, answer.records, answer.links)
       and @results.limits.keep_all(@results.graph, answer.records)
+      and not @results.limits.rule_out_cost(answer.cost)
       and @answers() == (old self).answers() + [answer]
   } else {
     @answers() == (old self).answers()
@@ -121,7 +122,7 @@ pub fn Search.next(edit self, budget: Size) -> Outcome {
   // It ends only when it runs out of work. That the work reaches every answer of two or more
   // records is only tested.
   claim if result is :no_more_answers {
-    (@rounds.is_exhausted() or @has_no_answer()) and every record: RecordId {
+    (@rounds.is_exhausted(@query) or @has_no_answer()) and every record: RecordId {
       if queries.has_all(@results.graph, @results.limits, @results.keywords, record) {
         results.includes_tree(@answers(), [record], [])
       }

@@ -133,11 +133,80 @@ test "the search doesn't explore beyond a record that's left out" {
   expect ended(Search.narrowed(graph, [acme, oslo], settings)).steps == steps
 }
 
+test "only answers that cost no more than the ceiling are given" {
+  expect summary(Search.narrowed(shop(), [acme, oslo], Settings { ceiling: 2 }))
+    == [(1, [0, 2]), (2, [0, 1, 3]), (2, [0, 1, 4])]
+  expect summary(Search.narrowed(shop(), [acme, oslo], Settings { ceiling: Int.max_value() }))
+    == summary(Search(shop(), ["acme", "oslo"]))
+}
+
+test "a ceiling of 0 allows only single records" {
+  expect summary(Search.narrowed(shop(), [acme, oslo], Settings { ceiling: 0 })).is_empty()
+  expect summary(Search.narrowed(shop(), [oslo], Settings { ceiling: 0 })) == [(0, [1]), (0, [2])]
+}
+
+test "tolls count toward the ceiling" {
+  keywords = [oslo_city, oslo_supplier]
+  hubs = HubCharge { free_links: 3, toll: 5 }
+  settings = Settings { left_out_records: [4, 5], ceiling: 8 }
+  expect summary(Search.narrowed(shop(), keywords, settings, hubs)) == [(8, [0, 1, 2, 3])]
+  expect summary(Search.narrowed(shop(), keywords, Settings { ..settings, ceiling: 7 }, hubs))
+    .is_empty()
+}
+
+test "a negative ceiling is refused" {
+  ceiling = each(-1, Int.min_value())
+  expect Search.narrowed(shop(), [acme, oslo], Settings {
+    ceiling,
+  }) fails SettingsError.negative_ceiling(ceiling)
+
+  expect "{SettingsError.negative_ceiling(-1)}"
+    == "a ceiling on cost must be at least 0, and not -1"
+}
+
+test "the search doesn't go over what lies beyond the ceiling" {
+  var graph = shop(), last = 6
+  for _ in 0..10_000 {
+    graph.add_link(last, graph.add_record("order", []))
+    last += 1
+  }
+
+  expect ended(Search.narrowed(graph, [acme, oslo], Settings { ceiling: 3 })).steps < 10_000
+}
+
+// Searches thirty records that are all linked to each other, whose answers are past counting.
+fn ended_in_clique(settings: Settings) -> Search {
+  var graph = Graph()
+  for token in ["x", "y"] { graph.add_record("a", [token]) }
+  for _ in 0..28 { graph.add_record("b", []) }
+  for record in 0..30 {
+    for other in 0..record { graph.add_link(record, other) }
+  }
+
+  keywords = [Keyword { word: "x" }, Keyword { word: "y" }]
+  search = ended(Search.narrowed(graph, keywords, settings, HubCharge { toll: 0 }))
+  expect search.steps <= 1_000_000
+  search
+}
+
+fn costs(search: Search) -> List<Int> { search.answers().map(answer => answer.cost) }
+
+test "a ceiling, or leaving out a type, ends a search of a clique" {
+  expect costs(ended_in_clique(Settings { ceiling: 2 })) == [1] + List.filled(28, 2)
+  expect costs(ended_in_clique(Settings { left_out_kinds: ["b"] })) == [1]
+}
+
 // Each setting is used in some cases and not in others.
-fn random_settings(case: Case, seed: Int) -> Settings {
+fn random_settings(case: Case, all: [Expected], seed: Int) -> Settings {
   var rng = random.new(seed ^ 0x5e77), settings = Settings {}
   if rng.chance(0.2) { settings.left_out_kinds.push("kind{rng.below(3)}") }
   for _ in 0..rng.below(3) { settings.left_out_records.push(rng.below(case.kinds.size)) }
+
+  // A ceiling is an answer's cost, or one less.
+  if rng.chance(0.5) and rng.choice(all) is some(answer) {
+    settings.ceiling = max(answer.cost - rng.below(2), 0)
+  }
+
   settings
 }
 
@@ -147,7 +216,11 @@ fn is_left_in(case: Case, settings: Settings, record: Size) -> Bool {
 
 // Compares a search with the model, which found `all` for the same keywords and no settings.
 fn expect_as_modeled(case: Case, settings: Settings, all: [Expected]) {
-  allowed = all.filter(answer => answer.records.all(record => is_left_in(case, settings, record)))
+  allowed = all.filter(answer => {
+    answer.records.all(record => is_left_in(case, settings, record))
+      and answer.cost <= (settings.ceiling else any_cost)
+  })
+
   keywords = keywords_for(case)
   search = ended(Search.narrowed(graph_for(case), keywords, settings, hubs_for(case)))
   given = search.answers().map(answer => {
@@ -164,11 +237,25 @@ fn expect_as_modeled(case: Case, settings: Settings, all: [Expected]) {
 
 test "a narrowed search gives just what the model allows" (seed: Int) {
   case = random_case(seed).with_ties(seed)
-  expect_as_modeled(case, random_settings(case, seed), case.answers())
+  all = case.answers()
+  expect_as_modeled(case, random_settings(case, all, seed), all)
 }
 
 test "on 60 records too, a narrowed search gives just what the model allows" (seed: Int) {
   case =
     large_case(seed, size: 60, keyword_count: 2 + seed.floor_mod(2), extra_links: 5).with_ties(seed)
-  expect_as_modeled(case, random_settings(case, seed), answers_up_to(case, any_cost).keys())
+  all = answers_up_to(case, any_cost).keys()
+  expect_as_modeled(case, random_settings(case, all, seed), all)
+}
+
+// Without its ceiling, such a search would never end.
+test "among many cycles, a search ends with just the answers under its ceiling" (seed: Int) {
+  case = large_case(seed, size: 60, keyword_count: 2 + seed.floor_mod(2), extra_links: 30)
+    .with_ties(seed)
+  var plain = Search.narrowed(graph_for(case), keywords_for(case), hubs: hubs_for(case))
+  while plain.answers().size < 10 and plain.next(plenty) is :answer(_) {}
+  ceiling = costs(plain).last() else 0
+  all = answers_up_to(case, ceiling).keys()
+  settings = random_settings(case, all, seed)
+  expect_as_modeled(case, Settings { ..settings, ceiling: settings.ceiling else ceiling }, all)
 }

@@ -1,5 +1,5 @@
-// Lists a terrain's answers of two or more records, cheapest first. An answer can come more than
-// once.
+// Lists a terrain's answers of two or more records, cheapest first, up to any ceiling. An answer
+// can come more than once.
 //
 // Each family has an expansion of its own, and only the one that could be cheapest is advanced.
 
@@ -41,14 +41,16 @@ internal fn Ranking.step(
   terrain: any Terrain,
   edit meter: Meter,
 ) -> RankingProgress {
-  claim (result is :exhausted) == ((old self).floor() is none)
-  claim if result is :exhausted { @floor() is none }
+  claim (result is :exhausted) == (old self).is_exhausted(query)
+  claim if result is :exhausted { @is_exhausted(query) }
+  claim if result is :found(ranked) { not query.limits.rule_out_cost(ranked.cost) }
   claim every Family.complete returned tree { result is :found(ranked) and ranked.tree == tree }
 
   // A family stays until its best answer is given, or its expansion has nothing left to try.
   claim result is :found(_) or Expansion.step returned :exhausted or @size() == (old self).size()
   claim @size() >= (old self).size() - 1
 
+  if @floor() is some(floor) and query.limits.rule_out_cost(floor) { return :exhausted }
   if @active is not none {
     @advance(terrain, edit meter)
     return :searching
@@ -88,6 +90,11 @@ fn Ranking.advance(edit self, terrain: any Terrain, edit meter: Meter) {
   if candidate.meeting is none and floor <= candidate.floor { return }
   candidate.floor = floor
   if @active.take() is some(paused) { @waiting.push(paused, is_ahead) }
+}
+
+// No family is left, or none that could have an answer within the ceiling.
+pub spec fn Ranking.is_exhausted(self, query: Query) -> Bool {
+  if @floor() is some(floor) { query.limits.rule_out_cost(floor) } else { true }
 }
 
 spec fn Ranking.size(self) -> Int {

@@ -11,7 +11,7 @@ import ./queries { KeywordSet, Query }
 pub type Region {
   // Its records and links together. It only grows, so the same size means the same region.
   pub readonly size: Int = 0,
-  // Whether it holds every answer of two or more records.
+  // Whether it holds every answer of two or more records that the settings allow.
   pub readonly is_complete: Bool = false,
   all: KeywordSet,
   expansion: Expansion = Expansion(),
@@ -47,17 +47,20 @@ pub fn Region.horizon(self) -> Int { @expansion.horizon }
 
 // Does one step of widening.
 pub fn Region.step(edit self, query: Query, edit meter: Meter) {
-  claim if @is_complete and not old @is_complete { @expansion.is_done(query) and @linking is none }
+  claim if @is_complete and not old @is_complete {
+    (@expansion.is_done(query) or query.limits.rule_out_cost(@horizon())) and @linking is none
+  }
 
   if @linking is some(linking) {
     @linking = @link_further(query, linking)
     return
   }
 
-  match @expansion.step(query, edit meter) {
-    :searching => {}
-    :met(meeting) => @admit(query, meeting.record)
-    :exhausted => @is_complete = true
+  progress = @expansion.step(query, edit meter)
+  if progress is :exhausted or query.limits.rule_out_cost(@horizon()) {
+    @is_complete = true
+  } else if progress is :met(meeting) {
+    @admit(query, meeting.record)
   }
 }
 

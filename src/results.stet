@@ -44,6 +44,7 @@ pub type Results {
     answer.cost == cost_of(@graph, @hubs, answer.records, answer.links)
   }
   claim every answer in @given { @limits.keep_all(@graph, answer.records) }
+  claim every answer in @given { not @limits.rule_out_cost(answer.cost) }
   claim every i in 1..@given.size { @given[i - 1].cost <= @given[i].cost }
   claim every answer in @given { @seen.has(members(answer.records, answer.links)) }
   claim every key in @seen {
@@ -72,6 +73,7 @@ pub fn Results.new(graph: Graph, keywords: [Keyword], hubs: HubCharge, limits: L
 
 // Records a tree as the next answer, or returns none if it has been given already.
 pub fn Results.add(edit self, found: Tree, cost: Int, edit meter: Meter) -> Answer? {
+  proved require not @limits.rule_out_cost(cost)
   claim @given == if result is some(added) { old @given + [added] } else { old @given }
 
   // Only a repeat is dropped.

@@ -27,7 +27,8 @@ pub fn Rounds.new(query: Query) -> Rounds {
 }
 
 pub fn Rounds.step(edit self, query: Query, edit meter: Meter) -> RankingProgress {
-  claim if result is :exhausted { @is_exhausted() }
+  claim if result is :exhausted { @is_exhausted(query) }
+  claim if result is :found(ranked) { not query.limits.rule_out_cost(ranked.cost) }
   claim every Ranking.step returned progress { result == progress }
 
   if @widening_steps < @widen_until and not @region.is_complete {
@@ -49,7 +50,8 @@ pub fn Rounds.step(edit self, query: Query, edit meter: Meter) -> RankingProgres
   :searching
 }
 
-// The region can't grow, the ranking began after it last did, and every family has been tried.
-pub spec fn Rounds.is_exhausted(self) -> Bool {
-  @region.is_complete and @ranked_size == @region.size and @ranking.floor() is none
+// The region can't grow, the ranking began after it last did, and every family has been tried
+// as far as the ceiling.
+pub spec fn Rounds.is_exhausted(self, query: Query) -> Bool {
+  @region.is_complete and @ranked_size == @region.size and @ranking.is_exhausted(query)
 }

@@ -11,20 +11,24 @@ pub data Settings {
   left_out_kinds: List<Text> = [],
   // Nor does any have a record with one of these ids.
   left_out_records: List<Int> = [],
+  // The most that an answer may cost, which is at least 0.
+  ceiling: Int? = none,
 }
 
-pub type SettingsError = unknown_record(Int)
+pub type SettingsError = unknown_record(Int) | negative_ceiling(Int)
 
 SettingsError is Shown {
   fn text(self) -> Text {
     match self {
       :unknown_record(id) => "there is no record {id} to leave out"
+      :negative_ceiling(ceiling) => "a ceiling on cost must be at least 0, and not {ceiling}"
     }
   }
 }
 
 // Settings that have been checked, in a form that's quick to look things up in.
-pub type Limits { kinds: Set<Text> = Set(), records: Set<Int> = Set() }
+pub type Limits { kinds: Set<Text> = Set(), records: Set<Int> = Set(), ceiling: Int? = none }
+  claim (@ceiling else 0) >= 0
 
 pub fn Limits.of_none() -> Limits {
   claim result.agree_with(Settings {})
@@ -40,7 +44,13 @@ pub fn Limits.new(graph: Graph, settings: Settings) -> Limits fails SettingsErro
     if not 0 <= id < graph.records().size { fail :unknown_record(id) }
   }
 
-  Limits { kinds: Set.of(settings.left_out_kinds), records: Set.of(settings.left_out_records) }
+  if settings.ceiling is some(ceiling) and ceiling < 0 { fail :negative_ceiling(ceiling) }
+
+  Limits {
+    kinds: Set.of(settings.left_out_kinds),
+    records: Set.of(settings.left_out_records),
+    ceiling: settings.ceiling,
+  }
 }
 
 pub fn Limits.leave_out(self, graph: Graph, record: RecordId) -> Bool {
@@ -60,6 +70,8 @@ pub fn Limits.charge_for(self, graph: Graph, record: RecordId, edit meter: Meter
   }
 }
 
+pub fn Limits.rule_out_cost(self, cost: Int) -> Bool { @ceiling is some(most) and cost > most }
+
 pub spec fn Limits.exclude(self, graph: Graph, record: RecordId) -> Bool {
   @records.has(record)
     or (record < graph.records().size and @kinds.has(graph.records()[record].kind))
@@ -71,9 +83,10 @@ pub spec fn Limits.keep_all(self, graph: Graph, records: [RecordId]) -> Bool {
 
 pub spec fn Limits.agree_with(self, settings: Settings) -> Bool {
   (every kind: Text { @kinds.has(kind) == settings.left_out_kinds.has(kind) })
-    and every id: Int { @records.has(id) == settings.left_out_records.has(id) }
+    and (every id: Int { @records.has(id) == settings.left_out_records.has(id) })
+    and @ceiling == settings.ceiling
 }
 
 pub spec fn Settings.are_valid(self, graph: Graph) -> Bool {
-  every id in @left_out_records { 0 <= id < graph.records().size }
+  (every id in @left_out_records { 0 <= id < graph.records().size }) and (@ceiling else 0) >= 0
 }
