@@ -52,7 +52,7 @@ pub type Search {
   claim identical(@query.limits, @results.limits)
   claim every record: RecordId {
     if queries.has_all(@query.graph, @query.limits, @query.keywords, record) {
-      @lone_records.has(record) or results.includes_tree(@results.given, [record], [])
+      @lone_records.has(record) or @results.has_had([record], [])
     }
   }
   claim if @is_finished {
@@ -124,7 +124,7 @@ pub fn Search.next(edit self, budget: Size) -> Outcome {
   claim if result is :no_more_answers {
     (@rounds.is_exhausted(@query) or @has_no_answer()) and every record: RecordId {
       if queries.has_all(@results.graph, @results.limits, @results.keywords, record) {
-        results.includes_tree(@answers(), [record], [])
+        @results.has_had([record], [])
       }
     }
   }
@@ -155,12 +155,17 @@ pub fn Search.answers(self) -> [Answer] { @results.given }
 pub fn Search.groups(self) -> List<Group> {
   claim never panics
   claim results.is_grouping(result, @answers())
+  claim every group in result { not @results.limits.rule_out_group_of(group.answers.size) }
   claim every answer in @answers() {
     results.pattern_for(@results.graph, answer) == result[answer.group].pattern
   }
 
   @results.groups()
 }
+
+// How many different answers each of those groups has skipped so far because of the cap, at the
+// group's position. These aren't in Group, where a new field would break callers' patterns.
+pub fn Search.skipped_counts(self) -> [Size] { @results.skipped_counts }
 
 // The keywords that no record that's left in has, with their ties, and without their words' case
 // and accents. Even one rules out all answers.
@@ -210,7 +215,7 @@ fn Search.step(edit self) -> Answer? {
   // No more work is done until the last has been paid for.
   proved require not @is_finished and @meter.reads == 0
 
-  // Every tree that's found goes to the results, which drop only a repeat.
+  // Every tree that's found goes to the results, which drop only a repeat or what the cap skips.
   claim after Rounds.step returned :found(ranked) { Results.add(found: ranked.tree) called }
 
   if @lone_records.pop() is some(record) {

@@ -1,7 +1,8 @@
 // Tests of ties and settings, through the calls that a user has.
 
 import random
-import ./keylinks { Graph, HubCharge, Keyword, RecordId, Search, Settings, SettingsError }
+import tasks
+import ./keylinks { Answer, Graph, HubCharge, Keyword, RecordId, Search, Settings, SettingsError }
 import ./src/large_model { answers_up_to, any_cost, large_case }
 import ./src/model { Case, Expected, random_case }
 import ./src/samples { graph_for, hubs_for, keywords_for }
@@ -34,6 +35,7 @@ fn ended(search: Search) -> Search {
   expect whole.next(0) is :no_more_answers
   while paused.next(1) is not :no_more_answers {}
   expect paused.answers() == whole.answers() and paused.groups() == whole.groups()
+  expect paused.skipped_counts() == whole.skipped_counts()
   whole
 }
 
@@ -196,6 +198,44 @@ test "a ceiling, or leaving out a type, ends a search of a clique" {
   expect costs(ended_in_clique(Settings { left_out_kinds: ["b"] })) == [1]
 }
 
+test "a cap keeps the cheapest of each pattern, and counts the rest" {
+  search = ended(Search.narrowed(shop(), [acme, oslo], Settings { cap: 1 }))
+  [first, second, third] = summary(search) else panic("there are three answers")
+  expect first == (1, [0, 2]) and third == (3, [0, 1, 5, 6])
+  expect second == (2, [0, 1, 3]) or second == (2, [0, 1, 4])
+  expect search.groups().map(group => group.answers) == [[0], [1], [2]]
+  expect search.skipped_counts() == [0, 1, 0]
+}
+
+test "an answer that's left out doesn't count as skipped" {
+  search = ended(Search.narrowed(shop(), [acme, oslo], Settings { left_out_records: [3], cap: 1 }))
+  expect summary(search) == [(1, [0, 2]), (2, [0, 1, 4]), (3, [0, 1, 5, 6])]
+  expect search.skipped_counts() == [0, 0, 0]
+}
+
+test "an answer over the ceiling doesn't count as skipped" {
+  search = ended_in_clique(Settings { ceiling: 2, cap: 5 })
+  expect costs(search) == [1, 2, 2, 2, 2, 2] and search.skipped_counts() == [0, 23]
+}
+
+test "single records are capped too, and skipping them is paid for from the budget" {
+  var graph = Graph()
+  for _ in 0..1_000 { graph.add_record("city", ["oslo"]) }
+  var search = Search.narrowed(graph, [oslo], Settings { cap: 1 })
+  expect search.next(1) is :answer(_) and search.skipped_counts() == [0]
+  expect search.next(10) is :out_of_budget and 1 <= search.skipped_counts()[0] <= 10
+  expect search.next(plenty) is :no_more_answers and search.skipped_counts() == [999]
+}
+
+test "a cap below 1 is refused, but none is too large" {
+  cap = each(0, -1, Int.min_value())
+  expect Search.narrowed(shop(), [acme, oslo], Settings { cap }) fails SettingsError.cap_below_one(
+    cap
+  )
+  expect "{SettingsError.cap_below_one(0)}" == "a cap on each group must be at least 1, and not 0"
+  expect summary(Search.narrowed(shop(), [acme, oslo], Settings { cap: Int.max_value() })).size == 4
+}
+
 // Each setting is used in some cases and not in others.
 fn random_settings(case: Case, all: [Expected], seed: Int) -> Settings {
   var rng = random.new(seed ^ 0x5e77), settings = Settings {}
@@ -207,6 +247,7 @@ fn random_settings(case: Case, all: [Expected], seed: Int) -> Settings {
     settings.ceiling = max(answer.cost - rng.below(2), 0)
   }
 
+  if rng.chance(0.5) { settings.cap = 1 + rng.below(3) }
   settings
 }
 
@@ -227,8 +268,21 @@ fn expect_as_modeled(case: Case, settings: Settings, all: [Expected]) {
     Expected { cost: answer.cost, records: answer.records.sorted(), links: answer.links.sorted() }
   })
 
-  expect Set.of(given) == Set.of(allowed)
-  expect given.map(answer => answer.cost) == allowed.map(answer => answer.cost).sorted()
+  expect Set.of(given).size == given.size and Set.of(allowed).has_all(Set.of(given))
+  expect costs(search).is_sorted()
+
+  // Each shape has a group with its cheapest answers, and a count of the rest.
+  by_shape = allowed.group_by(answer => case.shape_of(answer.records, answer.links))
+  expect search.groups().size == by_shape.size
+  for number, group in search.groups() {
+    shapes = group.answers.map(at => case.shape_of(given[at].records, given[at].links))
+    expect Set.of(shapes).size == 1
+    all_costs = by_shape[shapes[0]].map(answer => answer.cost).sorted()
+    kept = all_costs.first_items(settings.cap else all_costs.size)
+    expect group.answers.map(at => given[at].cost) == kept
+    expect search.skipped_counts()[number] == all_costs.size - kept.size
+  }
+
   for number, keyword in keywords {
     expect search.unmatched().has(keyword) == not case.records()
       .any(record => is_left_in(case, settings, record) and case.has(record, number))
@@ -258,4 +312,24 @@ test "among many cycles, a search ends with just the answers under its ceiling" 
   all = answers_up_to(case, ceiling).keys()
   settings = random_settings(case, all, seed)
   expect_as_modeled(case, Settings { ..settings, ceiling: settings.ceiling else ceiling }, all)
+}
+
+fn answers_with_pauses(graph: Graph, settings: Settings) -> List<Answer> {
+  var search = Search.narrowed(graph, [acme, oslo], settings)
+  while search.next(10) is not :no_more_answers { _ = tasks.sleep(1ms) }
+  search.answers()
+}
+
+test "tasks with different settings can search one graph at the same time" {
+  graph = shop()
+  choices = [
+    Settings { left_out_kinds: ["order"] },
+    Settings { left_out_records: [2], cap: 1 },
+    Settings { ceiling: 2 },
+    Settings {},
+  ]
+
+  expect tasks.map(choices, settings => answers_with_pauses(graph, settings)) == choices.map(
+    settings => copy ended(Search.narrowed(shop(), [acme, oslo], settings)).answers()
+  )
 }

@@ -1,4 +1,5 @@
-// The answers that a search has given. Each passes through here, to be checked and to lose repeats.
+// The answers that a search has given. Each passes through here, to be checked, to lose repeats
+// and to be counted against the cap.
 
 must only panic explicitly
 
@@ -36,6 +37,11 @@ pub type Results {
   pub readonly hubs: HubCharge,
   pub readonly limits: Limits,
   pub readonly given: List<Answer> = [],
+  // How many answers each group has skipped because it was full.
+  pub readonly skipped_counts: List<Size> = [],
+  // Those answers themselves.
+  pub readonly skipped: ProofOnly<List<Answer>> = proof_only([]),
+  // The trees that have been given or skipped, since the ranking finds each many times.
   seen: Set<Members> = Set(),
   by_pattern: Map<Text, List<Size>> = Map(),
 }
@@ -48,7 +54,8 @@ pub type Results {
   claim every i in 1..@given.size { @given[i - 1].cost <= @given[i].cost }
   claim every answer in @given { @seen.has(members(answer.records, answer.links)) }
   claim every key in @seen {
-    any answer in @given { members(answer.records, answer.links) == key }
+    (any answer in @given { members(answer.records, answer.links) == key })
+      or any answer in @skipped { members(answer.records, answer.links) == key }
   }
   claim every i, answer in @given {
     every j in 0..i { not is_same_tree(@given[j], answer) }
@@ -63,6 +70,11 @@ pub type Results {
   claim every group in 1..@by_pattern.size {
     @by_pattern.value_at(group - 1)[0] < @by_pattern.value_at(group)[0]
   }
+  claim every _, positions in @by_pattern { not @limits.rule_out_group_of(positions.size) }
+  claim @skipped_counts.size == @by_pattern.size
+  claim every group, count in @skipped_counts {
+    count == @skipped.count(answer => answer.group == group)
+  }
 
 // What identifies a tree, whichever record it's drawn from. Both lists are in ascending order.
 type Members { records: List<RecordId>, links: List<LinkId> }
@@ -71,13 +83,13 @@ pub fn Results.new(graph: Graph, keywords: [Keyword], hubs: HubCharge, limits: L
   Results { graph, keywords, hubs, limits }
 }
 
-// Records a tree as the next answer, or returns none if it has been given already.
+// Records a tree as the next answer, or returns none if it's a repeat or its group is full.
 pub fn Results.add(edit self, found: Tree, cost: Int, edit meter: Meter) -> Answer? {
   proved require not @limits.rule_out_cost(cost)
   claim @given == if result is some(added) { old @given + [added] } else { old @given }
 
-  // Only a repeat is dropped.
-  claim includes_tree(@given, found.records, found.links)
+  // Only a repeat is dropped without being counted.
+  claim @has_had(found.records, found.links)
 
   key = members(found.records, found.links)
   if @seen.has(key) { return none }
@@ -100,6 +112,7 @@ pub fn Results.add(edit self, found: Tree, cost: Int, edit meter: Meter) -> Answ
   if @given.last() is some(last) and cost < last.cost { panic("the search found an answer late") }
 
   group = @by_pattern.position_or_insert(pattern_of(@graph, tree), [])
+  @skipped_counts.grow_to(@by_pattern.size, 0)
   answer = Answer { records: tree.records, links: tree.links, cost, group }
   prove every earlier in @given { not is_same_tree(earlier, answer) } by {
     sorting_forgets_order(earlier.records, answer.records)
@@ -108,8 +121,14 @@ pub fn Results.add(edit self, found: Tree, cost: Int, edit meter: Meter) -> Answ
 
   proof sorting_forgets_order(answer.records, found.records)
   proof sorting_forgets_order(answer.links, found.links)
-  @by_pattern.value_at(group).push(@given.size)
   @seen.add(key)
+  if @limits.rule_out_group_of(@by_pattern.value_at(group).size + 1) {
+    @skipped_counts[group] += 1
+    @skipped = proof_only(@skipped + [answer])
+    return none
+  }
+
+  @by_pattern.value_at(group).push(@given.size)
   @given.push(answer)
   prove @given[@given.size - 1] == answer
   answer
@@ -120,6 +139,11 @@ pub fn Results.groups(self) -> List<Group> {
   claim every answer in @given { pattern_for(@graph, answer) == result[answer.group].pattern }
 
   @by_pattern.map((pattern, positions) => Group { pattern, answers: positions })
+}
+
+// The tree has been given or skipped.
+pub spec fn Results.has_had(self, records: [RecordId], links: [LinkId]) -> Bool {
+  includes_tree(@given, records, links) or includes_tree(@skipped, records, links)
 }
 
 // A claim on Results calls this, and importers can't prove that if it has a `proved require`.

@@ -13,22 +13,30 @@ pub data Settings {
   left_out_records: List<Int> = [],
   // The most that an answer may cost, which is at least 0.
   ceiling: Int? = none,
+  // The most answers that a group may have, which is at least 1. The rest are skipped and counted.
+  cap: Int? = none,
 }
 
-pub type SettingsError = unknown_record(Int) | negative_ceiling(Int)
+pub type SettingsError = unknown_record(Int) | negative_ceiling(Int) | cap_below_one(Int)
 
 SettingsError is Shown {
   fn text(self) -> Text {
     match self {
       :unknown_record(id) => "there is no record {id} to leave out"
       :negative_ceiling(ceiling) => "a ceiling on cost must be at least 0, and not {ceiling}"
+      :cap_below_one(cap) => "a cap on each group must be at least 1, and not {cap}"
     }
   }
 }
 
 // Settings that have been checked, in a form that's quick to look things up in.
-pub type Limits { kinds: Set<Text> = Set(), records: Set<Int> = Set(), ceiling: Int? = none }
-  claim (@ceiling else 0) >= 0
+pub type Limits {
+  kinds: Set<Text> = Set(),
+  records: Set<Int> = Set(),
+  ceiling: Int? = none,
+  cap: Int? = none,
+}
+  claim (@ceiling else 0) >= 0 and (@cap else 1) >= 1
 
 pub fn Limits.of_none() -> Limits {
   claim result.agree_with(Settings {})
@@ -45,11 +53,13 @@ pub fn Limits.new(graph: Graph, settings: Settings) -> Limits fails SettingsErro
   }
 
   if settings.ceiling is some(ceiling) and ceiling < 0 { fail :negative_ceiling(ceiling) }
+  if settings.cap is some(cap) and cap < 1 { fail :cap_below_one(cap) }
 
   Limits {
     kinds: Set.of(settings.left_out_kinds),
     records: Set.of(settings.left_out_records),
     ceiling: settings.ceiling,
+    cap: settings.cap,
   }
 }
 
@@ -72,6 +82,8 @@ pub fn Limits.charge_for(self, graph: Graph, record: RecordId, edit meter: Meter
 
 pub fn Limits.rule_out_cost(self, cost: Int) -> Bool { @ceiling is some(most) and cost > most }
 
+pub fn Limits.rule_out_group_of(self, size: Int) -> Bool { @cap is some(most) and size > most }
+
 pub spec fn Limits.exclude(self, graph: Graph, record: RecordId) -> Bool {
   @records.has(record)
     or (record < graph.records().size and @kinds.has(graph.records()[record].kind))
@@ -85,8 +97,11 @@ pub spec fn Limits.agree_with(self, settings: Settings) -> Bool {
   (every kind: Text { @kinds.has(kind) == settings.left_out_kinds.has(kind) })
     and (every id: Int { @records.has(id) == settings.left_out_records.has(id) })
     and @ceiling == settings.ceiling
+    and @cap == settings.cap
 }
 
 pub spec fn Settings.are_valid(self, graph: Graph) -> Bool {
-  (every id in @left_out_records { 0 <= id < graph.records().size }) and (@ceiling else 0) >= 0
+  (every id in @left_out_records { 0 <= id < graph.records().size })
+    and (@ceiling else 0) >= 0
+    and (@cap else 1) >= 1
 }
