@@ -50,12 +50,12 @@ internal fn Ranking.step(
   claim result is :found(_) or Expansion.step returned :exhausted or @size() == (old self).size()
   claim @size() >= (old self).size() - 1
 
-  if @floor() is some(floor) and query.limits.rule_out_cost(floor) { return :exhausted }
   if @active is not none {
     @advance(terrain, edit meter)
     return :searching
   }
 
+  if @waiting.peek() is some(next) and query.limits.rule_out_cost(next.floor) { return :exhausted }
   candidate = @waiting.pop(is_ahead) else return :exhausted
   meeting = candidate.meeting else {
     @active = candidate
@@ -94,7 +94,7 @@ fn Ranking.advance(edit self, terrain: any Terrain, edit meter: Meter) {
 
 // No family is left, or none that could have an answer within the ceiling.
 pub spec fn Ranking.is_exhausted(self, query: Query) -> Bool {
-  if @floor() is some(floor) { query.limits.rule_out_cost(floor) } else { true }
+  if @floor() is some(floor) { @active is none and query.limits.rule_out_cost(floor) } else { true }
 }
 
 spec fn Ranking.size(self) -> Int {

@@ -26,7 +26,8 @@ pub fn Rounds.new(query: Query) -> Rounds {
   Rounds { region: Region(query), ranking: Ranking(query) }
 }
 
-pub fn Rounds.step(edit self, query: Query, edit meter: Meter) -> RankingProgress {
+// This runs at every step, and is too long for the compiler to inline unasked.
+pub inline fn Rounds.step(edit self, query: Query, edit meter: Meter) -> RankingProgress {
   claim if result is :exhausted { @is_exhausted(query) }
   claim if result is :found(ranked) { not query.limits.rule_out_cost(ranked.cost) }
   claim every Ranking.step returned progress { result == progress }
