@@ -1,7 +1,7 @@
 // Checks that a budget limits time: on graphs made to slow a step down, steps still take about as
 // long as those of an ordinary search. Times are only compared with each other, so the speed of the
 // machine doesn't matter.
-import keylinks { Graph, Search }
+import keylinks { Graph, Keyword, Search, Settings }
 import random
 
 const budget = 1_000_000
@@ -9,7 +9,12 @@ const budget = 1_000_000
 // How many times as long as an ordinary step one may take, on average.
 const max_slowdown = 5
 
-data Sample { graph: Graph, keywords: List<Text> }
+data Sample {
+  graph: Graph,
+  keywords: List<Text>,
+  tie: Text? = none,
+  settings: Settings = Settings {},
+}
 
 fn ordinary() -> Sample {
   var graph = Graph(), rng = random.new(1)
@@ -102,12 +107,38 @@ fn lookalikes(
   Sample { graph, keywords }
 }
 
+// Each link leads to a record whose type has to be looked up among those that are left out.
+fn left_out_types(kind_count: Size, kind_size: Size) -> Sample {
+  var graph = Graph()
+  kinds = List.filled_by(kind_count + 1, n => "{n}".pad_start(kind_size, 'x'))
+  for token in ["a", "b"] { graph.add_record("end", [token]) }
+  for kind in kinds.last_items(2) {
+    middle = graph.add_record(kind, [])
+    for _ in 0..100_000 { graph.add_link(0, middle) }
+    graph.add_link(middle, 1)
+  }
+
+  Sample { graph, keywords: ["a", "b"], settings: Settings { left_out_kinds: kinds[..kind_count] } }
+}
+
+// Every answer has 64 keywords that are tied to a type with a long name.
+fn long_ties() -> Sample {
+  var graph = Graph()
+  kind = "x".repeat(100_000)
+  keywords = List.filled_by(64, n => "{n}")
+  tokens = keywords.map(keyword => keyword[..])
+  for _ in 0..500 { graph.add_record(kind, tokens) }
+  Sample { graph, keywords, tie: kind }
+}
+
+fn capped(take sample: Sample) -> Sample { Sample { ..sample, settings: Settings { cap: 1 } } }
+
 // The best of a few runs, since a busy machine can only make one slower.
 fn nanoseconds_a_step(sample: Sample) -> Int {
-  keywords = sample.keywords.map(keyword => keyword[..])
+  keywords = sample.keywords.map(word => Keyword { word, kind: sample.tie })
   var best = Int.max_value()
   for _ in 0..3 {
-    var search = Search(sample.graph, keywords)
+    var search = Search.narrowed(sample.graph, keywords, sample.settings)
     start = Clock.monotonic()
     while search.next(budget - search.steps) is :answer(_) {}
     best = min(best, (Clock.monotonic() - start).micros() * 1_000 / search.steps)
@@ -134,6 +165,11 @@ fn main() {
     ("many tokens", large_record(token_count: 100_000, kind_size: 1)),
     ("a long type name", large_record(token_count: 0, kind_size: 100_000)),
     ("lone records", lone_records()),
+    ("many types left out", left_out_types(kind_count: 100_000, kind_size: 8)),
+    ("long types left out", left_out_types(kind_count: 100, kind_size: 100_000)),
+    ("long ties", long_ties()),
+    ("skipping long answers", capped(broom())),
+    ("skipping lone records", capped(lone_records())),
   ] {
     check(name, sample, usual)
   }

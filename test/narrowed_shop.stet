@@ -1,0 +1,70 @@
+// Narrows searches of a shop of 115,000 records, each of which has to end within a small budget.
+import keylinks { Graph, Keyword, Search, Settings }
+import random
+
+const budget = 1_000_000
+
+const customer_count = 10_000
+const product_count = 5_000
+const order_count = 100_000
+
+// The first customer has 33 orders of the first product, and 50 of others.
+const direct_orders = 33
+
+fn check(is_right: Bool, what: Str) {
+  if not is_right { panic("expected {what}") }
+}
+
+// Customers and products have the same tokens, so only a tie tells them apart.
+fn shop() -> Graph {
+  var graph = Graph(), rng = random.new(1)
+  customers = List.filled_by(customer_count, n => graph.add_record("customer", ["{n}"]))
+  products = List.filled_by(product_count, n => graph.add_record("product", ["{n}"]))
+  for number in 0..order_count {
+    order = graph.add_record("order", [])
+    customer = if number < direct_orders + 50 { 0 } else { 1 + rng.below(customer_count - 1) }
+    product = if number < direct_orders { 0 } else { 1 + rng.below(product_count - 1) }
+    graph.add_link(order, customers[customer])
+    graph.add_link(order, products[product])
+
+    // Some other customers' orders have the first product as well.
+    if customer != 0 and number % 50 == 0 { graph.add_link(order, products[0]) }
+  }
+
+  graph
+}
+
+fn ended(graph: Graph, name: Str, settings: Settings) -> Search {
+  start = Clock.monotonic()
+  keywords = [Keyword { word: "0", kind: "customer" }, Keyword { word: "0", kind: "product" }]
+  var search = Search.narrowed(graph, keywords, settings)
+  while search.next(budget - search.steps) is :answer(_) {}
+  Console.print(
+    "{name}: {search.answers().size} answers, {search.skipped_counts()} skipped, {search.steps} steps, {(Clock.monotonic() - start).ms()} ms"
+  )
+  check(search.next(0) is :no_more_answers, "the search to end within its budget")
+  search
+}
+
+fn main() {
+  graph = shop()
+  direct = ended(graph, "a low ceiling", Settings { ceiling: 2 })
+  check(direct.answers().size == direct_orders, "just the orders of that product")
+
+  wider = ended(graph, "a higher ceiling", Settings { ceiling: 8 })
+  capped = ended(graph, "and a cap", Settings { ceiling: 8, cap: 5 })
+  check(capped.groups().size == 2, "a far-fetched pattern too")
+  for number, group in capped.groups() {
+    count = wider.groups()[number].answers.size
+    check(group.answers.size == 5, "a full group")
+    check(capped.skipped_counts()[number] == count - 5, "the rest to be skipped")
+  }
+
+  first_order = customer_count + product_count
+  others = List.filled_by(order_count - 10, n => first_order + 10 + n)
+  few = ended(graph, "all but 10 orders left out", Settings { left_out_records: others })
+  check(few.answers().size == 10, "the orders that are left in")
+
+  none_left = ended(graph, "every order left out", Settings { left_out_kinds: ["order"] })
+  check(none_left.answers().is_empty(), "no answer")
+}
