@@ -49,7 +49,7 @@ pub type Search {
 }
   claim identical(@query.graph, @results.graph)
   claim @query.keywords == @results.keywords and @query.hubs == @results.hubs
-  claim identical(@query.limits, @results.limits)
+  claim identical(@query.limits, @results.limits) and @rounds.stop_at_ceiling(@query)
   claim every record: RecordId {
     if queries.has_all(@query.graph, @query.limits, @query.keywords, record) {
       @lone_records.has(record) or @results.has_had([record], [])
@@ -106,7 +106,7 @@ pub fn Search.next(edit self, budget: Size) -> Outcome {
     trees.answers(@results.graph, @results.keywords, answer.records, answer.links)
       and answer.cost == trees.cost_of(@results.graph, @results.hubs, answer.records, answer.links)
       and @results.limits.keep_all(@results.graph, answer.records)
-      and not @results.limits.rule_out_cost(answer.cost)
+      and @results.limits.keep_cost(answer.cost)
       and @answers() == (old self).answers() + [answer]
   } else {
     @answers() == (old self).answers()
@@ -155,7 +155,10 @@ pub fn Search.answers(self) -> [Answer] { @results.given }
 pub fn Search.groups(self) -> List<Group> {
   claim never panics
   claim results.is_grouping(result, @answers())
-  claim every group in result { not @results.limits.rule_out_group_of(group.answers.size) }
+  claim if @results.limits.cap is some(cap) {
+    every group in result { group.answers.size <= cap }
+  }
+
   claim every answer in @answers() {
     results.pattern_for(@results.graph, answer) == result[answer.group].pattern
   }
@@ -165,7 +168,15 @@ pub fn Search.groups(self) -> List<Group> {
 
 // How many different answers each of those groups has skipped so far because of the cap, at the
 // group's position. These aren't in Group, where a new field would break callers' patterns.
-pub fn Search.skipped_counts(self) -> [Size] { @results.skipped_counts }
+pub fn Search.skipped_counts(self) -> [Size] {
+  claim never panics
+  claim result.size == @groups().size
+  claim every group, count in result {
+    count == @results.skipped.count(answer => answer.group == group)
+  }
+
+  @results.skipped_counts
+}
 
 // The keywords that no record that's left in has, with their ties, and without their words' case
 // and accents. Even one rules out all answers.
@@ -184,7 +195,9 @@ pub fn Search.unmatched(self) -> List<Keyword> {
 // Just the words of those keywords, for a search that has no ties.
 pub fn Search.unmatched_keywords(self) -> List<Text> {
   claim never panics
-  claim result == @unmatched().map(keyword => keyword.word)
+  claim every word: Text {
+    result.has(word) == any keyword in @unmatched() { keyword.word == word }
+  }
 
   @unmatched().map(keyword => keyword.word)
 }

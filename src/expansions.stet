@@ -60,7 +60,7 @@ pub Query is Terrain {
   fn arcs_from(self, record: RecordId) -> [Arc] { arcs_at(self, record) }
 
   fn leaves_out(self, record: RecordId, edit meter: Meter) -> Bool {
-    @limits.charge_for(@graph, record, edit meter)
+    if @limits.kind_to_look_up(@graph, record) is some(kind) { meter.add_hashing(kind) }
     @limits.leave_out(@graph, record)
   }
 }

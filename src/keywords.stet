@@ -13,7 +13,12 @@ Keyword is Shown {
   }
 }
 
-pub fn untied(words: [Str]) -> List<Keyword> { words.map(word => Keyword { word }) }
+pub fn untied(words: [Str]) -> List<Keyword> {
+  claim result.size == words.size
+  claim every i, keyword in result { keyword.word == words[i] and keyword.kind is none }
+
+  words.map(word => Keyword { word })
+}
 
 // Drops the words' case and accents, and then any repeats. The ties are kept as they are.
 pub fn fold_keywords(keywords: [Keyword]) -> List<Keyword> {

@@ -43,7 +43,8 @@ fn has_holder(graph: Graph, limits: Limits, keyword: Keyword) -> Bool {
 
 // Whether a record that has a keyword's word counts as having the keyword.
 fn can_match(graph: Graph, limits: Limits, record: RecordId, keyword: Keyword) -> Bool {
-  proved require record < graph.records().size
+  proved require has_token(graph.records(), record, keyword.word)
+  claim result == is_match(graph, limits, record, keyword)
 
   keyword.suits(graph.records()[record]) and not limits.leave_out(graph, record)
 }

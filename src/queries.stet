@@ -4,7 +4,7 @@ must not panic
 
 part matches
 
-import ./graphs { Graph, RecordId }
+import ./graphs { Graph, RecordId, has_token }
 import ./keywords { Keyword, fold_keywords, holds }
 import ./settings { Limits }
 

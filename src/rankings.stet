@@ -43,7 +43,7 @@ internal fn Ranking.step(
 ) -> RankingProgress {
   claim (result is :exhausted) == (old self).is_exhausted(query)
   claim if result is :exhausted { @is_exhausted(query) }
-  claim if result is :found(ranked) { not query.limits.rule_out_cost(ranked.cost) }
+  claim if result is :found(ranked) { query.limits.keep_cost(ranked.cost) }
   claim every Family.complete returned tree { result is :found(ranked) and ranked.tree == tree }
 
   // A family stays until its best answer is given, or its expansion has nothing left to try.

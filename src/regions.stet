@@ -37,7 +37,7 @@ pub Region is Terrain {
 }
 
 pub fn Region.new(query: Query) -> Region {
-  claim not result.is_complete
+  claim not result.is_complete and result.stops_at_ceiling(query)
 
   Region { all: query.all }
 }
@@ -47,6 +47,7 @@ pub fn Region.horizon(self) -> Int { @expansion.horizon }
 
 // Does one step of widening.
 pub fn Region.step(edit self, query: Query, edit meter: Meter) {
+  claim if (old self).stops_at_ceiling(query) { @stops_at_ceiling(query) }
   claim if @is_complete and not old @is_complete {
     (@expansion.is_done(query) or query.limits.rule_out_cost(@horizon())) and @linking is none
   }
@@ -62,6 +63,10 @@ pub fn Region.step(edit self, query: Query, edit meter: Meter) {
   } else if progress is :met(meeting) {
     @admit(query, meeting.record)
   }
+}
+
+pub spec fn Region.stops_at_ceiling(self, query: Query) -> Bool {
+  @is_complete or not query.limits.rule_out_cost(@horizon())
 }
 
 fn Region.site(self, record: RecordId) -> read Site {

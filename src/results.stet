@@ -50,7 +50,7 @@ pub type Results {
     answer.cost == cost_of(@graph, @hubs, answer.records, answer.links)
   }
   claim every answer in @given { @limits.keep_all(@graph, answer.records) }
-  claim every answer in @given { not @limits.rule_out_cost(answer.cost) }
+  claim every answer in @given { @limits.keep_cost(answer.cost) }
   claim every i in 1..@given.size { @given[i - 1].cost <= @given[i].cost }
   claim every answer in @given { @seen.has(members(answer.records, answer.links)) }
   claim every key in @seen {
@@ -70,7 +70,32 @@ pub type Results {
   claim every group in 1..@by_pattern.size {
     @by_pattern.value_at(group - 1)[0] < @by_pattern.value_at(group)[0]
   }
-  claim every _, positions in @by_pattern { not @limits.rule_out_group_of(positions.size) }
+  claim every _, positions in @by_pattern {
+    if @limits.cap is some(cap) { positions.size <= cap }
+  }
+
+  // What's skipped is an answer that fits the other settings, and whose group is full of answers
+  // that cost no more. Each is counted once.
+  claim every answer in @skipped {
+    answers(@graph, @keywords, answer.records, answer.links)
+      and answer.cost == cost_of(@graph, @hubs, answer.records, answer.links)
+      and @limits.keep_all(@graph, answer.records)
+      and @limits.keep_cost(answer.cost)
+  }
+  claim every answer in @skipped {
+    pattern_for(@graph, answer) is some(pattern) and @by_pattern.position(pattern) == answer.group
+  }
+  claim every answer in @skipped { @limits.cap == @by_pattern.value_at(answer.group).size }
+  claim every answer in @skipped {
+    every kept in @given { kept.group != answer.group or kept.cost <= answer.cost }
+  }
+  claim every answer in @skipped { @seen.has(members(answer.records, answer.links)) }
+  claim every answer in @skipped {
+    every kept in @given { not is_same_tree(kept, answer) }
+  }
+  claim every i, answer in @skipped {
+    every j in 0..i { not is_same_tree(@skipped[j], answer) }
+  }
   claim @skipped_counts.size == @by_pattern.size
   claim every group, count in @skipped_counts {
     count == @skipped.count(answer => answer.group == group)
@@ -85,7 +110,7 @@ pub fn Results.new(graph: Graph, keywords: [Keyword], hubs: HubCharge, limits: L
 
 // Records a tree as the next answer, or returns none if it's a repeat or its group is full.
 pub fn Results.add(edit self, found: Tree, cost: Int, edit meter: Meter) -> Answer? {
-  proved require not @limits.rule_out_cost(cost)
+  proved require @limits.keep_cost(cost)
   claim @given == if result is some(added) { old @given + [added] } else { old @given }
 
   // Only a repeat is dropped without being counted.
@@ -119,10 +144,15 @@ pub fn Results.add(edit self, found: Tree, cost: Int, edit meter: Meter) -> Answ
     sorting_forgets_order(earlier.links, answer.links)
   }
 
+  prove every earlier in @skipped { not is_same_tree(earlier, answer) } by {
+    sorting_forgets_order(earlier.records, answer.records)
+    sorting_forgets_order(earlier.links, answer.links)
+  }
+
   proof sorting_forgets_order(answer.records, found.records)
   proof sorting_forgets_order(answer.links, found.links)
   @seen.add(key)
-  if @limits.rule_out_group_of(@by_pattern.value_at(group).size + 1) {
+  if @limits.cap is some(cap) and @by_pattern.value_at(group).size >= cap {
     @skipped_counts[group] += 1
     @skipped = proof_only(@skipped + [answer])
     return none

@@ -23,13 +23,17 @@ pub type Rounds {
 }
 
 pub fn Rounds.new(query: Query) -> Rounds {
+  claim result.stop_at_ceiling(query)
+
   Rounds { region: Region(query), ranking: Ranking(query) }
 }
 
 // This runs at every step, and is too long for the compiler to inline unasked.
 pub inline fn Rounds.step(edit self, query: Query, edit meter: Meter) -> RankingProgress {
+  proved require @stop_at_ceiling(query)
+  claim @stop_at_ceiling(query)
   claim if result is :exhausted { @is_exhausted(query) }
-  claim if result is :found(ranked) { not query.limits.rule_out_cost(ranked.cost) }
+  claim if result is :found(ranked) { query.limits.keep_cost(ranked.cost) }
   claim every Ranking.step returned progress { result == progress }
 
   if @widening_steps < @widen_until and not @region.is_complete {
@@ -56,3 +60,6 @@ pub inline fn Rounds.step(edit self, query: Query, edit meter: Meter) -> Ranking
 pub spec fn Rounds.is_exhausted(self, query: Query) -> Bool {
   @region.is_complete and @ranked_size == @region.size and @ranking.is_exhausted(query)
 }
+
+// So the ranking can't run into the ceiling while the region still has room to grow.
+pub spec fn Rounds.stop_at_ceiling(self, query: Query) -> Bool { @region.stops_at_ceiling(query) }

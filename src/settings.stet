@@ -3,7 +3,6 @@
 must not panic
 
 import ./graphs { Graph, RecordId }
-import ./meters { Meter }
 
 // The numbers are plain Ints, so that a bad one is refused by the search, and doesn't panic here.
 pub data Settings {
@@ -33,8 +32,8 @@ SettingsError is Shown {
 pub type Limits {
   kinds: Set<Text> = Set(),
   records: Set<Int> = Set(),
-  ceiling: Int? = none,
-  cap: Int? = none,
+  pub readonly ceiling: Int? = none,
+  pub readonly cap: Int? = none,
 }
   claim (@ceiling else 0) >= 0 and (@cap else 1) >= 1
 
@@ -66,23 +65,21 @@ pub fn Limits.new(graph: Graph, settings: Settings) -> Limits fails SettingsErro
 pub fn Limits.leave_out(self, graph: Graph, record: RecordId) -> Bool {
   claim result == @exclude(graph, record)
 
-  // The tests for emptiness save most searches from fetching the record and hashing its type.
   (not @records.is_empty() and @records.has(record))
-    or (not @kinds.is_empty()
-      and graph.records().get(record) is some(found)
-      and @kinds.has(found.kind))
+    or (@kind_to_look_up(graph, record) is some(kind) and @kinds.has(kind))
 }
 
-// Charges for a call of `leave_out`, which takes longer for a type with a long name.
-pub fn Limits.charge_for(self, graph: Graph, record: RecordId, edit meter: Meter) {
-  if not @kinds.is_empty() and graph.records().get(record) is some(found) {
-    meter.add_hashing(found.kind)
-  }
+// The record's type, or none if no type is left out, which saves most searches from fetching it.
+pub fn Limits.kind_to_look_up(self, graph: Graph, record: RecordId) -> Str? {
+  if @kinds.is_empty() or record >= graph.records().size { return none }
+  graph.records()[record].kind[..]
 }
 
-pub fn Limits.rule_out_cost(self, cost: Int) -> Bool { @ceiling is some(most) and cost > most }
+pub fn Limits.rule_out_cost(self, cost: Int) -> Bool {
+  claim result == not @keep_cost(cost)
 
-pub fn Limits.rule_out_group_of(self, size: Int) -> Bool { @cap is some(most) and size > most }
+  @ceiling is some(most) and cost > most
+}
 
 pub spec fn Limits.exclude(self, graph: Graph, record: RecordId) -> Bool {
   @records.has(record)
@@ -91,6 +88,10 @@ pub spec fn Limits.exclude(self, graph: Graph, record: RecordId) -> Bool {
 
 pub spec fn Limits.keep_all(self, graph: Graph, records: [RecordId]) -> Bool {
   every record in records { not @exclude(graph, record) }
+}
+
+pub spec fn Limits.keep_cost(self, cost: Int) -> Bool {
+  if @ceiling is some(ceiling) { cost <= ceiling } else { true }
 }
 
 pub spec fn Limits.agree_with(self, settings: Settings) -> Bool {
