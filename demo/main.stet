@@ -1,8 +1,23 @@
 // Searches a small wholesaler's records for the keywords on the command line.
-import keylinks { Answer, Graph, Search }
+import cli
+import keylinks { Answer, Graph, Keyword, Search, Settings }
 
 const answers_wanted = 5
 const budget = 1_000_000
+
+// Searches a small wholesaler's records.
+data Options {
+  words: List<Text>,
+  tied: List<Tied>,           // a keyword that's tied to a type, as in oslo=city
+  without_type: List<Text>,   // a type of record to leave out
+  without_record: List<Int>,  // the id of a record to leave out
+  ceiling: Int?,              // the most that an answer may cost
+  cap: Int?,                  // the most answers to show of each pattern
+}
+
+Options is cli.Cli { words as "KEYWORD" }
+
+type Tied = Text where it.contains("="), "needs a word and a type, as in oslo=city"
 
 fn wholesaler() -> Graph {
   var graph = Graph()
@@ -32,6 +47,9 @@ fn wholesaler() -> Graph {
 
   // A line in a catalog is a weaker tie than an order.
   graph.add_link(acme, hex_bolt, weight: 2)
+
+  // This supplier has the name of a city, so it takes a tie to tell them apart.
+  graph.add_link(graph.add_record("supplier", ["Oslo"]), rope, weight: 2)
   graph
 }
 
@@ -57,22 +75,47 @@ fn gather(edit search: Search) -> Str {
   "There may be more."
 }
 
-fn report(graph: Graph, keywords: [Str]) -> List<Text> {
-  var search = Search(graph, keywords)
+fn report(graph: Graph, keywords: [Keyword], settings: Settings = Settings {}) -> List<Text> {
+  var search = Search.narrowed(graph, keywords, settings)
   ending = Text(gather(edit search))
-  var lines = search.unmatched_keywords().map(keyword => "No record has \"{keyword}\".")
-  for group in search.groups() {
+  var lines = search.unmatched().map(keyword => "No record has {keyword}.")
+  for number, group in search.groups() {
     lines.push(group.pattern)
     for position in group.answers {
       lines.push("  {describe(graph, search.answers()[position])}")
     }
+
+    skipped = search.skipped_counts()[number]
+    if skipped > 0 { lines.push("  and {skipped} more like this") }
   }
 
   lines + [ending]
 }
 
-fn main() {
-  var keywords = Env.args().map(arg => arg.utf8_lossy())
-  if keywords.is_empty() { keywords = ["acme", "oslo", "bolt"] }
-  for line in report(wholesaler(), keywords) { Console.print(line) }
+fn Options.keywords(self) -> List<Keyword> {
+  if @words.is_empty() and @tied.is_empty() {
+    return ["acme", "oslo", "bolt"].map(word => Keyword { word })
+  }
+
+  tied = @tied.map(text => {
+    (word, kind) = text.cut_last('=')
+    Keyword { word, kind }
+  })
+
+  @words.map(word => Keyword { word }) + tied
+}
+
+fn Options.settings(self) -> Settings {
+  Settings {
+    left_out_kinds: @without_type,
+    left_out_records: @without_record,
+    ceiling: @ceiling,
+    cap: @cap,
+  }
+}
+
+fn main() -> u8 {
+  options = cli.read<Options>("demo") catch e { return cli.report(e) }
+  for line in report(wholesaler(), options.keywords(), options.settings()) { Console.print(line) }
+  0
 }
