@@ -42,6 +42,58 @@ product(supplier, order(city)): answers [2]
 
 demo/main.stet is a longer example to start from. Build it with `stet build demo/main.stet -o tmp/demo`, and try `tmp/demo birk eye`.
 
+## Narrowing a search
+`Search.narrowed` takes keywords that may be tied to a type, and settings. All of these are optional, work in any combination, and leave the graph as it is.
+
+```stet
+import local/keylinks { Graph, Keyword, Search, Settings }
+
+fn main() {
+  var graph = Graph()
+  acme = graph.add_record("supplier", ["Acme"])
+  oslo = graph.add_record("city", ["Oslo"])
+  graph.add_link(acme, graph.add_record("supplier", ["Oslo"]))
+  routes = ["order", "order", "order", "order", "carrier"].map(kind => graph.add_record(kind, []))
+  for route in routes {
+    for record in [acme, oslo] { graph.add_link(route, record) }
+  }
+
+  keywords = [Keyword { word: "acme" }, Keyword { word: "oslo", kind: "city" }]
+  settings = Settings {
+    left_out_kinds: ["carrier"],
+    left_out_records: [routes[0]],
+    ceiling: 5,
+    cap: 1,
+  }
+
+  var search = Search.narrowed(graph, keywords, settings)
+  while search.next(budget: 1_000_000) is :answer(_) {}
+  if search.next(budget: 0) is :out_of_budget { Console.print("there may be more") }
+
+  for keyword in search.unmatched() { Console.print("no record has {keyword}") }
+  for number, group in search.groups() {
+    skipped = search.skipped_counts()[number]
+    Console.print("{group.pattern}: answers {group.answers}, and {skipped} more like this")
+  }
+}
+```
+```text
+order(city, supplier): answers [0], and 2 more like this
+```
+
+| Setting | What it does |
+|-|-|
+| A keyword's `kind` | Only a record of exactly that type can have the keyword. One word with different ties, or tied and untied, makes different keywords, which each count toward the 64. A colon in a word means nothing special. |
+| `left_out_kinds`, `left_out_records` | No answer has a record of these types or with these ids, and the search doesn't go beyond one. Tolls still count all of a hub's links. Repeats are fine, and so is a type that no record has. |
+| `ceiling` | Only answers that cost no more than this are given, and then the search ends without working through the dearer ones. 0 allows only single records. |
+| `cap` | Only this many of the cheapest answers of each pattern are given. The rest are skipped, and counted if they fit the other settings. |
+
+`:no_more_answers` means that you've had all that the settings allow, and the counts of skipped answers are then complete. Skipping an answer takes as much budget as giving it, so a cap by itself doesn't end a search any sooner. Add a ceiling for that.
+
+An unknown record id, a negative ceiling or a cap below 1 fails with a `SettingsError` that says why.
+
+The demo has them all, as in `tmp/demo acme --tied oslo=city --without-type carrier --without-record 10 --ceiling 4 --cap 1`.
+
 ## The calls
 | Call | What it does |
 |-|-|
@@ -49,9 +101,11 @@ demo/main.stet is a longer example to start from. Build it with `stet build demo
 | `graph.add_link(source, target, weight)` | Adds a link, which is followed both ways, and returns its id. The weight is a distance from 1 (the default) to 1,000,000,000. It fails for a bad weight or an unknown record. If two records refer to each other, add one link, since a second makes each answer through them come twice. |
 | `graph.records()`, `graph.links()` | What was added, by id. |
 | `Search(graph, keywords, hubs)` | Starts a search for 1 to 64 keywords, and fails otherwise. `hubs` is optional. |
+| `Search.narrowed(graph, keywords, settings, hubs)` | The same, for a list of `Keyword`. `settings` is optional too. |
 | `search.next(budget)` | Returns `:answer(answer)`, `:out_of_budget` or `:no_more_answers`. After `:out_of_budget`, another call carries on where it stopped. |
 | `search.answers()`, `search.groups()` | The answers so far, and their groups. |
-| `search.unmatched_keywords()` | The keywords that no record has. |
+| `search.skipped_counts()` | How many different answers each group has skipped so far because of the cap, at the group's position. |
+| `search.unmatched()` | The keywords that no record that's left in has, each with its tie. `unmatched_keywords()` has just their words. |
 | `search.steps` | How much budget it has used. |
 
 **Keywords** match whole tokens, whatever their case and accents, and whether a letter is written as one character or in parts. Splitting text into tokens is up to you.
@@ -60,7 +114,7 @@ demo/main.stet is a longer example to start from. Build it with `stet build demo
 
 **A hub** is a record with more than 4 links. Its toll is 1 for up to 8 links, 2 for up to 16, and so on. It's paid once, and not at all by a leaf. If your weights are larger, scale it to suit, by passing something like `HubCharge { free_links: 10, toll: 50 }`. A toll of 0 turns it off. `free_links` has to be at least 1, and `toll` from 0 to 1,000,000,000, or your code panics as it builds the `HubCharge`.
 
-**The budget** counts steps, each about the work of following one link. It's a `Size`, so passing a negative one panics. Some work can't pause, such as finishing a long answer, or comparing the many branches that meet at one record when there are many keywords. That's done at once, and the steps after it pay for it, even in a later call. So a call can overrun by one such piece of work, and may spend its whole budget on paying for the last. Starting a search reads all the keywords' matches, outside any budget. A search's memory grows with the steps that it has used, until you drop it.
+**The budget** counts steps, each about the work of following one link. It's a `Size`, so passing a negative one panics. Some work can't pause, such as finishing a long answer, or comparing the many branches that meet at one record when there are many keywords. That's done at once, and the steps after it pay for it, even in a later call. So a call can overrun by one such piece of work, and may spend its whole budget on paying for the last. Starting a search reads its settings and all the keywords' matches, outside any budget. A search's memory grows with the steps that it has used, until you drop it.
 
 **A search keeps the graph as it was,** and can be stored for a later page of results. They share their memory, but changing the graph while a search holds it makes a copy.
 
@@ -83,24 +137,26 @@ A small graph can take many steps too, so always keep to a budget.
 | One answer of 1,000 records, with a dead end at each | 32,000 to find it, and 6.6 million to learn that there are no more. That grows with the square of its length, and takes about 20 bytes a step |
 
 ## How it works
-src/expansions.stet expands from every keyword's matches until the searches meet. The records where they meet make up a small region (regions.stet). Its answers are divided into families (families.stet), and ranked by finding the best of each (rankings.stet). The region is widened as more answers are asked for (rounds.stet). Each answer is then checked, dropped if it's a repeat, and grouped (results.stet). Work that can't pause is charged to the budget by meters.stet.
+src/expansions.stet expands from every keyword's matches until the searches meet. The records where they meet make up a small region (regions.stet). Its answers are divided into families (families.stet), and ranked by finding the best of each (rankings.stet). The region is widened as more answers are asked for (rounds.stet). Each answer is then checked, dropped if it's a repeat, and grouped or skipped (results.stet). An expansion never enters a record that's left out (settings.stet), and the region and the ranking both stop at the ceiling. Work that can't pause is charged to the budget by meters.stet.
 
 ## What's proved, checked and tested
 **Proved**
 - **Links.** A link is refused exactly when a record is unknown or the weight is out of range, and then the graph is unchanged.
-- **Keywords.** A search is refused exactly when it has no keywords, or more than 64 different ones. It uses the graph, keywords and `hubs` that it was given. Each token and keyword is kept once, in its folded form, and nothing is added. What folding does is only tested. `unmatched_keywords()` has just those that no record has.
-- **Indexes.** The lists of each record's links and each token's records agree with what you added. A match is left out of a search only if it's in no answer.
+- **Keywords.** A search is refused exactly when it has no keywords, more than 64 different ones, or an unknown record, a negative ceiling or a cap below 1 in its settings. Which error it gives is only tested. It uses the graph, keywords, settings and `hubs` that it was given. Each token and keyword is kept once, in its folded form and with its tie, and nothing is added. What folding does is only tested. `unmatched()` has just the keywords that no record that's left in has.
+- **Indexes.** The lists of each record's links and each token's records agree with what you added. A search ignores a match only if it's in no answer whose records are all left in.
 - **Tolls.** A toll is `toll` for each doubling of `free_links`, so more links never make it less. Passing through a hub adds at least `toll` to a tree's cost.
-- **Repeats.** A search never gives two answers with the same records and links, in whatever order they're listed. A tree that it finds is dropped only if it has been given already.
-- **The end.** `:no_more_answers` comes only after every record that has all the keywords by itself has been given, which for one keyword is every answer. And it comes only if there's no answer at all, or the search has run out of work: the region has expanded from every match, and each family in its ranking has given its best answer or has nothing left to try. After that, `next` says nothing else. That this work reaches every larger answer is only tested.
+- **Repeats.** A search never gives two answers with the same records and links, in whatever order they're listed. A tree that it finds is dropped only if it has been given or skipped already.
+- **The ceiling and the cap.** No answer costs more than the ceiling, and no group has more answers than the cap. An answer is skipped only if it's within the ceiling, has passed the checks below, and its group has as many answers as the cap, none of them dearer. A group's count is the number of different answers that it has skipped, and none of those is ever given.
+- **The end.** `:no_more_answers` comes only after every record that's left in and has all the keywords by itself has been given or skipped, which for one keyword is every answer. And it comes only if there's no answer among the records that are left in, or the search has run out of work: the region has expanded from every match or has passed the ceiling, and the ranking has no family left, or its next is over the ceiling. A family leaves the ranking only when it has given its best answer or has nothing left to try. After that, `next` says nothing else. That this work reaches every larger answer is only tested.
 - **Groups.** `groups()` lists each answer once, in the group that its `group` names and under the text written for its pattern. No group is empty, no two have the same text, and they're in the order of their first answers. That the texts are the same just when the shapes are is only tested.
 - **The budget.** `next` counts no more steps than its budget, and says `:out_of_budget` only when it has used them all. It does no more work while a step's worth is unpaid. That it's charged for all its work is only tested.
-- **Panics.** Building a graph, starting a search, `groups()` and `unmatched_keywords()` never panic. In `next`, no index, lookup or sum of the package's fails unannounced: it can panic only at a `panic` call, or if a counter passes 2^56. Those calls are listed below. None of this covers running out of memory.
+- **Panics.** Building a graph, starting a search, `groups()`, `skipped_counts()`, `unmatched()` and `unmatched_keywords()` never panic. In `next`, no index, lookup or sum of the package's fails unannounced: it can panic only at a `panic` call, or if a counter passes 2^56. Those calls are listed below. None of this covers running out of memory.
 
-**Checked on every answer**
-- It's a tree of the graph's links that has every keyword, and each leaf has a keyword that none of its other records has.
+**Checked on every answer**, whether it's given or skipped
+- It's a tree of the graph's links that has every keyword, and each leaf has a keyword that none of its other records has. A tied keyword counts only in a record of its type.
+- None of its records is left out.
 - Its cost is the sum of its links' weights and the tolls of its inner hubs, counted from the links that you added.
-- Its cost is no less than that of the answer before it.
+- Its cost is no less than that of the last answer given.
 
 It's proved that the checks mean just that, and that no answer skips them.
 
@@ -122,9 +178,12 @@ It's proved that the checks mean just that, and that no answer skips them.
   | Up to 9 records | 64, in up to 5 sets that go together | The first 5 answers |
 
   They're also compared with the known answers for a grid, and for a star of 8 keywords. On 300 records with about 300 cycles, the first 30 costs are the same when the records, links and keywords are given in reverse.
+- That the settings take away no other answer of two or more records, so that the counts of skipped answers end up complete. Searches with random ties and settings are compared with the same models, on up to 9 records, and on 60 with a few cycles or with about 30, both with one large budget and with a budget of 1.
+- That a search doesn't go beyond a record that's left out, or work through what's over the ceiling. A clique of 30 records and a shop of 115,000 each end within 1,000,000 steps.
 - That two answers have the same pattern text exactly when they have the same shape. That's compared with a model and with known counts of trees, and tried with punctuation in the names of types.
 - That small budgets give the same answers as one large one, even with a pause at every step, or with other tasks searching the same graph.
-- That a budget limits time. A step is charged for the branches that it compares, and on stars of up to 64 keywords, answers of 5,000 records, records of 100,000 tokens and tokens of 100 KB, a step takes at most 5 times as long as in an ordinary search, on average.
+- That a budget limits time. A step is charged for the branches that it compares, and on stars of up to 64 keywords, answers of 5,000 records, records of 100,000 tokens, tokens and types of 100 KB, 100,000 types left out, and answers that are skipped, a step takes at most 5 times as long as in an ordinary search, on average.
 - That folding drops case and accents, and keeps spaces, digits and punctuation. Every character is tried in both cases, and both whole and in parts.
 - That searches end and reach none of those panics, including on a chain of 100,000 links and beside a large clique, and that a hub of 300,000 links still yields answers.
-- That a project which adds the package can run the example above, and passes `stet prove`. That proves some of the package's claims again, which takes a few seconds the first time.
+- That a project which adds the package can run the examples above, and passes `stet prove`. That proves some of the package's claims again, which takes a few seconds the first time.
+- That a program which uses no ties or settings builds as it did before there were any.
