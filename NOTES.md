@@ -1,6 +1,7 @@
 # Notes
 
 ## Open questions about the spec
+- **May a ceiling be lowered below the cost of an answer that has been given?** It's taken not to be, and that change is refused. The answers so far have to keep their positions, so the search would hold one that costs more than its ceiling, against rule 8. A caller who wants nothing dearer than the last answer can lower it to that answer's cost.
 - **Must the count of skipped answers be a field of `Group`?** It's taken not to be. A new field would stop a program from building if it takes a `Group` apart, and old programs have to build unchanged. So each group's count is in `search.skipped_counts()`, at the group's position.
 
 ## Rules that must always hold
@@ -11,12 +12,14 @@
 5. "No more answers" means that I've had all that my settings allow. Running out of budget is reported as that, and loses nothing.
 6. Two answers are in one group exactly when they have the same pattern of record types.
 7. A budget limits the time that `next` takes, give or take one piece of work that can't pause, whatever the graph, the keywords and the settings. Starting a search is outside it.
-8. No answer contains a record that I left out, or costs more than my ceiling, and no group has more answers than my cap.
-9. Leaving out, the ceiling and the cap only take answers away. Every other answer to the same keywords still comes, once, cheapest first, at the same cost, however small my budgets are.
-10. A group's count of skipped answers is of different answers that fit my other settings. Once the search has ended, it's all of them.
+8. No answer contains a record that I left out, or costs more than my present ceiling, and no group has more answers than my cap.
+9. Leaving out, the ceiling and the cap only take answers away. Every other answer to the same keywords still comes, once, cheapest first, at the same cost, however small my budgets are and whenever I lower the ceiling.
+10. A group's count of skipped answers is of different answers that fit my other settings, including my present ceiling. Once the search has ended, it's all of them.
 11. A keyword is reported as unmatched exactly when no record that's left in has it.
-12. Bad settings are refused with an error that says why, and never with a panic.
+12. Bad settings and bad changes of ceiling are refused with an error that says why, and never with a panic. A change that's refused leaves the search just as it was.
 13. A program that uses no ties or settings builds as it did before there were any, gets the same answers, and is no slower. So `Group`, `Answer`, `Outcome` and `QueryError` gain no field or case for them.
+14. Lowering the ceiling uses no steps, and keeps the work that's been done. The answers and groups so far keep their positions, and a search that has ended stays ended.
+15. A program that never changes a ceiling builds as it did before one could be changed, gets the same answers, and is no slower. So `SettingsError` gains no case for it.
 
 ## Other rules
 - No tree is refused for its size. Large trees just come late.
