@@ -117,7 +117,8 @@ pub type Expansion {
 pub fn Expansion.new() -> Expansion { Expansion {} }
 
 // Tries one start, one task, one join or one link. The first meeting is that of a cheapest tree.
-internal fn Expansion.step(edit self, terrain: any Terrain, edit meter: Meter) -> Progress {
+// It's inlined for the same reason as Rounds.step.
+internal inline fn Expansion.step(edit self, terrain: any Terrain, edit meter: Meter) -> Progress {
   claim if result is :met(meeting) { @had(meeting) }
   claim if result is :exhausted { @is_done(terrain) }
   claim terminates
@@ -288,7 +289,8 @@ fn Expansion.offer(edit self, terrain: any Terrain, label: Label, edit meter: Me
   }
 }
 
-fn Expansion.keep_if_cheapest(edit self, label: Label, edit meter: Meter) -> LabelId? {
+// This runs for most links that are followed, and is inlined to save a call for each.
+inline fn Expansion.keep_if_cheapest(edit self, label: Label, edit meter: Meter) -> LabelId? {
   proved require label.refers_within(@labels.size)
   claim @labels.size >= old @labels.size
   claim if result is some(id) { id < @labels.size and @newest_at.has(label.record) }

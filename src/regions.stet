@@ -45,8 +45,8 @@ pub fn Region.new(query: Query) -> Region {
 // Each answer of two or more records that costs less than this lies wholly in the region.
 pub fn Region.horizon(self) -> Int { @expansion.horizon }
 
-// Does one step of widening.
-pub fn Region.step(edit self, query: Query, edit meter: Meter) {
+// Does one step of widening. It's inlined for the same reason as Rounds.step.
+pub inline fn Region.step(edit self, query: Query, edit meter: Meter) {
   claim if (old self).stops_at_ceiling(query) { @stops_at_ceiling(query) }
   claim if @is_complete and not old @is_complete {
     (@expansion.is_done(query) or query.limits.rule_out_cost(@horizon())) and @linking is none

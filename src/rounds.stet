@@ -28,7 +28,8 @@ pub fn Rounds.new(query: Query) -> Rounds {
   Rounds { region: Region(query), ranking: Ranking(query) }
 }
 
-// This runs at every step, and is too long for the compiler to inline unasked.
+// This runs at every step, and is too long for the compiler to inline unasked. One call on the way
+// from `next` to a link makes a search about a tenth slower, which slow/plain_speed.sh would show.
 pub inline fn Rounds.step(edit self, query: Query, edit meter: Meter) -> RankingProgress {
   proved require @stop_at_ceiling(query)
   claim @stop_at_ceiling(query)

@@ -62,7 +62,8 @@ pub fn Limits.new(graph: Graph, settings: Settings) -> Limits fails SettingsErro
   }
 }
 
-pub fn Limits.leave_out(self, graph: Graph, record: RecordId) -> Bool {
+// This runs at every link, and is inlined so that a search with nothing left out makes no call.
+pub inline fn Limits.leave_out(self, graph: Graph, record: RecordId) -> Bool {
   claim result == @exclude(graph, record)
 
   (not @records.is_empty() and @records.has(record))
