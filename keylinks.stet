@@ -29,6 +29,7 @@ pub type Toll = queries.Toll
 pub type QueryError = queries.QueryError
 pub type Settings = narrowing.Settings
 pub type SettingsError = narrowing.SettingsError
+pub type CeilingError = narrowing.CeilingError
 pub type Answer = results.Answer
 pub type Group = results.Group
 
@@ -146,6 +147,23 @@ pub fn Search.next(edit self, budget: Size) -> Outcome {
   }
 
   if @is_finished { :no_more_answers } else { :out_of_budget }
+}
+
+// Gives the search a new ceiling, which is no higher than any that it has, and no lower than the
+// cost of any answer that it has given. That uses no steps, and keeps the work that's been done.
+// Skipped answers that are over the new ceiling leave their groups' counts.
+pub fn Search.lower_ceiling(edit self, ceiling: Int) fails CeilingError {
+  if ceiling < 0 { fail :negative(ceiling) }
+  if @query.limits.ceiling is some(present) and ceiling > present {
+    fail :above_present(ceiling, present)
+  }
+
+  dearest = results.last_cost(@answers())
+  if ceiling < dearest { fail :below_given_answer(ceiling, dearest) }
+
+  @query.lower_ceiling(ceiling)
+  @results.lower_ceiling(ceiling)
+  @rounds.heed_ceiling(@query)
 }
 
 // The answers that `next` has given, in order.

@@ -1,8 +1,10 @@
-// Tests of ties and settings, through the calls that a user has.
+// Tests of ties, settings and lowering the ceiling, through the calls that a user has.
 
 import random
 import tasks
-import ./keylinks { Answer, Graph, HubCharge, Keyword, RecordId, Search, Settings, SettingsError }
+import ./keylinks {
+  Answer, CeilingError, Graph, HubCharge, Keyword, RecordId, Search, Settings, SettingsError,
+}
 import ./src/large_model { answers_up_to, any_cost, large_case }
 import ./src/model { Case, Expected, random_case }
 import ./src/samples { graph_for, hubs_for, keywords_for }
@@ -176,8 +178,8 @@ test "the search doesn't go over what lies beyond the ceiling" {
   expect ended(Search.narrowed(graph, [acme, oslo], Settings { ceiling: 3 })).steps < 10_000
 }
 
-// Searches thirty records that are all linked to each other, whose answers are past counting.
-fn ended_in_clique(settings: Settings) -> Search {
+// A search of thirty records that are all linked to each other, whose answers are past counting.
+fn in_clique(settings: Settings = Settings {}) -> Search {
   var graph = Graph()
   for token in ["x", "y"] { graph.add_record("a", [token]) }
   for _ in 0..28 { graph.add_record("b", []) }
@@ -186,7 +188,11 @@ fn ended_in_clique(settings: Settings) -> Search {
   }
 
   keywords = [Keyword { word: "x" }, Keyword { word: "y" }]
-  search = ended(Search.narrowed(graph, keywords, settings, HubCharge { toll: 0 }))
+  Search.narrowed(graph, keywords, settings, HubCharge { toll: 0 })
+}
+
+fn ended_in_clique(settings: Settings) -> Search {
+  search = ended(in_clique(settings))
   expect search.steps <= 1_000_000
   search
 }
@@ -234,6 +240,109 @@ test "a cap below 1 is refused, but none is too large" {
   )
   expect "{SettingsError.cap_below_one(0)}" == "a cap on each group must be at least 1, and not 0"
   expect summary(Search.narrowed(shop(), [acme, oslo], Settings { cap: Int.max_value() })).size == 4
+}
+
+// Goes on until the search has given this many answers.
+fn after_answers(take search: Search, count: Size, budget: Size) -> Search {
+  while search.answers().size < count { expect search.next(budget) is not :no_more_answers }
+  search
+}
+
+// The shop's search, once it has given its first answer.
+fn after_first(settings: Settings = Settings {}) -> Search {
+  after_answers(Search.narrowed(shop(), [acme, oslo], settings), 1, each(1, plenty))
+}
+
+// Lowers the ceiling, and checks that this uses no steps and moves no answer or group.
+fn lowered(search: Search, ceiling: Int) -> Search {
+  var changed = copy search
+  changed.lower_ceiling(ceiling)
+  expect changed.steps == search.steps
+  expect changed.answers() == search.answers() and changed.groups() == search.groups()
+  changed
+}
+
+const up_to_two: List<(Int, List<RecordId>)> = [(1, [0, 2]), (2, [0, 1, 3]), (2, [0, 1, 4])]
+
+test "the ceiling can be lowered after an answer" {
+  search = after_first()
+  expect summary(lowered(search, 2)) == up_to_two
+  expect summary(lowered(search, 1)) == [(1, [0, 2])]
+}
+
+test "the ceiling can be lowered before the first call" {
+  search = Search(shop(), ["acme", "oslo"])
+  expect summary(lowered(search, 2)) == up_to_two
+  expect summary(lowered(search, 0)).is_empty()
+  expect summary(lowered(Search(shop(), ["oslo"]), 0)) == [(0, [1]), (0, [2])]
+}
+
+test "the ceiling can stay or fall again, but can't rise or be negative" {
+  var search = after_first(Settings { ceiling: 3 })
+  expect search.lower_ceiling(4) fails :above_present(4, 3)
+  search = lowered(lowered(search, 3), 2)
+  expect search.lower_ceiling(3) fails :above_present(3, 2)
+  expect search.lower_ceiling(-1) fails :negative(-1)
+  expect summary(search) == up_to_two
+}
+
+test "the ceiling can't be lowered below an answer that has been given" {
+  var search = after_answers(Search(shop(), ["acme", "oslo"]), 2, each(1, plenty))
+  expect search.lower_ceiling(1) fails :below_given_answer(1, 2)
+  expect summary(lowered(search, 2)) == up_to_two
+}
+
+test "a change that's refused leaves the search as it was" {
+  before = after_first(Settings { ceiling: 3, cap: 1 })
+  var search = copy before
+  expect search.lower_ceiling(each(Int.min_value(), -1, 0, 4, Int.max_value())) fails _
+  (refused, untouched) = (ended(search), ended(before))
+  expect refused.answers() == untouched.answers() and refused.steps == untouched.steps
+  expect refused.skipped_counts() == [0, 1, 0]
+}
+
+test "a refused change of ceiling says why" {
+  expect "{CeilingError.negative(-1)}" == "a ceiling on cost must be at least 0, and not -1"
+  expect "{CeilingError.above_present(4, 3)}" == "a ceiling of 3 can't be raised to 4"
+  expect "{CeilingError.below_given_answer(1, 2)}"
+    == "a ceiling can't be lowered to 1, since an answer that costs 2 has been given"
+}
+
+test "a lowered ceiling works with the other settings" {
+  capped = ended(lowered(after_first(Settings { cap: 1 }), 2))
+  expect summary(capped) == up_to_two[..2] or summary(capped) == [up_to_two[0], up_to_two[2]]
+  expect capped.skipped_counts() == [0, 1]
+
+  fewer = ended(lowered(after_first(Settings { cap: 1, left_out_records: [3] }), 2))
+  expect summary(fewer) == [(1, [0, 2]), (2, [0, 1, 4])] and fewer.skipped_counts() == [0, 0]
+}
+
+test "a search that has ended stays ended" {
+  var search = lowered(ended(Search(shop(), ["acme", "oslo"])), 3)
+  expect search.answers().size == 4 and search.groups().size == 3
+  expect search.next(each(0, 1, plenty)) is :no_more_answers
+}
+
+test "answers that were skipped leave the count when the ceiling falls below them" {
+  var graph = Graph()
+  for token in ["x", "y"] { graph.add_record("a", [token]) }
+  for weight in [1, 1, 2, 3, 3] { graph.add_link(0, 1, weight) }
+  keywords = [Keyword { word: "x" }, Keyword { word: "y" }]
+  var search = ended(Search.narrowed(graph, keywords, Settings { cap: 1 }))
+  for (ceiling, count) in [(Int.max_value(), 4), (3, 4), (2, 2), (1, 1)] {
+    search = lowered(search, ceiling)
+    expect search.skipped_counts() == [count] and search.next(0) is :no_more_answers
+  }
+}
+
+test "lowering the ceiling ends a search of a clique" {
+  budget = each(1, plenty)
+  all = ended(lowered(after_answers(in_clique(), 1, budget), 2))
+  expect costs(all) == [1] + List.filled(28, 2) and all.steps <= 1_000_000
+
+  capped = ended(lowered(after_answers(in_clique(Settings { cap: 5 }), 1, budget), 2))
+  expect costs(capped) == [1, 2, 2, 2, 2, 2] and capped.skipped_counts() == [0, 23]
+  expect capped.steps <= 1_000_000
 }
 
 // Each setting is used in some cases and not in others.

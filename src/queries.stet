@@ -110,6 +110,12 @@ pub fn Query.new(
   Query { graph, keywords, all, matches, hubs, limits }
 }
 
+pub fn Query.lower_ceiling(edit self, ceiling: Int) {
+  proved require ceiling >= 0 and @limits.keep_cost(ceiling)
+
+  @limits.lower_ceiling(ceiling)
+}
+
 pub fn Query.held_by(self, record: RecordId) -> KeywordSet { @matches.get(record) else 0 }
 
 // The records that are left in and have every keyword.

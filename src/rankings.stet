@@ -74,6 +74,11 @@ internal fn Ranking.step(
   :found(Ranked { tree, cost })
 }
 
+// A step looks at the ceiling only between families, so one that's now over it goes back to wait.
+pub fn Ranking.heed_ceiling(edit self, query: Query) {
+  if @active is some(candidate) and query.limits.rule_out_cost(candidate.floor) { @pause() }
+}
+
 // Steps the active candidate, and sends it back to wait if it finds its answer or its floor rises.
 fn Ranking.advance(edit self, terrain: any Terrain, edit meter: Meter) {
   edit candidate = @active else return
@@ -89,6 +94,10 @@ fn Ranking.advance(edit self, terrain: any Terrain, edit meter: Meter) {
   floor = add_costs(candidate.family.trunk_cost(), candidate.expansion.horizon)
   if candidate.meeting is none and floor <= candidate.floor { return }
   candidate.floor = floor
+  @pause()
+}
+
+fn Ranking.pause(edit self) {
   if @active.take() is some(paused) { @waiting.push(paused, is_ahead) }
 }
 

@@ -65,6 +65,11 @@ pub inline fn Region.step(edit self, query: Query, edit meter: Meter) {
   }
 }
 
+// The region may have passed the new ceiling already, and then it has all that's needed.
+pub fn Region.heed_ceiling(edit self, query: Query) {
+  if query.limits.rule_out_cost(@horizon()) { @is_complete = true }
+}
+
 pub spec fn Region.stops_at_ceiling(self, query: Query) -> Bool {
   @is_complete or not query.limits.rule_out_cost(@horizon())
 }

@@ -39,8 +39,8 @@ pub type Results {
   pub readonly given: List<Answer> = [],
   // How many answers each group has skipped because it was full.
   pub readonly skipped_counts: List<Size> = [],
-  // Those answers themselves.
-  pub readonly skipped: ProofOnly<List<Answer>> = proof_only([]),
+  // Those answers themselves, cheapest first, so that a lower ceiling can take the dearest back.
+  pub readonly skipped: List<Answer> = [],
   // The trees that have been given or skipped, since the ranking finds each many times.
   seen: Set<Members> = Set(),
   by_pattern: Map<Text, List<Size>> = Map(),
@@ -85,6 +85,7 @@ pub type Results {
   claim every answer in @skipped {
     pattern_for(@graph, answer) is some(pattern) and @by_pattern.position(pattern) == answer.group
   }
+  claim every i in 1..@skipped.size { @skipped[i - 1].cost <= @skipped[i].cost }
   claim every answer in @skipped { @limits.cap == @by_pattern.value_at(answer.group).size }
   claim every answer in @skipped {
     every kept in @given { kept.group != answer.group or kept.cost <= answer.cost }
@@ -134,7 +135,9 @@ pub fn Results.add(edit self, found: Tree, cost: Int, edit meter: Meter) -> Answ
   }
 
   if cost != tree.cost(@graph, @hubs) { panic("the search got an answer's cost wrong") }
-  if @given.last() is some(last) and cost < last.cost { panic("the search found an answer late") }
+  if cost < last_cost(@given) or cost < last_cost(@skipped) {
+    panic("the search found an answer late")
+  }
 
   group = @by_pattern.position_or_insert(pattern_of(@graph, tree), [])
   @skipped_counts.grow_to(@by_pattern.size, 0)
@@ -154,7 +157,7 @@ pub fn Results.add(edit self, found: Tree, cost: Int, edit meter: Meter) -> Answ
   @seen.add(key)
   if @limits.cap is some(cap) and @by_pattern.value_at(group).size >= cap {
     @skipped_counts[group] += 1
-    @skipped = proof_only(@skipped + [answer])
+    @skipped.push(answer)
     return none
   }
 
@@ -162,6 +165,18 @@ pub fn Results.add(edit self, found: Tree, cost: Int, edit meter: Meter) -> Answ
   @given.push(answer)
   prove @given[@given.size - 1] == answer
   answer
+}
+
+// What was skipped and is over the new ceiling no longer fits the settings, so it's forgotten.
+pub fn Results.lower_ceiling(edit self, ceiling: Int) {
+  proved require ceiling >= 0 and @limits.keep_cost(ceiling) and last_cost(@given) <= ceiling
+
+  while last_cost(@skipped) > ceiling and @skipped.pop() is some(dearest) {
+    @skipped_counts[dearest.group] -= 1
+    _ = @seen.swap_remove(members(dearest.records, dearest.links))
+  }
+
+  @limits.lower_ceiling(ceiling)
 }
 
 pub fn Results.groups(self) -> List<Group> {
@@ -199,6 +214,9 @@ spec fn is_part_of(positions: [Size], given: [Answer], group: Int) -> Bool {
     and (every position in positions { position < given.size and given[position].group == group })
     and every i in 1..positions.size { positions[i - 1] < positions[i] }
 }
+
+// The most that any of these costs, if they're cheapest first. No answer costs less than 0.
+pub fn last_cost(in_order: [Answer]) -> Int { in_order.last()?.cost else 0 }
 
 fn members(records: [RecordId], links: [LinkId]) -> Members {
   Members { records: records.sorted(), links: links.sorted() }

@@ -30,6 +30,16 @@ test "a tree that has a spare leaf, comes late or has the wrong cost stops the s
   expect tasks.isolated(() => with_added(results, tree, cost)) fails tasks.StopReport { .. }
 }
 
+test "a tree that's cheaper than one that was skipped stops the search" {
+  graph = graph_of(["a", "b"], [(0, 1, 1), (0, 1, 2), (0, 1, 3)])
+  var results = Results(graph, untied(["a", "b"]), HubCharge {}, Limits(graph, Settings { cap: 1 }))
+  results = with_added(results, Tree { records: [0, 1], links: [0] }, 1)
+  results = with_added(results, Tree { records: [0, 1], links: [2] }, 3)
+  late = Tree { records: [0, 1], links: [1] }
+  sim.allow_panics(1)
+  expect tasks.isolated(() => with_added(results, late, 2)) fails tasks.StopReport { .. }
+}
+
 test "a tree that has a record that's left out stops the search" {
   results =
     no_results(each(Settings { left_out_records: [2] }, Settings { left_out_kinds: ["thing"] }))

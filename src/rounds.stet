@@ -56,6 +56,14 @@ pub inline fn Rounds.step(edit self, query: Query, edit meter: Meter) -> Ranking
   :searching
 }
 
+// Call this when the query's ceiling has been lowered.
+pub fn Rounds.heed_ceiling(edit self, query: Query) {
+  claim @stop_at_ceiling(query)
+
+  @region.heed_ceiling(query)
+  @ranking.heed_ceiling(query)
+}
+
 // The region can't grow, the ranking began after it last did, and every family has been tried
 // as far as the ceiling.
 pub spec fn Rounds.is_exhausted(self, query: Query) -> Bool {

@@ -28,6 +28,24 @@ SettingsError is Shown {
   }
 }
 
+// Why a search can't change to the ceiling that was asked for.
+pub type CeilingError =
+  | negative(asked: Int)
+  | above_present(asked: Int, present: Int)
+  | below_given_answer(asked: Int, cost: Int)
+
+CeilingError is Shown {
+  fn text(self) -> Text {
+    match self {
+      :negative(asked) => "{SettingsError.negative_ceiling(asked)}"
+      :above_present(asked, present) => "a ceiling of {present} can't be raised to {asked}"
+      :below_given_answer(asked, cost) => {
+        "a ceiling can't be lowered to {asked}, since an answer that costs {cost} has been given"
+      }
+    }
+  }
+}
+
 // Settings that have been checked, in a form that's quick to look things up in.
 pub type Limits {
   kinds: Set<Text> = Set(),
@@ -60,6 +78,12 @@ pub fn Limits.new(graph: Graph, settings: Settings) -> Limits fails SettingsErro
     ceiling: settings.ceiling,
     cap: settings.cap,
   }
+}
+
+pub fn Limits.lower_ceiling(edit self, ceiling: Int) {
+  proved require ceiling >= 0 and @keep_cost(ceiling)
+
+  @ceiling = ceiling
 }
 
 // This runs at every link, and is inlined so that a search with nothing left out makes no call.
