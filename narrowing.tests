@@ -168,14 +168,20 @@ test "a negative ceiling is refused" {
     == "a ceiling on cost must be at least 0, and not -1"
 }
 
-test "the search doesn't go over what lies beyond the ceiling" {
+// The shop, with a long chain of records that are in no answer.
+fn shop_with_tail() -> Graph {
   var graph = shop(), last = 6
   for _ in 0..10_000 {
     graph.add_link(last, graph.add_record("order", []))
     last += 1
   }
 
-  expect ended(Search.narrowed(graph, [acme, oslo], Settings { ceiling: 3 })).steps < 10_000
+  graph
+}
+
+test "the search doesn't go over what lies beyond the ceiling" {
+  search = Search.narrowed(shop_with_tail(), [acme, oslo], Settings { ceiling: 3 })
+  expect ended(search).steps < 10_000
 }
 
 // A search of thirty records that are all linked to each other, whose answers are past counting.
@@ -343,6 +349,19 @@ test "lowering the ceiling ends a search of a clique" {
   capped = ended(lowered(after_answers(in_clique(Settings { cap: 5 }), 1, budget), 2))
   expect costs(capped) == [1, 2, 2, 2, 2, 2] and capped.skipped_counts() == [0, 23]
   expect capped.steps <= 1_000_000
+}
+
+// These steps take in several rounds, so they stop it at every stage of widening and ranking.
+test "a search that has gone past its new ceiling does no more work" {
+  var search = after_answers(Search(shop_with_tail(), ["acme", "oslo"]), 4, plenty)
+  expect search.next(1_000) is :out_of_budget
+  for _ in 0..1_500 {
+    expect search.next(1) is :out_of_budget
+
+    // It may owe a few steps for work that couldn't pause.
+    var changed = lowered(search, 3)
+    expect changed.next(10) is :no_more_answers
+  }
 }
 
 // Each setting is used in some cases and not in others.

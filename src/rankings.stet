@@ -29,6 +29,9 @@ pub fn Ranking.new(query: Query) -> Ranking {
   Ranking { waiting: Heap.of(candidates, is_ahead) }
 }
 
+// A ranking that has nothing left to list.
+pub fn Ranking.spent() -> Ranking { Ranking { waiting: Heap() } }
+
 pub fn Ranking.family_count(self) -> Size { @waiting.unordered().size }
 
 // The least that the next answer can cost, or none if there can't be one.
@@ -74,11 +77,6 @@ internal fn Ranking.step(
   :found(Ranked { tree, cost })
 }
 
-// A step looks at the ceiling only between families, so one that's now over it goes back to wait.
-pub fn Ranking.heed_ceiling(edit self, query: Query) {
-  if @active is some(candidate) and query.limits.rule_out_cost(candidate.floor) { @pause() }
-}
-
 // Steps the active candidate, and sends it back to wait if it finds its answer or its floor rises.
 fn Ranking.advance(edit self, terrain: any Terrain, edit meter: Meter) {
   edit candidate = @active else return
@@ -94,10 +92,6 @@ fn Ranking.advance(edit self, terrain: any Terrain, edit meter: Meter) {
   floor = add_costs(candidate.family.trunk_cost(), candidate.expansion.horizon)
   if candidate.meeting is none and floor <= candidate.floor { return }
   candidate.floor = floor
-  @pause()
-}
-
-fn Ranking.pause(edit self) {
   if @active.take() is some(paused) { @waiting.push(paused, is_ahead) }
 }
 

@@ -18,6 +18,8 @@ pub type Region {
   sites: Map<RecordId, Site> = Map(),
   matches: List<RecordId> = [],
   linking: Linking? = none,
+  // Its horizon when it first grew after `mark`.
+  grew_at: Int? = none,
 }
   claim if @linking is some(linking) { @sites.has(linking.record) }
 
@@ -44,6 +46,14 @@ pub fn Region.new(query: Query) -> Region {
 
 // Each answer of two or more records that costs less than this lies wholly in the region.
 pub fn Region.horizon(self) -> Int { @expansion.horizon }
+
+pub fn Region.mark(edit self) { @grew_at = none }
+
+// Each answer of two or more records that the settings allow, and that costs less than this, lay
+// wholly in the region when it was last marked.
+pub fn Region.marked_horizon(self) -> Int {
+  @grew_at else if @is_complete { Int.max_value() } else { @horizon() }
+}
 
 // Does one step of widening. It's inlined for the same reason as Rounds.step.
 pub inline fn Region.step(edit self, query: Query, edit meter: Meter) {
@@ -83,7 +93,7 @@ fn Region.admit(edit self, query: Query, record: RecordId) {
   keywords = query.held_by(record)
   @sites[record] = Site { keywords, toll: toll_at(query, record) }
   if keywords != 0 { @matches.push(record) }
-  @size += 1
+  @grow()
   @linking = Linking { record }
 }
 
@@ -94,8 +104,13 @@ fn Region.link_further(edit self, query: Query, linking: Linking) -> Linking? {
   if @sites.has(arc.to) {
     @sites[linking.record].arcs.push(arc)
     @sites[arc.to].arcs.push(Arc { ..arc, to: linking.record })
-    @size += 1
+    @grow()
   }
 
   Linking { ..linking, next_arc: linking.next_arc + 1 }
+}
+
+fn Region.grow(edit self) {
+  @size += 1
+  if @grew_at is none { @grew_at = @horizon() }
 }

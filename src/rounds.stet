@@ -14,8 +14,10 @@ const growth_divisor = 8
 pub type Rounds {
   region: Region,
   ranking: Ranking,
-  // The region's size when this ranking began.
+  // The region's size when this ranking began, which is also when the region was last marked.
   ranked_size: Int = 0,
+  // The rankings before this one found every answer that costs less than this.
+  found_earlier_below: Int = 0,
   ranking_steps: Size = 0,
   widening_steps: Size = 0,
   // It's the region's turn until `widening_steps` gets to this.
@@ -41,6 +43,8 @@ pub inline fn Rounds.step(edit self, query: Query, edit meter: Meter) -> Ranking
     @widening_steps += 1
     @region.step(query, edit meter)
   } else if @ranked_size != @region.size {
+    @found_earlier_below = @found_below()
+    @region.mark()
     @ranking = Ranking(query)
     meter.add_steps(@ranking.family_count())
     @ranked_size = @region.size
@@ -61,7 +65,17 @@ pub fn Rounds.heed_ceiling(edit self, query: Query) {
   claim @stop_at_ceiling(query)
 
   @region.heed_ceiling(query)
-  @ranking.heed_ceiling(query)
+
+  // Ranking the region again, now that it has grown, could take longer than a whole new search.
+  if query.limits.rule_out_cost(@found_below()) {
+    @ranking = Ranking.spent()
+    @ranked_size = @region.size
+  }
+}
+
+// Every answer that the settings allow, and that costs less than this, has been found.
+fn Rounds.found_below(self) -> Int {
+  max(@found_earlier_below, min(@ranking.floor() else Int.max_value(), @region.marked_horizon()))
 }
 
 // The region can't grow, the ranking began after it last did, and every family has been tried
