@@ -383,15 +383,24 @@ fn is_left_in(case: Case, settings: Settings, record: Size) -> Bool {
   not settings.left_out_records.has(record) and not settings.left_out_kinds.has(case.kinds[record])
 }
 
+fn search_for(case: Case, settings: Settings) -> Search {
+  Search.narrowed(graph_for(case), keywords_for(case), settings, hubs_for(case))
+}
+
 // Compares a search with the model, which found `all` for the same keywords and no settings.
 fn expect_as_modeled(case: Case, settings: Settings, all: [Expected]) {
+  expect_to_end_as_modeled(search_for(case, settings), case, settings, all)
+}
+
+// The same, for a search that may be under way. The settings are those that it has now.
+fn expect_to_end_as_modeled(begun: Search, case: Case, settings: Settings, all: [Expected]) {
   allowed = all.filter(answer => {
     answer.records.all(record => is_left_in(case, settings, record))
       and answer.cost <= (settings.ceiling else any_cost)
   })
 
   keywords = keywords_for(case)
-  search = ended(Search.narrowed(graph_for(case), keywords, settings, hubs_for(case)))
+  search = ended(begun)
   given = search.answers().map(answer => {
     Expected { cost: answer.cost, records: answer.records.sorted(), links: answer.links.sorted() }
   })
@@ -440,6 +449,42 @@ test "among many cycles, a search ends with just the answers under its ceiling" 
   all = answers_up_to(case, ceiling).keys()
   settings = random_settings(case, all, seed)
   expect_as_modeled(case, Settings { ..settings, ceiling: settings.ceiling else ceiling }, all)
+}
+
+// Asks for a few changes of ceiling, good and bad, at random points in a search. It has to end as
+// the model says that one with the last ceiling would.
+fn expect_lowering_as_modeled(case: Case, first: Settings, all: [Expected], seed: Int) {
+  var rng = random.new(seed ^ 0x10e4), settings = copy first, search = search_for(case, first)
+  for _ in 0..=rng.below(4) {
+    until = search.steps + rng.below(1 << rng.below(14))
+    answer_limit = search.answers().size + 1 + rng.below(4)
+    while search.answers().size < answer_limit
+      and search.next(until - search.steps) is :answer(_) {}
+
+    near = if rng.chance(0.5) { costs(search).last() } else { rng.choice(all)?.cost }
+    ceiling = (near else 0) + rng.below(3) - 1
+    if 0 <= ceiling <= (settings.ceiling else ceiling) and costs(search).all(c => c <= ceiling) {
+      search = lowered(search, ceiling)
+      settings.ceiling = ceiling
+    } else {
+      expect search.lower_ceiling(ceiling) fails _
+    }
+  }
+
+  expect_to_end_as_modeled(search, case, settings, all)
+}
+
+test "a search whose ceiling is lowered gives just what the model allows" (seed: Int) {
+  case = random_case(seed).with_ties(seed)
+  all = case.answers()
+  expect_lowering_as_modeled(case, random_settings(case, all, seed), all, seed)
+}
+
+test "on 60 records too, a lowered search gives just what the model allows" (seed: Int) {
+  case =
+    large_case(seed, size: 60, keyword_count: 2 + seed.floor_mod(2), extra_links: 5).with_ties(seed)
+  all = answers_up_to(case, any_cost).keys()
+  expect_lowering_as_modeled(case, random_settings(case, all, seed), all, seed)
 }
 
 fn answers_with_pauses(graph: Graph, settings: Settings) -> List<Answer> {

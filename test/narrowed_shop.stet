@@ -34,10 +34,15 @@ fn shop() -> Graph {
   graph
 }
 
-fn ended(graph: Graph, name: Str, settings: Settings) -> Search {
+// If there's a `later_ceiling`, the search is given that after its first answer.
+fn ended(graph: Graph, name: Str, settings: Settings, later_ceiling: Int? = none) -> Search {
   start = Clock.monotonic()
   keywords = [Keyword { word: "0", kind: "customer" }, Keyword { word: "0", kind: "product" }]
   var search = Search.narrowed(graph, keywords, settings)
+  if later_ceiling is some(ceiling) and search.next(budget) is :answer(_) {
+    search.lower_ceiling(ceiling)
+  }
+
   while search.next(budget - search.steps) is :answer(_) {}
   Console.print(
     "{name}: {search.answers().size} answers, {search.skipped_counts()} skipped, {search.steps} steps, {(Clock.monotonic() - start).ms()} ms"
@@ -59,6 +64,10 @@ fn main() {
     check(group.answers.size == 5, "a full group")
     check(capped.skipped_counts()[number] == count - 5, "the rest to be skipped")
   }
+
+  lowered = ended(graph, "that ceiling given later", Settings { cap: 5 }, later_ceiling: 8)
+  check(lowered.skipped_counts() == capped.skipped_counts(), "the same counts")
+  check(lowered.steps <= capped.steps, "no work to be repeated")
 
   first_order = customer_count + product_count
   others = List.filled_by(order_count - 10, n => first_order + 10 + n)
