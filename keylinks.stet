@@ -153,6 +153,30 @@ pub fn Search.next(edit self, budget: Size) -> Outcome {
 // cost of any answer that it has given. That uses no steps, and keeps the work that's been done.
 // Skipped answers that are over the new ceiling leave their groups' counts.
 pub fn Search.lower_ceiling(edit self, ceiling: Int) fails CeilingError {
+  claim never panics
+  claim succeeds
+    == (ceiling >= 0
+      and (old self).results.limits.keep_cost(ceiling)
+      and every answer in (old self).answers() { answer.cost <= ceiling })
+
+  claim if fails { identical(self, old self) }
+  claim if succeeds {
+    identical(@results.limits, (old self).results.limits.with_ceiling(ceiling))
+  }
+
+  claim identical(@results.graph, old @results.graph) and @results.keywords == old @results.keywords
+  claim @results.hubs == old @results.hubs
+  claim @steps == old @steps and @is_finished == old @is_finished
+  claim @answers() == (old self).answers() and @groups() == (old self).groups()
+
+  // A skipped answer is forgotten just when it's over the new ceiling.
+  claim if succeeds {
+    every answer: Answer {
+      @results.skipped.has(answer)
+        == ((old @results.skipped).has(answer) and answer.cost <= ceiling)
+    }
+  }
+
   if ceiling < 0 { fail :negative(ceiling) }
   if @query.limits.ceiling is some(present) and ceiling > present {
     fail :above_present(ceiling, present)

@@ -135,9 +135,7 @@ pub fn Results.add(edit self, found: Tree, cost: Int, edit meter: Meter) -> Answ
   }
 
   if cost != tree.cost(@graph, @hubs) { panic("the search got an answer's cost wrong") }
-  if cost < last_cost(@given) or cost < last_cost(@skipped) {
-    panic("the search found an answer late")
-  }
+  if cost < max(last_cost(@given), last_cost(@skipped)) { panic("the search found an answer late") }
 
   group = @by_pattern.position_or_insert(pattern_of(@graph, tree), [])
   @skipped_counts.grow_to(@by_pattern.size, 0)
@@ -170,13 +168,38 @@ pub fn Results.add(edit self, found: Tree, cost: Int, edit meter: Meter) -> Answ
 // What was skipped and is over the new ceiling no longer fits the settings, so it's forgotten.
 pub fn Results.lower_ceiling(edit self, ceiling: Int) {
   proved require ceiling >= 0 and @limits.keep_cost(ceiling) and last_cost(@given) <= ceiling
+  claim identical(@limits, (old @limits).with_ceiling(ceiling))
+  claim every answer: Answer {
+    @skipped.has(answer) == ((old @skipped).has(answer) and answer.cost <= ceiling)
+  }
 
-  while last_cost(@skipped) > ceiling and @skipped.pop() is some(dearest) {
-    @skipped_counts[dearest.group] -= 1
-    _ = @seen.swap_remove(members(dearest.records, dearest.links))
+  while last_cost(@skipped) > ceiling {
+    invariant every answer: Answer {
+      if answer.cost <= ceiling { @skipped.has(answer) == (old @skipped).has(answer) }
+    }
+
+    invariant every answer in @skipped { (old @skipped).has(answer) }
+
+    @forget_last_skipped()
   }
 
   @limits.lower_ceiling(ceiling)
+}
+
+fn Results.forget_last_skipped(edit self) {
+  proved require not @skipped.is_empty()
+  claim @skipped == (old @skipped)[..old @skipped.size - 1]
+
+  last = @skipped.remove(@skipped.size - 1)
+  prove every other in @given + @skipped {
+    members(other.records, other.links) != members(last.records, last.links)
+  } by {
+    sorting_forgets_order(other.records, last.records)
+    sorting_forgets_order(other.links, last.links)
+  }
+
+  @skipped_counts[last.group] -= 1
+  _ = @seen.swap_remove(members(last.records, last.links))
 }
 
 pub fn Results.groups(self) -> List<Group> {
@@ -216,7 +239,11 @@ spec fn is_part_of(positions: [Size], given: [Answer], group: Int) -> Bool {
 }
 
 // The most that any of these costs, if they're cheapest first. No answer costs less than 0.
-pub fn last_cost(in_order: [Answer]) -> Int { in_order.last()?.cost else 0 }
+pub fn last_cost(in_order: [Answer]) -> Int {
+  claim result == if in_order.is_empty() { 0 } else { in_order[in_order.size - 1].cost }
+
+  in_order.last()?.cost else 0
+}
 
 fn members(records: [RecordId], links: [LinkId]) -> Members {
   Members { records: records.sorted(), links: links.sorted() }

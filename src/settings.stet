@@ -119,6 +119,12 @@ pub spec fn Limits.keep_cost(self, cost: Int) -> Bool {
   if @ceiling is some(ceiling) { cost <= ceiling } else { true }
 }
 
+pub spec fn Limits.with_ceiling(self, ceiling: Int) -> Limits {
+  require ceiling >= 0
+
+  Limits { ..self, ceiling }
+}
+
 pub spec fn Limits.agree_with(self, settings: Settings) -> Bool {
   (every kind: Text { @kinds.has(kind) == settings.left_out_kinds.has(kind) })
     and (every id: Int { @records.has(id) == settings.left_out_records.has(id) })
