@@ -120,7 +120,7 @@ pub spec fn Limits.keep_cost(self, cost: Int) -> Bool {
 }
 
 pub spec fn Limits.with_ceiling(self, ceiling: Int) -> Limits {
-  require ceiling >= 0
+  require 0 <= ceiling <= Int.max_value()
 
   Limits { ..self, ceiling }
 }
