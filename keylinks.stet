@@ -182,7 +182,7 @@ pub fn Search.lower_ceiling(edit self, ceiling: Int) fails CeilingError {
     fail :above_present(ceiling, present)
   }
 
-  dearest = results.last_cost(@answers())
+  dearest = @results.dearest_given()
   if ceiling < dearest { fail :below_given_answer(ceiling, dearest) }
 
   @query.lower_ceiling(ceiling)

@@ -39,10 +39,11 @@ pub type Results {
   pub readonly given: List<Answer> = [],
   // How many answers each group has skipped because it was full.
   pub readonly skipped_counts: List<Size> = [],
-  // Those answers themselves, cheapest first, so that a lower ceiling can take the dearest back.
-  pub readonly skipped: List<Answer> = [],
-  // The trees that have been given or skipped, since the ranking finds each many times.
-  seen: Set<Members> = Set(),
+  // Those answers themselves, cheapest first.
+  pub readonly skipped: ProofOnly<List<Answer>> = proof_only([]),
+  // The trees that have been given and skipped, in order, since the ranking finds each many times.
+  given_trees: Set<Members> = Set(),
+  skipped_trees: Map<Members, Skip> = Map(),
   by_pattern: Map<Text, List<Size>> = Map(),
 }
   claim every answer in @given { answers(@graph, @keywords, answer.records, answer.links) }
@@ -52,10 +53,9 @@ pub type Results {
   claim every answer in @given { @limits.keep_all(@graph, answer.records) }
   claim every answer in @given { @limits.keep_cost(answer.cost) }
   claim every i in 1..@given.size { @given[i - 1].cost <= @given[i].cost }
-  claim every answer in @given { @seen.has(members(answer.records, answer.links)) }
-  claim every key in @seen {
-    (any answer in @given { members(answer.records, answer.links) == key })
-      or any answer in @skipped { members(answer.records, answer.links) == key }
+  claim every answer in @given { @given_trees.has(members(answer.records, answer.links)) }
+  claim every key in @given_trees {
+    any answer in @given { members(answer.records, answer.links) == key }
   }
   claim every i, answer in @given {
     every j in 0..i { not is_same_tree(@given[j], answer) }
@@ -90,7 +90,11 @@ pub type Results {
   claim every answer in @skipped {
     every kept in @given { kept.group != answer.group or kept.cost <= answer.cost }
   }
-  claim every answer in @skipped { @seen.has(members(answer.records, answer.links)) }
+  claim @skipped_trees.size == @skipped.size
+  claim every i, answer in @skipped {
+    @skipped_trees.key_at(i) == members(answer.records, answer.links)
+      and @skipped_trees.value_at(i) == Skip { cost: answer.cost, group: answer.group }
+  }
   claim every answer in @skipped {
     every kept in @given { not is_same_tree(kept, answer) }
   }
@@ -105,6 +109,9 @@ pub type Results {
 // What identifies a tree, whichever record it's drawn from. Both lists are in ascending order.
 type Members { records: List<RecordId>, links: List<LinkId> }
 
+// What it takes to stop counting a skipped answer, if the ceiling is lowered below it.
+type Skip { cost: Int, group: Size }
+
 pub fn Results.new(graph: Graph, keywords: [Keyword], hubs: HubCharge, limits: Limits) -> Results {
   Results { graph, keywords, hubs, limits }
 }
@@ -118,7 +125,7 @@ pub fn Results.add(edit self, found: Tree, cost: Int, edit meter: Meter) -> Answ
   claim @has_had(found.records, found.links)
 
   key = members(found.records, found.links)
-  if @seen.has(key) { return none }
+  if @given_trees.has(key) or @skipped_trees.has(key) { return none }
   tree = found.in_standard_order(@graph)
   if members(tree.records, tree.links) != key { panic("the search found links that aren't a tree") }
   if not tree.is_answer(@graph, @keywords) { panic("the search found a tree that isn't an answer") }
@@ -135,7 +142,7 @@ pub fn Results.add(edit self, found: Tree, cost: Int, edit meter: Meter) -> Answ
   }
 
   if cost != tree.cost(@graph, @hubs) { panic("the search got an answer's cost wrong") }
-  if cost < max(last_cost(@given), last_cost(@skipped)) { panic("the search found an answer late") }
+  if cost < max(@dearest_given(), @dearest_skipped()) { panic("the search found an answer late") }
 
   group = @by_pattern.position_or_insert(pattern_of(@graph, tree), [])
   @skipped_counts.grow_to(@by_pattern.size, 0)
@@ -152,13 +159,14 @@ pub fn Results.add(edit self, found: Tree, cost: Int, edit meter: Meter) -> Answ
 
   proof sorting_forgets_order(answer.records, found.records)
   proof sorting_forgets_order(answer.links, found.links)
-  @seen.add(key)
   if @limits.cap is some(cap) and @by_pattern.value_at(group).size >= cap {
     @skipped_counts[group] += 1
-    @skipped.push(answer)
+    _ = @skipped_trees.put(key, Skip { cost, group })
+    @skipped = proof_only(@skipped + [answer])
     return none
   }
 
+  @given_trees.put(key)
   @by_pattern.value_at(group).push(@given.size)
   @given.push(answer)
   prove @given[@given.size - 1] == answer
@@ -167,13 +175,22 @@ pub fn Results.add(edit self, found: Tree, cost: Int, edit meter: Meter) -> Answ
 
 // What was skipped and is over the new ceiling no longer fits the settings, so it's forgotten.
 pub fn Results.lower_ceiling(edit self, ceiling: Int) {
-  proved require ceiling >= 0 and @limits.keep_cost(ceiling) and last_cost(@given) <= ceiling
+  proved require ceiling >= 0 and @limits.keep_cost(ceiling) and @dearest_given() <= ceiling
   claim identical(@limits, (old @limits).with_ceiling(ceiling))
   claim every answer: Answer {
     @skipped.has(answer) == ((old @skipped).has(answer) and answer.cost <= ceiling)
   }
 
-  while last_cost(@skipped) > ceiling {
+  // A single record costs nothing, so it's never forgotten.
+  claim every record: RecordId {
+    if (old self).has_had([record], []) { @has_had([record], []) }
+  }
+
+  prove every answer in @skipped {
+    if answer.links.is_empty() { answer.cost == 0 }
+  }
+
+  while @dearest_skipped() > ceiling {
     invariant every answer: Answer {
       if answer.cost <= ceiling { @skipped.has(answer) == (old @skipped).has(answer) }
     }
@@ -190,16 +207,17 @@ fn Results.forget_last_skipped(edit self) {
   proved require not @skipped.is_empty()
   claim @skipped == (old @skipped)[..old @skipped.size - 1]
 
-  last = @skipped.remove(@skipped.size - 1)
-  prove every other in @given + @skipped {
-    members(other.records, other.links) != members(last.records, last.links)
-  } by {
-    sorting_forgets_order(other.records, last.records)
-    sorting_forgets_order(other.links, last.links)
-  }
+  last = @skipped_trees.size - 1
+  @skipped_counts[@skipped_trees.value_at(last).group] -= 1
+  _ = @skipped_trees.swap_remove(copy @skipped_trees.key_at(last))
+  @skipped = proof_only(@skipped[..last])
+}
 
-  @skipped_counts[last.group] -= 1
-  _ = @seen.swap_remove(members(last.records, last.links))
+// The most that an answer which has been given costs, or 0 if there's none.
+pub fn Results.dearest_given(self) -> Int { @given.last()?.cost else 0 }
+
+fn Results.dearest_skipped(self) -> Int {
+  if @skipped_trees.is_empty() { 0 } else { @skipped_trees.value_at(@skipped_trees.size - 1).cost }
 }
 
 pub fn Results.groups(self) -> List<Group> {
@@ -236,13 +254,6 @@ spec fn is_part_of(positions: [Size], given: [Answer], group: Int) -> Bool {
   not positions.is_empty()
     and (every position in positions { position < given.size and given[position].group == group })
     and every i in 1..positions.size { positions[i - 1] < positions[i] }
-}
-
-// The most that any of these costs, if they're cheapest first. No answer costs less than 0.
-pub fn last_cost(in_order: [Answer]) -> Int {
-  claim result == if in_order.is_empty() { 0 } else { in_order[in_order.size - 1].cost }
-
-  in_order.last()?.cost else 0
 }
 
 fn members(records: [RecordId], links: [LinkId]) -> Members {
