@@ -29,7 +29,7 @@
 - A link from a record to itself is accepted. It's in no answer, and doesn't count toward making a hub.
 - The limits are 64 keywords, and 1,000,000,000 for a weight or a toll. A ceiling and a cap have no upper limit.
 - Many keywords, very long answers or thousands of answers may be slow, since the ranking stays exact.
-- Answers of equal cost come in no promised order, but the same graph, keywords and settings always give the same order. Other settings may give another.
+- Answers of equal cost come in no promised order, but the same graph, keywords and settings always give the same order. Other settings, or lowering the ceiling, may give another.
 - Case is ignored letter for letter. Common letters whose capital is two, such as ß, match those too, but rare ones such as ᾳ don't.
 - A tie to the empty type is a tie like any other, and isn't the same as no tie.
 - A single record is an answer whose pattern is its type, so the cap applies to those too.

@@ -94,6 +94,45 @@ An unknown record id, a negative ceiling or a cap below 1 fails with a `Settings
 
 The demo has them all, as in `tmp/demo acme --tied oslo=city --without-type carrier --without-record 10 --ceiling 4 --cap 1`.
 
+## Lowering the ceiling
+A good ceiling depends on the best answer. So you can see an answer first, and then ask for nothing much dearer.
+
+```stet
+import local/keylinks { Graph, Search }
+
+fn main() {
+  var graph = Graph()
+  acme = graph.add_record("supplier", ["Acme"])
+  oslo = graph.add_record("city", ["Oslo"])
+  for weight in [4, 5, 6, 20] { graph.add_link(acme, oslo, weight) }
+
+  var search = Search(graph, ["acme", "oslo"])
+  if search.next(budget: 1_000_000) is :answer(best) { search.lower_ceiling(best.cost + 2) }
+  while search.next(budget: 1_000_000) is :answer(_) {}
+  if search.next(budget: 0) is :out_of_budget { Console.print("there may be more") }
+  Console.print("costs {search.answers().map(answer => answer.cost)}")
+
+  for ceiling in [20, 5] {
+    search.lower_ceiling(ceiling) catch e { Console.print("refused: {e}") }
+  }
+}
+```
+```text
+costs [4, 5, 6]
+refused: a ceiling of 6 can't be raised to 20
+refused: a ceiling can't be lowered to 5, since an answer that costs 6 has been given
+```
+
+That works on any search, between any two calls, and as often as you like. It uses no steps, and the search keeps its work. The answers and groups so far keep their positions, and a search that has ended stays ended. Skipped answers that are over the new ceiling leave `skipped_counts()` at once.
+
+The new ceiling may equal the present one. These fail with a `CeilingError`, and leave the search as it was:
+
+| Error | The new ceiling is |
+|-|-|
+| `:negative(asked)` | Below 0. |
+| `:above_present(asked, present)` | Above the present one. |
+| `:below_given_answer(asked, cost)` | Below the cost of an answer that you've had, which can't be taken back. |
+
 ## The calls
 | Call | What it does |
 |-|-|
@@ -103,6 +142,7 @@ The demo has them all, as in `tmp/demo acme --tied oslo=city --without-type carr
 | `Search(graph, keywords, hubs)` | Starts a search for 1 to 64 keywords, and fails otherwise. `hubs` is optional. |
 | `Search.narrowed(graph, keywords, settings, hubs)` | The same, for a list of `Keyword`. `settings` is optional too. |
 | `search.next(budget)` | Returns `:answer(answer)`, `:out_of_budget` or `:no_more_answers`. After `:out_of_budget`, another call carries on where it stopped. |
+| `search.lower_ceiling(ceiling)` | Gives a search a new ceiling, or fails and changes nothing. |
 | `search.answers()`, `search.groups()` | The answers so far, and their groups. |
 | `search.skipped_counts()` | How many different answers each group has skipped so far because of the cap, at the group's position. |
 | `search.unmatched()` | The keywords that no record that's left in has, each with its tie. `unmatched_keywords()` has just their words. |
@@ -114,7 +154,7 @@ The demo has them all, as in `tmp/demo acme --tied oslo=city --without-type carr
 
 **A hub** is a record with more than 4 links. Its toll is 1 for up to 8 links, 2 for up to 16, and so on. It's paid once, and not at all by a leaf. If your weights are larger, scale it to suit, by passing something like `HubCharge { free_links: 10, toll: 50 }`. A toll of 0 turns it off. `free_links` has to be at least 1, and `toll` from 0 to 1,000,000,000, or your code panics as it builds the `HubCharge`.
 
-**The budget** counts steps, each about the work of following one link. It's a `Size`, so passing a negative one panics. Some work can't pause, such as finishing a long answer, or comparing the many branches that meet at one record when there are many keywords. That's done at once, and the steps after it pay for it, even in a later call. So a call can overrun by one such piece of work, and may spend its whole budget on paying for the last. Starting a search reads its settings and all the keywords' matches, outside any budget. A search's memory grows with the steps that it has used, until you drop it.
+**The budget** counts steps, each about the work of following one link. It's a `Size`, so passing a negative one panics. Some work can't pause, such as finishing a long answer, or comparing the many branches that meet at one record when there are many keywords. That's done at once, and the steps after it pay for it, even in a later call. So a call can overrun by one such piece of work, and may spend its whole budget on paying for the last. Starting a search reads its settings and all the keywords' matches, outside any budget. Lowering the ceiling is outside it too, and takes the time to drop what's no longer needed. A search's memory grows with the steps that it has used, until you drop it.
 
 **A search keeps the graph as it was,** and can be stored for a later page of results. They share their memory, but changing the graph while a search holds it makes a copy.
 
@@ -137,7 +177,7 @@ A small graph can take many steps too, so always keep to a budget.
 | One answer of 1,000 records, with a dead end at each | 32,000 to find it, and 6.6 million to learn that there are no more. That grows with the square of its length, and takes about 20 bytes a step |
 
 ## How it works
-src/expansions.stet expands from every keyword's matches until the searches meet. The records where they meet make up a small region (regions.stet). Its answers are divided into families (families.stet), and ranked by finding the best of each (rankings.stet). The region is widened as more answers are asked for (rounds.stet). Each answer is then checked, dropped if it's a repeat, and grouped or skipped (results.stet). An expansion never enters a record that's left out (settings.stet), and the region and the ranking both stop at the ceiling. Work that can't pause is charged to the budget by meters.stet.
+src/expansions.stet expands from every keyword's matches until the searches meet. The records where they meet make up a small region (regions.stet). Its answers are divided into families (families.stet), and ranked by finding the best of each (rankings.stet). The region is widened as more answers are asked for (rounds.stet). Each answer is then checked, dropped if it's a repeat, and grouped or skipped (results.stet). An expansion never enters a record that's left out (settings.stet), and the region and the ranking both stop at the ceiling. If that's lowered to a cost that the ranking has passed already, the ranking is dropped. Work that can't pause is charged to the budget by meters.stet.
 
 ## What's proved, checked and tested
 **Proved**
@@ -147,16 +187,17 @@ src/expansions.stet expands from every keyword's matches until the searches meet
 - **Tolls.** A toll is `toll` for each doubling of `free_links`, so more links never make it less. Passing through a hub adds at least `toll` to a tree's cost.
 - **Repeats.** A search never gives two answers with the same records and links, in whatever order they're listed. A tree that it finds is dropped only if it has been given or skipped already.
 - **The ceiling and the cap.** No answer costs more than the ceiling, and no group has more answers than the cap. An answer is skipped only if it's within the ceiling, has passed the checks below, and its group has as many answers as the cap, none of them dearer. A group's count is the number of different answers that it has skipped, and none of those is ever given.
-- **The end.** `:no_more_answers` comes only after every record that's left in and has all the keywords by itself has been given or skipped, which for one keyword is every answer. And it comes only if there's no answer among the records that are left in, or the search has run out of work: the region has expanded from every match or has passed the ceiling, and the ranking has no family left, or its next is over the ceiling. A family leaves the ranking only when it has given its best answer or has nothing left to try. After that, `next` says nothing else. That this work reaches every larger answer is only tested.
+- **Lowering the ceiling.** A change is refused exactly when it's negative, above the present ceiling or below the cost of an answer that has been given, and then the search is unchanged. Which error it gives is only tested. Otherwise the line above holds for the new ceiling, and the other settings, the steps, the answers, the groups and whether the search has ended are as they were. The skipped answers that it forgets are just those over the new ceiling. That no answer within it is lost is only tested, for answers of two or more records.
+- **The end.** `:no_more_answers` comes only after every record that's left in and has all the keywords by itself has been given or skipped, which for one keyword is every answer. And it comes only if there's no answer among the records that are left in, or the search has run out of work: the region has expanded from every match or has passed the ceiling, and the ranking has no family left, or its next is over the ceiling. In `next`, a family leaves the ranking only when it has given its best answer or has nothing left to try. Lowering the ceiling may drop them all, and that it's right to is only tested. After the end, `next` says nothing else. That this work reaches every larger answer is only tested.
 - **Groups.** `groups()` lists each answer once, in the group that its `group` names and under the text written for its pattern. No group is empty, no two have the same text, and they're in the order of their first answers. That the texts are the same just when the shapes are is only tested.
 - **The budget.** `next` counts no more steps than its budget, and says `:out_of_budget` only when it has used them all. It does no more work while a step's worth is unpaid. That it's charged for all its work is only tested.
-- **Panics.** Building a graph, starting a search, `groups()`, `skipped_counts()`, `unmatched()` and `unmatched_keywords()` never panic. In `next`, no index, lookup or sum of the package's fails unannounced: it can panic only at a `panic` call, or if a counter passes 2^56. Those calls are listed below. None of this covers running out of memory.
+- **Panics.** Building a graph, starting a search, `lower_ceiling`, `groups()`, `skipped_counts()`, `unmatched()` and `unmatched_keywords()` never panic. In `next`, no index, lookup or sum of the package's fails unannounced: it can panic only at a `panic` call, or if a counter passes 2^56. Those calls are listed below. None of this covers running out of memory.
 
 **Checked on every answer**, whether it's given or skipped
 - It's a tree of the graph's links that has every keyword, and each leaf has a keyword that none of its other records has. A tied keyword counts only in a record of its type.
 - None of its records is left out.
 - Its cost is the sum of its links' weights and the tolls of its inner hubs, counted from the links that you added.
-- Its cost is no less than that of the last answer given.
+- Its cost is no less than that of the last answer given, or of the last that's counted as skipped.
 
 It's proved that the checks mean just that, and that no answer skips them.
 
@@ -180,10 +221,12 @@ It's proved that the checks mean just that, and that no answer skips them.
   They're also compared with the known answers for a grid, and for a star of 8 keywords. On 300 records with about 300 cycles, the first 30 costs are the same when the records, links and keywords are given in reverse.
 - That the settings take away no other answer of two or more records, so that the counts of skipped answers end up complete. Searches with random ties and settings are compared with the same models, on up to 9 records, and on 60 with a few cycles or with about 30, both with one large budget and with a budget of 1.
 - That a search doesn't go beyond a record that's left out, or work through what's over the ceiling. A clique of 30 records and a shop of 115,000 each end within 1,000,000 steps.
+- That lowering the ceiling loses no answer within it. Searches are lowered at random points, up to four times, and compared with the same models, on up to 9 records and on 60. They're also lowered after each of their first few thousand steps, on the clique and on 30 graphs of 40 records, and compared with a search that had that ceiling from the start.
+- That a lowered search keeps its work. On the shop, it takes no more steps than one that had the ceiling from the start, and one that has gone past its new ceiling ends as soon as it has paid for the work that it has done.
 - That two answers have the same pattern text exactly when they have the same shape. That's compared with a model and with known counts of trees, and tried with punctuation in the names of types.
 - That small budgets give the same answers as one large one, even with a pause at every step, or with other tasks searching the same graph.
 - That a budget limits time. A step is charged for the branches that it compares, and on stars of up to 64 keywords, answers of 5,000 records, records of 100,000 tokens, tokens and types of 100 KB, 100,000 types left out, and answers that are skipped, a step takes at most 5 times as long as in an ordinary search, on average.
 - That folding drops case and accents, and keeps spaces, digits and punctuation. Every character is tried in both cases, and both whole and in parts.
 - That searches end and reach none of those panics, including on a chain of 100,000 links and beside a large clique, and that a hub of 300,000 links still yields answers.
 - That a project which adds the package can run the examples above, and passes `stet prove`. That proves some of the package's claims again, which takes a few seconds the first time.
-- That a program which uses no ties or settings builds as it did before there were any.
+- That a program which uses no ties or settings builds as it did before there were any, and that two plain searches of a shop take the same steps. slow/plain_speed.sh, which is run by hand, checks that they take no more instructions in a project that adds the package.

@@ -18,7 +18,7 @@ block() {
 
 stet new . tool empty
 stet add "$package" local/keylinks
-for number in 1 2; do
+for number in 1 2 3; do
   block stet $number > example.stet
   stet prove example.stet
   stet run example.stet > printed.txt
