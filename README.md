@@ -154,7 +154,7 @@ The new ceiling may equal the present one. These fail with a `CeilingError`, and
 
 **A hub** is a record with more than 4 links. Its toll is 1 for up to 8 links, 2 for up to 16, and so on. It's paid once, and not at all by a leaf. If your weights are larger, scale it to suit, by passing something like `HubCharge { free_links: 10, toll: 50 }`. A toll of 0 turns it off. `free_links` has to be at least 1, and `toll` from 0 to 1,000,000,000, or your code panics as it builds the `HubCharge`.
 
-**The budget** counts steps, each about the work of following one link. It's a `Size`, so passing a negative one panics. Some work can't pause, such as finishing a long answer, or comparing the many branches that meet at one record when there are many keywords. That's done at once, and the steps after it pay for it, even in a later call. So a call can overrun by one such piece of work, and may spend its whole budget on paying for the last. Starting a search reads its settings and all the keywords' matches, outside any budget. Lowering the ceiling is outside it too, and takes the time to drop what's no longer needed. A search's memory grows with the steps that it has used, until you drop it.
+**The budget** counts steps, each about the work of following one link. It's a `Size`, so passing one that's negative or over 2^56, such as `Int.max_value()`, panics. Some work can't pause, such as finishing a long answer, or comparing the many branches that meet at one record when there are many keywords. That's done at once, and the steps after it pay for it, even in a later call. So a call can overrun by one such piece of work, and may spend its whole budget on paying for the last. Starting a search reads its settings and all the keywords' matches, outside any budget. Lowering the ceiling is outside it too, and takes the time to drop what's no longer needed. A search's memory grows with the steps that it has used, until you drop it.
 
 **A search keeps the graph as it was,** and can be stored for a later page of results. They share their memory, but changing the graph while a search holds it makes a copy.
 
@@ -180,18 +180,21 @@ A small graph can take many steps too, so always keep to a budget.
 src/expansions.stet expands from every keyword's matches until the searches meet. The records where they meet make up a small region (regions.stet). Its answers are divided into families (families.stet), and ranked by finding the best of each (rankings.stet). The region is widened as more answers are asked for (rounds.stet). Each answer is then checked, dropped if it's a repeat, and grouped or skipped (results.stet). An expansion never enters a record that's left out (settings.stet), and the region and the ranking both stop at the ceiling. If that's lowered to a cost that the ranking has passed already, the ranking is dropped. Work that can't pause is charged to the budget by meters.stet.
 
 ## What's proved, checked and tested
+Two gaps apply to all of the proofs. It's only tested that a search finds every answer of two or more records, in its turn, before it says `:no_more_answers`. That goes for any settings, and after lowering the ceiling. And nothing is proved about time or memory. REVIEWS.md has searches that take minutes.
+
 **Proved**
 - **Links.** A link is refused exactly when a record is unknown or the weight is out of range, and then the graph is unchanged.
-- **Keywords.** A search is refused exactly when it has no keywords, more than 64 different ones, or an unknown record, a negative ceiling or a cap below 1 in its settings. Which error it gives is only tested. It uses the graph, keywords, settings and `hubs` that it was given. Each token and keyword is kept once, in its folded form and with its tie, and nothing is added. What folding does is only tested. `unmatched()` has just the keywords that no record that's left in has.
-- **Indexes.** The lists of each record's links and each token's records agree with what you added. A search ignores a match only if it's in no answer whose records are all left in.
-- **Tolls.** A toll is `toll` for each doubling of `free_links`, so more links never make it less. Passing through a hub adds at least `toll` to a tree's cost.
-- **Repeats.** A search never gives two answers with the same records and links, in whatever order they're listed. A tree that it finds is dropped only if it has been given or skipped already.
-- **The ceiling and the cap.** No answer costs more than the ceiling, and no group has more answers than the cap. An answer is skipped only if it's within the ceiling, has passed the checks below, and its group has as many answers as the cap, none of them dearer. A group's count is the number of different answers that it has skipped, and none of those is ever given.
-- **Lowering the ceiling.** A change is refused exactly when it's negative, above the present ceiling or below the cost of an answer that has been given, and then the search is unchanged. Which error it gives is only tested. Otherwise the line above holds for the new ceiling, and the other settings, the steps, the answers, the groups and whether the search has ended are as they were. The skipped answers that it forgets are just those over the new ceiling. That no answer within it is lost is only tested, for answers of two or more records.
-- **The end.** `:no_more_answers` comes only after every record that's left in and has all the keywords by itself has been given or skipped, which for one keyword is every answer. And it comes only if there's no answer among the records that are left in, or the search has run out of work: the region has expanded from every match or has passed the ceiling, and the ranking has no family left, or its next is over the ceiling. In `next`, a family leaves the ranking only when it has given its best answer or has nothing left to try. Lowering the ceiling may drop them all, and that it's right to is only tested. After the end, `next` says nothing else. That this work reaches every larger answer is only tested.
-- **Groups.** `groups()` lists each answer once, in the group that its `group` names and under the text written for its pattern. No group is empty, no two have the same text, and they're in the order of their first answers. That the texts are the same just when the shapes are is only tested.
-- **The budget.** `next` counts no more steps than its budget, and says `:out_of_budget` only when it has used them all. It does no more work while a step's worth is unpaid. That it's charged for all its work is only tested.
-- **Panics.** Building a graph, starting a search, `lower_ceiling`, `groups()`, `skipped_counts()`, `unmatched()` and `unmatched_keywords()` never panic. In `next`, no index, lookup or sum of the package's fails unannounced: it can panic only at a `panic` call, or if a counter passes 2^56. Those calls are listed below. None of this covers running out of memory.
+- **Starting a search.** It's refused exactly when it has no keywords, more than 64 different ones, or an unknown record, a negative ceiling or a cap below 1 in its settings. Which error it gives is only tested. Otherwise it uses the graph, keywords, settings and `hubs` that you gave it.
+- **Keywords.** Each token and keyword is kept once, in a folded form, and a keyword keeps its tie. That folding drops just case and accents is only tested. `unmatched()` has just the keywords that no record that's left in has.
+- **Indexes.** The lists of each record's links and each token's records agree with what you added. The matching records that a search sets aside as it starts are in no answer that your settings allow.
+- **Tolls.** A hub's toll is `toll` for each time that `free_links` has to be doubled to reach its number of links. So more links never make it less, and passing through a hub adds at least `toll` to an answer's cost.
+- **Repeats.** A search never gives two answers with the same records and links, in whatever order they're listed. Each answer that it finds is given or skipped, unless it has been already.
+- **The ceiling and the cap.** No answer costs more than the present ceiling, and no group has more answers than the cap. An answer is skipped only if it fits your other settings, and its group is full of answers that cost no more. Each skipped answer is counted once, and is never given.
+- **Lowering the ceiling.** A change is refused exactly when it's negative, above the present ceiling or below the cost of an answer that has been given, and then the search is unchanged. Which error it gives is only tested. An accepted change sets the ceiling, and takes just the skipped answers that are over it out of the counts. The other settings, the steps, the answers and the groups stay as they were, and a search that has ended stays ended.
+- **The end.** Before `:no_more_answers`, every record that's left in and has all the keywords by itself has been given or skipped. For one keyword, that's every answer. After the end, `next` says nothing else.
+- **Groups.** `groups()` lists each answer once, in the group that its `group` names and under the text of its pattern. No group is empty, no two have the same text, and they're in the order of their first answers. That two answers get the same text just when they have the same shape is only tested, and the cap relies on that too.
+- **The budget.** `next` counts no more steps than its budget, and says `:out_of_budget` only when it has used them all. After work that couldn't pause, it does no more until later steps have paid for it. That all its work is counted is only tested.
+- **Panics.** Building a graph, starting a search, `lower_ceiling`, `groups()`, `skipped_counts()`, `unmatched()` and `unmatched_keywords()` never panic. The package's code in `next` can panic only in the ways listed below, or if a counter passes 2^56. None of this covers running out of memory, or the panic in your own code if a budget or a `HubCharge` is out of range.
 
 **Checked on every answer**, whether it's given or skipped
 - It's a tree of the graph's links that has every keyword, and each leaf has a keyword that none of its other records has. A tied keyword counts only in a record of its type.
@@ -222,7 +225,7 @@ It's proved that the checks mean just that, and that no answer skips them.
 - That the settings take away no other answer of two or more records, so that the counts of skipped answers end up complete. Searches with random ties and settings are compared with the same models, on up to 9 records, and on 60 with a few cycles or with about 30, both with one large budget and with a budget of 1.
 - That a search doesn't go beyond a record that's left out, or work through what's over the ceiling. A clique of 30 records and a shop of 115,000 each end within 1,000,000 steps.
 - That lowering the ceiling loses no answer within it. Searches are lowered at random points, up to four times, and compared with the same models, on up to 9 records and on 60. They're also lowered after each of their first few thousand steps, on the clique and on 30 graphs of 40 records, and compared with a search that had that ceiling from the start.
-- That a lowered search keeps its work. On the shop, it takes no more steps than one that had the ceiling from the start, and one that has gone past its new ceiling ends as soon as it has paid for the work that it has done.
+- That a lowered search keeps its work. One search of a shop, lowered after its first answer, takes no more steps than with that ceiling from the start. Lowered later, a search can take far more (REVIEWS.md). On a small graph, a search that has gone past its new ceiling ends within 10 steps.
 - That two answers have the same pattern text exactly when they have the same shape. That's compared with a model and with known counts of trees, and tried with punctuation in the names of types.
 - That small budgets give the same answers as one large one, even with a pause at every step, or with other tasks searching the same graph.
 - That a budget limits time. A step is charged for the branches that it compares, and on stars of up to 64 keywords, answers of 5,000 records, records of 100,000 tokens, tokens and types of 100 KB, 100,000 types left out, and answers that are skipped, a step takes at most 5 times as long as in an ordinary search, on average.
