@@ -46,3 +46,37 @@ README.md or NOTES.md names each of these, but they could hurt a user.
 
 ### What's called proved
 README.md said that a search is proved to end only when it has run out of work. In a scratch copy, I made a search drop its ranking each time its region grew, and stop widening on any change of ceiling. `stet prove` still passed. So that's only tested, and README.md now says so.
+
+## 2027-01-09, a second review, at 4272f70
+I looked where the review above didn't, and found one bug, of time and memory. I found no wrong, missing or repeated answer, and no panic. The code hasn't changed since that review, so its two bugs stand too.
+
+### Bug
+**In the shop, it takes a minute to say that a customer's own details have only one answer.**
+
+The input is `shop()` from test/plain_shop.stet. For each keyword below, add one record that has that word as its type and its token, with one link of weight 1 to record 6400, which is `customer800`. I saw this in a project that adds the package, built by `stet build`, with the usual hub charge and a budget of 1,000,000 for each call. The steps repeat exactly. The times are rough.
+
+| Keywords | Ceiling | The answer | `:no_more_answers` |
+|-|-|-|-|
+| `street phone` | None | Cost 6, at step 185 | Step 9,176,026, after 3 s |
+| `street phone email` | None | Cost 7, at step 603 | Step 52,857,722, after 11 s and 0.4 GB |
+| `street phone email card` | None | Cost 8, at step 2,077, in under 1 ms | Step 211,099,235, after 64 s and 1.4 GB |
+| The same | 40 | The same | Step 166,463,524, after 67 s and 1 GB |
+| The same | 20 | The same | Step 120,992, after 14 ms |
+
+The end should come within seconds. Each keyword is in one record, whose only link is to that customer, so the star around the customer is the only answer, and the rest of the shop can't be in one. Typing a few of one person's details is an ordinary search. It has few keywords and one answer of five records, so NOTES.md's warning about slow searches doesn't cover it. The README's first example asks for ten answers with a budget of 1,000,000, so here it would say "there may be more".
+
+This looks like bug 2 above, but that graph has no cycles and a long answer, while this one has many cycles and a short answer. So try a cure on both.
+
+### For the owner to decide
+- **Short plain searches still take 3% to 9% more instructions than before there were settings,** though rule 13 says that they're no slower. I counted by callgrind against 044ff7c, on the shop, leaving out the building of it. The first 20 answers for `sort1` take 3% more, those for `sort1 metal2` or `product900` take 7% more, and `product900 sort1 metal1 nothing`, which ends as it starts, takes 9% more. Each is about a million instructions at most, so few users would notice. Longer searches take fewer than before, and slow/plain_speed.sh passes.
+- **Matching ignores more than case and accents,** though README.md says that it keeps digits and punctuation. Digits of several other scripts become 0 to 9, dashes become `-`, and curly quotes become straight ones. Some letters that their alphabets keep apart are merged too, such as Ukrainian ґ with г and ї with і. That's mostly helpful, but such a keyword can match a different word.
+
+### What I tried
+- 41,880 random graphs of up to 8 records, with 9 to 64 keywords that overlap at random, and with punctuation in the names of types, against a brute-force model of my own. The answers, costs, order and groups all agreed.
+- 40 searches for two keywords in shops of 115,000 records, some with weights up to 1,000 or a type left out, against my own listing of the paths. For up to 200 answers each, those that cost less than the last were just the right ones.
+- 1,600 random searches of those shops for their first 10 or 20 answers, with two or three keywords, other tolls and types left out. None took 10 million steps. Of 200 more with a cap, 36 reached my limit of 40 million, as the note on caps above would suggest.
+- 192 searches lowered straight after their first answer, against the same ceiling from the start. Where both ended, they gave as many answers. Lowering took at most 2.3 times the steps.
+- Grids of up to 90,000 records, and names of several words. With random weights, three keywords far apart on the largest grid took 37 s and 4 GB for ten answers of over 700 records, which NOTES.md warns of.
+- Single calls with a budget of 1,000, in searches of up to 211 million steps. The longest took 46 ms.
+- Copying a search partway, changing the graph between searches, `stet run`, `stet test`, `stet release` and `stet prove deps` in a project that adds the package, and the demo with bad options. All worked.
+- Folding each character below U+20000 twice, alone and with marks. The second time changes nothing, so a stored token always works as a keyword.
