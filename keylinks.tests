@@ -134,6 +134,17 @@ test "running out of budget isn't the end, and the end needs no budget to repeat
   expect search.next(plenty) == :no_more_answers and search.next(0) == :no_more_answers
 }
 
+test "a negative budget counts as 0, and the largest is no limit" {
+  var search = Search(graph_of(["a", "b"], [(0, 1, 1)]), ["a", "b"])
+  for budget in [-1, Int.min_value()] {
+    expect search.next(budget) == :out_of_budget and search.steps == 0
+  }
+
+  expect search.next(Int.max_value()) is :answer(answer) and answer.cost == 1
+  expect search.next(Int.max_value()) == :no_more_answers
+  for budget in [-1, Int.min_value()] { expect search.next(budget) == :no_more_answers }
+}
+
 test "the work of checking an answer is paid for before the next one" {
   var graph = Graph()
   tokens = List.filled_by(3_200, number => "{number}")
