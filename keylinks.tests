@@ -321,6 +321,20 @@ test "the answers are the same however the budget is doled out" (seed: Int, extr
   expect search_for(case).run_to_end(1 + Int(extra)) == search_for(case).run_to_end()
 }
 
+test "any whole numbers do as budgets, and each is kept to" (seed: Int, budgets: List<Int>) {
+  case = random_case(seed)
+  var search = search_for(case)
+  for budget in budgets {
+    before = search.steps
+    outcome = search.next(budget)
+    expect 0 <= search.steps - before <= max(budget, 0)
+    if outcome is :out_of_budget { expect search.steps - before == max(budget, 0) }
+  }
+
+  while search.next(plenty) is :answer(_) {}
+  expect search.answers() == search_for(case).run_to_end()
+}
+
 test "a search that pauses after every step ends up just like one that doesn't" (seed: Int) {
   case = large_case(seed, size: 30, keyword_count: 5, extra_links: 10)
   var whole = search_for(case), paused = search_for(case)
