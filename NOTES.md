@@ -11,7 +11,7 @@
 4. Closer answers come first, exactly, and passing through a hub costs extra. An answer's cost is just its links' weights and its inner hubs' tolls.
 5. "No more answers" means that I've had all that my settings allow. Running out of budget is reported as that, and loses nothing.
 6. Two answers are in one group exactly when they have the same pattern of record types.
-7. A budget limits the time that `next` takes, give or take one piece of work that can't pause, whatever the graph, the keywords and the settings. Starting a search is outside it.
+7. A budget limits the time that `next` takes, give or take one piece of work that can't pause, whatever the graph, the keywords and the settings. Starting a search is outside it. Any whole number is a budget, and a negative one counts as 0.
 8. No answer contains a record that I left out, or costs more than my present ceiling, and no group has more answers than my cap.
 9. Leaving out, the ceiling and the cap only take answers away. Every other answer to the same keywords still comes, once, cheapest first, at the same cost, however small my budgets are and whenever I lower the ceiling.
 10. A group's count of skipped answers is of different answers that fit my other settings, including my present ceiling. Once the search has ended, it's all of them.

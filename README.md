@@ -154,7 +154,7 @@ The new ceiling may equal the present one. These fail with a `CeilingError`, and
 
 **A hub** is a record with more than 4 links. Its toll is 1 for up to 8 links, 2 for up to 16, and so on. It's paid once, and not at all by a leaf. If your weights are larger, scale it to suit, by passing something like `HubCharge { free_links: 10, toll: 50 }`. A toll of 0 turns it off. `free_links` has to be at least 1, and `toll` from 0 to 1,000,000,000, or your code panics as it builds the `HubCharge`.
 
-**The budget** counts steps, each about the work of following one link. It's a `Size`, so passing one that's negative or over 2^56, such as `Int.max_value()`, panics. Some work can't pause, such as finishing a long answer, or comparing the many branches that meet at one record when there are many keywords. That's done at once, and the steps after it pay for it, even in a later call. So a call can overrun by one such piece of work, and may spend its whole budget on paying for the last. Starting a search reads its settings and all the keywords' matches, outside any budget. Lowering the ceiling is outside it too, and takes the time to drop what's no longer needed. A search's memory grows with the steps that it has used, until you drop it.
+**The budget** counts steps, each about the work of following one link. Any Int will do. A negative one counts as 0, and `Int.max_value()` is as good as no limit. Some work can't pause, such as finishing a long answer, or comparing the many branches that meet at one record when there are many keywords. That's done at once, and the steps after it pay for it, even in a later call. So a call can overrun by one such piece of work, and may spend its whole budget on paying for the last. Starting a search reads its settings and all the keywords' matches, outside any budget. Lowering the ceiling is outside it too, and takes the time to drop what's no longer needed. A search's memory grows with the steps that it has used, until you drop it.
 
 **A search keeps the graph as it was,** and can be stored for a later page of results. They share their memory, but changing the graph while a search holds it makes a copy.
 
@@ -194,7 +194,7 @@ Two gaps apply to all of the proofs. It's only tested that a search finds every 
 - **The end.** Before `:no_more_answers`, every record that's left in and has all the keywords by itself has been given or skipped. For one keyword, that's every answer. After the end, `next` says nothing else.
 - **Groups.** `groups()` lists each answer once, in the group that its `group` names and under the text of its pattern. No group is empty, no two have the same text, and they're in the order of their first answers. That two answers get the same text just when they have the same shape is only tested, and the cap relies on that too.
 - **The budget.** `next` counts no more steps than its budget, and says `:out_of_budget` only when it has used them all. After work that couldn't pause, it does no more until later steps have paid for it. That all its work is counted is only tested.
-- **Panics.** Building a graph, starting a search, `lower_ceiling`, `groups()`, `skipped_counts()`, `unmatched()` and `unmatched_keywords()` never panic. The package's code in `next` can panic only in the ways listed below, or if a counter passes 2^56. None of this covers running out of memory, or the panic in your own code if a budget or a `HubCharge` is out of range.
+- **Panics.** Building a graph, starting a search, `lower_ceiling`, `groups()`, `skipped_counts()`, `unmatched()` and `unmatched_keywords()` never panic. The package's code in `next` can panic only in the ways listed below, or if a counter passes 2^56. None of this covers running out of memory, or the panic in your own code if a `HubCharge` is out of range.
 
 **Checked on every answer**, whether it's given or skipped
 - It's a tree of the graph's links that has every keyword, and each leaf has a keyword that none of its other records has. A tied keyword counts only in a record of its type.

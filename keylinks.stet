@@ -97,10 +97,10 @@ fn Search.of(take query: Query) -> Search {
   }
 }
 
-// Looks for the cheapest answer that hasn't been given yet, for at most `budget` steps. A step is
-// about the work of following one link. Longer work that can't pause, such as finishing an answer,
-// is done at once and paid for by the steps after it.
-pub fn Search.next(edit self, budget: Size) -> Outcome {
+// Looks for the cheapest answer that hasn't been given yet, for at most `budget` steps. A negative
+// budget counts as 0. A step is about the work of following one link. Longer work that can't pause,
+// such as finishing an answer, is done at once and paid for by the steps after it.
+pub fn Search.next(edit self, budget: Int) -> Outcome {
   // The answer is sound and rightly priced, and the claims on Results say that it's new and in
   // order.
   claim if result is :answer(answer) {
@@ -115,8 +115,8 @@ pub fn Search.next(edit self, budget: Size) -> Outcome {
 
   claim identical(@results.graph, old @results.graph) and @results.keywords == old @results.keywords
   claim @results.hubs == old @results.hubs and identical(@results.limits, old @results.limits)
-  claim 0 <= @steps - old @steps <= budget
-  claim if result is :out_of_budget { @steps == old @steps + budget }
+  claim 0 <= @steps - old @steps <= max(budget, 0)
+  claim if result is :out_of_budget { @steps == old @steps + max(budget, 0) }
   claim (result is :no_more_answers) == @is_finished
   claim if old @is_finished { @is_finished }
 
