@@ -12,7 +12,7 @@ fn add_records(edit graph: Graph, kind: Str, count: Size) -> List<Size> {
   List.filled_by(count, n => graph.add_record(kind, ["{kind}{n}"]))
 }
 
-fn shop() -> Graph {
+pub fn shop() -> Graph {
   var graph = Graph(), rng = random.new(1)
   cities = add_records(edit graph, "city", 100)
   suppliers = add_records(edit graph, "supplier", 500)
