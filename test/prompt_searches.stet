@@ -1,6 +1,7 @@
 // Ordinary searches of large graphs, each of which has to give its answers within a few seconds'
 // worth of steps.
 import keylinks { Graph, Keyword, Search, Settings }
+import random
 import ./plain_shop { shop }
 
 const allowance = 15_000_000
@@ -61,7 +62,24 @@ fn page_through_ties(graph: Graph) {
   )
 }
 
+fn in_any_order(edit rng: random.Rng, take words: List<Text>) -> Text {
+  rng.shuffle(edit words)
+  words.join(" ")
+}
+
+// A search with no ceiling is as prompt as one that was told the right ceiling, and agrees with it.
+fn page_through_any(graph: Graph, seed: Int) {
+  var rng = random.new(seed)
+  (supplier, city) = (rng.below(1 + rng.below(500)), rng.below(100))
+  words = in_any_order(edit rng, ["supplier{supplier}", "city{city}", "sort{rng.below(4)}"])
+  found = costs(page(start(graph, words), 600))
+  check(found.size == 600, "600 answers for {words}")
+  told = page(start(graph, words, Settings { ceiling: found[599] }), 600)
+  check(costs(told) == found, "the same costs for {words} with a ceiling")
+}
+
 fn main() {
   graph = shop()
+  for seed in 0..12 { page_through_any(graph, seed) }
   page_through_ties(graph)
 }
