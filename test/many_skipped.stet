@@ -1,5 +1,6 @@
 // Counts the many answers that a cap skips, which has to take steps in proportion to their number.
 import keylinks { Graph, Keyword, Search, Settings }
+import random
 import ./plain_shop { shop }
 
 const steps_for_each = 300
@@ -41,7 +42,54 @@ fn pairs(count: Size) -> Graph {
   graph
 }
 
+// Each link is an answer. With few records on a side they're hubs, and with many they're apart.
+fn linked_at_random(a_count: Size, b_count: Size, link_count: Size) -> Graph {
+  var graph = Graph(), rng = random.new(a_count + b_count)
+  for _ in 0..a_count { graph.add_record("a", ["a"]) }
+  for _ in 0..b_count { graph.add_record("b", ["b"]) }
+  for _ in 0..link_count {
+    graph.add_link(rng.below(a_count), a_count + rng.below(b_count))
+  }
+
+  graph
+}
+
+// Each "a" makes an answer with each "b".
+fn around_a_hub(a_count: Size, b_count: Size) -> Graph {
+  var graph = Graph()
+  hub = graph.add_record("hub", [])
+  for _ in 0..a_count { graph.add_link(hub, graph.add_record("a", ["a"])) }
+  for _ in 0..b_count { graph.add_link(hub, graph.add_record("b", ["b"])) }
+  graph
+}
+
+// Four times the answers would take 16 times the steps if each went over the others again.
+fn check_growth<E>(graph_with: fn(Size) -> Graph fails E) {
+  (few, many) = (graph_with(10_000), graph_with(40_000))
+  for words in [["a", "b"], ["b", "a"]] {
+    steps = steps_to_count(few, words, least_cost(few), 10_000)
+    check(steps_to_count(many, words, least_cost(many), 40_000) <= 6 * steps, "linear growth")
+  }
+}
+
+fn least_cost(graph: Graph) -> Int {
+  var search = Search(graph, ["a", "b"])
+  :answer(best) = search.next(Int.max_value()) else panic("expected an answer")
+  best.cost
+}
+
 fn main() {
+  for a_count in [1, 100] {
+    for b_count in [1, 100] {
+      check_growth(count => linked_at_random(a_count, b_count, count))
+    }
+
+    check_growth(count => linked_at_random(a_count, count, count))
+    check_growth(count => around_a_hub(a_count, count / a_count))
+  }
+
+  check_growth(count => linked_at_random(count, count, count))
+
   graph = shop_with_statuses()
   for words in [["status0", "metal0"], ["metal0", "status0"]] {
     _ = steps_to_count(graph, words, cost: 1, count: 20_826)
