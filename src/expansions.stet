@@ -65,12 +65,16 @@ pub Query is Terrain {
   }
 }
 
+// A tree that brings some keywords to a record. They include any that the record has, but the cost
+// leaves out its toll.
+pub type Branch { pub readonly keywords: KeywordSet, pub readonly cost: Int, label: LabelId }
+
 // Two branches that have every keyword between them, or one that gains the last at a leaf.
 pub type Meeting {
   pub readonly record: RecordId,
   pub readonly cost: Int,
-  first: LabelId,
-  second: LabelId?,
+  pub readonly first: Branch,
+  pub readonly second: Branch?,
 }
 
 pub type Progress = searching | met(Meeting) | exhausted
@@ -119,7 +123,6 @@ pub fn Expansion.new() -> Expansion { Expansion {} }
 // Tries one start, one task, one join or one link. The first meeting is that of a cheapest tree.
 // It's inlined for the same reason as Rounds.step.
 internal inline fn Expansion.step(edit self, terrain: any Terrain, edit meter: Meter) -> Progress {
-  claim if result is :met(meeting) { @had(meeting) }
   claim if result is :exhausted { @is_done(terrain) }
   claim terminates
 
@@ -145,12 +148,10 @@ internal spec fn Expansion.is_done(self, terrain: any Terrain) -> Bool {
   not terrain.has_start(@next_start) and @settling is none and @tasks.is_empty()
 }
 
-// The links that a meeting's branches followed.
-pub fn Expansion.links_to(self, meeting: Meeting) -> List<LinkId> {
-  proved require @had(meeting)
-
-  var links = List<LinkId>(), unvisited: List<LabelId> = [meeting.first]
-  if meeting.second is some(second) { unvisited.push(second) }
+// The links that a branch followed.
+pub fn Expansion.links_of(self, branch: Branch) -> List<LinkId> {
+  if branch.label >= @labels.size { panic("a branch is traced by the expansion that found it") }
+  var links = List<LinkId>(), unvisited: List<LabelId> = [branch.label]
   while unvisited.pop() is some(id) {
     match @labels[id].origin {
       :start => {}
@@ -188,7 +189,18 @@ fn Expansion.meet(edit self, first: LabelId, second: LabelId?, cost: Int) -> Mee
     }
   }
 
-  Meeting { record: @labels[first].record, cost, first, second }
+  Meeting {
+    record: @labels[first].record,
+    cost,
+    first: @branch(first),
+    second: if second is some(other) { @branch(other) } else { none },
+  }
+}
+
+fn Expansion.branch(self, id: LabelId) -> Branch {
+  proved require id < @labels.size
+
+  Branch { keywords: @labels[id].keywords, cost: @labels[id].cost, label: id }
 }
 
 fn Expansion.begin_settling(edit self, id: LabelId) {
@@ -319,10 +331,6 @@ fn Expansion.schedule(edit self, due: Int, action: Action) {
   proved require action.refers_within(@labels.size)
 
   @tasks.push(Task { due, action }, is_sooner)
-}
-
-pub spec fn Expansion.had(self, meeting: Meeting) -> Bool {
-  meeting.first < @labels.size and is_below(meeting.second, @labels.size)
 }
 
 spec fn Label.refers_within(self, count: Int) -> Bool {

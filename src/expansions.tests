@@ -27,7 +27,9 @@ test "the first meeting is that of a cheapest answer" (seed: Int) {
   first = expansion.next_meeting(query_for(case))
   expect first?.cost == answers.map(answer => answer.cost).min()
   if first is some(meeting) {
-    links = expansion.links_to(meeting).sorted()
+    var links = expansion.links_of(meeting.first)
+    if meeting.second is some(second) { links.append(expansion.links_of(second)) }
+    links.sort()
     expect answers.any(answer => answer.links == links and answer.cost == meeting.cost)
   }
 }

@@ -22,7 +22,6 @@ type Candidate {
   expansion: Expansion = Expansion(),
   meeting: Meeting? = none,
 }
-  claim if @meeting is some(meeting) { @expansion.had(meeting) }
 
 pub fn Ranking.new(query: Query) -> Ranking {
   candidates = first_families(query).map(family => Candidate { family, floor: 0 })
@@ -65,7 +64,9 @@ internal fn Ranking.step(
     return :searching
   }
 
-  tree = candidate.family.complete(query, candidate.expansion.links_to(meeting))
+  var links = candidate.expansion.links_of(meeting.first)
+  if meeting.second is some(second) { links.append(candidate.expansion.links_of(second)) }
+  tree = candidate.family.complete(query, links)
   cost = candidate.floor
   meter.add_steps(tree.records.size)
   for family in take candidate.family.split(query, tree) {

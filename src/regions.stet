@@ -3,13 +3,13 @@
 // Ranking takes many expansions. One expansion of the whole graph finds the few records that can be
 // in a cheap answer, so that the others need cover only those.
 
-import ./expansions { Expansion, Terrain, arcs_at, toll_at }
-import ./graphs { Arc, RecordId }
+import ./expansions { Branch, Expansion, Terrain, arcs_at, toll_at }
+import ./graphs { Arc, LinkId, RecordId }
 import ./meters { Meter }
 import ./queries { KeywordSet, Query }
 
 pub type Region {
-  // Its records and links together. It only grows, so the same size means the same region.
+  // Counts the records, links and branches that it has gained. The same size means the same region.
   pub readonly size: Int = 0,
   // Whether it holds every answer of two or more records that the settings allow.
   pub readonly is_complete: Bool = false,
@@ -23,8 +23,16 @@ pub type Region {
 }
   claim if @linking is some(linking) { @sites.has(linking.record) }
 
-// The arcs are just those to other records of the region.
-type Site { keywords: KeywordSet, toll: Int, arcs: List<Arc> = [] }
+pub data Site {
+  keywords: KeywordSet,
+  toll: Int,
+  // Just those to other records of the region.
+  arcs: List<Arc> = [],
+  // The cheapest for each set of keywords, of those that have met another here. Take an answer
+  // below the horizon, and any part of it that hangs from this record. One of these has just its
+  // keywords, and costs no more.
+  branches: List<Branch> = [],
+}
 
 // How far a new record's links have been looked through.
 type Linking { record: RecordId, next_arc: Size = 0 }
@@ -72,6 +80,10 @@ pub inline fn Region.step(edit self, query: Query, edit meter: Meter) {
     @is_complete = true
   } else if progress is :met(meeting) {
     @admit(query, meeting.record)
+    if meeting.second is some(second) {
+      @keep(meeting.record, meeting.first, edit meter)
+      @keep(meeting.record, second, edit meter)
+    }
   }
 }
 
@@ -84,7 +96,9 @@ pub spec fn Region.stops_at_ceiling(self, query: Query) -> Bool {
   @is_complete or not query.limits.rule_out_cost(@horizon())
 }
 
-fn Region.site(self, record: RecordId) -> read Site {
+pub fn Region.links_of(self, branch: Branch) -> List<LinkId> { @expansion.links_of(branch) }
+
+pub fn Region.site(self, record: RecordId) -> read Site {
   @sites.get(record) else panic("a ranking stays within its region")
 }
 
@@ -95,6 +109,21 @@ fn Region.admit(edit self, query: Query, record: RecordId) {
   if keywords != 0 { @matches.push(record) }
   @grow()
   @linking = Linking { record }
+}
+
+fn Region.keep(edit self, record: RecordId, branch: Branch, edit meter: Meter) {
+  proved require @sites.has(record)
+
+  edit branches = @sites[record].branches
+  meter.add_reads(branches.size)
+  if branches.find_where(known => known.keywords == branch.keywords) is some(position) {
+    if branches[position].cost <= branch.cost { return }
+    branches[position] = branch
+  } else {
+    branches.push(branch)
+  }
+
+  @grow()
 }
 
 fn Region.link_further(edit self, query: Query, linking: Linking) -> Linking? {
