@@ -11,7 +11,7 @@
 import ./expansions { Terrain, add_costs, toll_at }
 import ./graphs { Arc, Graph, LinkId, RecordId }
 import ./meters { Meter }
-import ./queries { KeywordSet, Query }
+import ./queries { KeywordSet, Query, overlap }
 import ./trees { Tree, link_in }
 
 pub type Family {
@@ -247,8 +247,6 @@ fn Trunk.records_then(self, root: RecordId, path: [Arc]) -> Map<RecordId, LinkId
   if records.size != max(@size, 1) + path.size { panic("a path leads only to new records") }
   records
 }
-
-fn overlap(first: KeywordSet, second: KeywordSet) -> Bool { (first & second) != 0 }
 
 // Each keyword as a set of its own, in order.
 fn singles(keywords: KeywordSet) -> List<KeywordSet> {

@@ -11,6 +11,8 @@ import ./settings { Limits }
 // A set of a query's keywords, in which bit i stands for keyword i.
 pub type KeywordSet = u64
 
+pub fn overlap(first: KeywordSet, second: KeywordSet) -> Bool { (first & second) != 0 }
+
 const max_keywords = 64
 
 // A record with more than `free_links` links is a hub. An answer that passes through it pays `toll`

@@ -13,7 +13,7 @@ pub type Region {
   pub readonly size: Int = 0,
   // Whether it holds every answer of two or more records that the settings allow.
   pub readonly is_complete: Bool = false,
-  all: KeywordSet,
+  pub readonly all: KeywordSet,
   expansion: Expansion = Expansion(),
   sites: Map<RecordId, Site> = Map(),
   matches: List<RecordId> = [],

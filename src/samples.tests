@@ -2,8 +2,10 @@
 
 import ./graphs { Graph }
 import ./keywords { Keyword }
+import ./meters { Meter }
 import ./model { Case }
 import ./queries { HubCharge, Query }
+import ./regions { Region }
 
 // Each text has one record's tokens, and each link is a source, a target and a weight.
 pub fn graph_of(records: [Str], links: [(Int, Int, Int)]) -> Graph {
@@ -31,3 +33,10 @@ pub fn keywords_for(case: Case) -> List<Keyword> {
 }
 
 pub fn query_for(case: Case) -> Query { Query(graph_for(case), keywords_for(case), hubs_for(case)) }
+
+// A region that has been widened as far as it can be.
+pub fn whole_region(query: Query) -> Region {
+  var region = Region(query), meter = Meter()
+  while not region.is_complete { region.step(query, edit meter) }
+  region
+}
