@@ -1,46 +1,53 @@
-// Lists a terrain's answers of two or more records, cheapest first, up to any ceiling. An answer
-// can come more than once.
+// Lists a region's answers of two or more records, cheapest first, up to any ceiling. An answer can
+// come more than once.
 //
-// Each family has an expansion of its own, and only the one that could be cheapest is advanced.
+// Each family has a search of its own, and only the one that could be cheapest is advanced. The
+// families that begin at a match aren't made until an answer through it could be next.
 
-import ./expansions { Expansion, Meeting, Terrain, add_costs }
-import ./families { Confined, Family, first_families }
+import ./families { Family, families_from }
 import ./meters { Meter }
+import ./moves { Moves }
+import ./paths { Completion, PathSearch }
 import ./queries { Query }
+import ./regions { Match, Region }
 import ./trees { Tree }
 
 pub data Ranked { tree: Tree, cost: Int }
 
 pub type RankingProgress = searching | found(Ranked) | exhausted
 
-pub type Ranking { waiting: Heap<Candidate>, active: Candidate? = none }
+pub type Ranking {
+  waiting: Heap<Candidate> = Heap(),
+  active: Candidate? = none,
+  moves: Moves = Moves(),
+  // How many of the region's matches have had their families made, and the one after those.
+  root_count: Size = 0,
+  next_root: Match? = none,
+}
 
 type Candidate {
   family: Family,
-  // None of the family's answers costs less. Once there's a meeting, its answer costs just this.
+  // None of the family's answers costs less. Once there's a best, it costs just this.
   floor: Int,
-  expansion: Expansion = Expansion(),
-  meeting: Meeting? = none,
+  search: PathSearch = PathSearch(),
+  best: Completion? = none,
 }
 
-pub fn Ranking.new(query: Query) -> Ranking {
-  candidates = first_families(query).map(family => Candidate { family, floor: 0 })
-  Ranking { waiting: Heap.of(candidates, is_ahead) }
-}
+pub fn Ranking.new(region: Region) -> Ranking { Ranking { next_root: region.matches.first() } }
 
 // A ranking that has nothing left to list.
-pub fn Ranking.spent() -> Ranking { Ranking { waiting: Heap() } }
-
-pub fn Ranking.family_count(self) -> Size { @waiting.unordered().size }
+pub fn Ranking.spent() -> Ranking { Ranking {} }
 
 // The least that the next answer can cost, or none if there can't be one.
-pub fn Ranking.floor(self) -> Int? { @active?.floor else @waiting.peek()?.floor }
+pub fn Ranking.floor(self) -> Int? {
+  @active?.floor else @due_root()?.floor else @waiting.peek()?.floor
+}
 
-// The terrain is the query's graph or a piece of it, and must be the same at every step.
+// The region must be the same at every step, and the floor mustn't be past its horizon.
 internal fn Ranking.step(
   edit self,
   query: Query,
-  terrain: any Terrain,
+  region: Region,
   edit meter: Meter,
 ) -> RankingProgress {
   claim (result is :exhausted) == (old self).is_exhausted(query)
@@ -48,66 +55,80 @@ internal fn Ranking.step(
   claim if result is :found(ranked) { query.limits.keep_cost(ranked.cost) }
   claim every Family.complete returned tree { result is :found(ranked) and ranked.tree == tree }
 
-  // A family stays until its best answer is given, or its expansion has nothing left to try.
-  claim result is :found(_) or Expansion.step returned :exhausted or @size() == (old self).size()
+  // A family stays until its best answer is given, or its search has nothing left to try.
+  claim result is :found(_) or PathSearch.step returned :exhausted or @size() >= (old self).size()
   claim @size() >= (old self).size() - 1
 
   if @active is not none {
-    @advance(terrain, edit meter)
+    @advance(region, edit meter)
     return :searching
   }
 
-  if @waiting.peek() is some(next) and query.limits.rule_out_cost(next.floor) { return :exhausted }
+  if @floor() is some(floor) and query.limits.rule_out_cost(floor) { return :exhausted }
+  if @due_root() is some(root) {
+    families = families_from(region, root.record)
+    meter.add_steps(families.size)
+    @add(families, root.floor)
+    @root_count += 1
+    @next_root = region.matches.get(@root_count)
+    return :searching
+  }
+
   candidate = @waiting.pop(is_ahead) else return :exhausted
-  meeting = candidate.meeting else {
+  best = candidate.best else {
     @active = candidate
     return :searching
   }
 
-  var links = candidate.expansion.links_of(meeting.first)
-  if meeting.second is some(second) { links.append(candidate.expansion.links_of(second)) }
-  tree = candidate.family.complete(query, links)
+  tree = candidate.family.complete(query.graph, best.path.map(arc => arc.link) + best.side_links)
   cost = candidate.floor
-  meter.add_steps(tree.records.size)
-  for family in take candidate.family.split(query, tree) {
-    if not family.is_stuck(terrain, edit meter) {
-      @waiting.push(Candidate { family, floor: cost }, is_ahead)
-    }
-  }
-
+  families = take candidate.family.split(region, best.path, edit meter)
+  meter.add_steps(max(tree.records.size, families.size))
+  @add(families, cost)
   :found(Ranked { tree, cost })
 }
 
+// The next match, if an answer through it could be cheaper than those of any family so far.
+fn Ranking.due_root(self) -> Match? {
+  root = try @next_root
+  if @waiting.peek() is some(next) and next.floor <= root.floor { none } else { root }
+}
+
+fn Ranking.add(edit self, take families: List<Family>, floor: Int) {
+  for family in take families { @waiting.push(Candidate { family, floor }, is_ahead) }
+}
+
 // Steps the active candidate, and sends it back to wait if it finds its answer or its floor rises.
-fn Ranking.advance(edit self, terrain: any Terrain, edit meter: Meter) {
+fn Ranking.advance(edit self, region: Region, edit meter: Meter) {
   edit candidate = @active else return
-  match candidate.expansion.step(Confined { base: terrain, family: candidate.family }, edit meter) {
-    :searching => {}
-    :met(meeting) => candidate.meeting = meeting
+  match take candidate.search.step(candidate.family, region, edit @moves, edit meter) {
+    :searching => {
+      if candidate.search.floor() <= candidate.floor { return }
+      candidate.floor = candidate.search.floor()
+    }
+    :found(best) => {
+      candidate.floor = best.cost
+      candidate.best = best
+    }
     :exhausted => {
       @active = none
       return
     }
   }
 
-  floor = add_costs(candidate.family.trunk_cost(), candidate.expansion.horizon)
-  if candidate.meeting is none and floor <= candidate.floor { return }
-  candidate.floor = floor
   if @active.take() is some(paused) { @waiting.push(paused, is_ahead) }
 }
 
-// No family is left, or none that could have an answer within the ceiling.
+// No family or match is left, or none that could have an answer within the ceiling.
 pub spec fn Ranking.is_exhausted(self, query: Query) -> Bool {
   if @floor() is some(floor) { @active is none and query.limits.rule_out_cost(floor) } else { true }
 }
 
 spec fn Ranking.size(self) -> Int {
-  @family_count() + if @active is none { 0 } else { 1 }
+  @waiting.unordered().size + if @active is none { 0 } else { 1 }
 }
 
 fn is_ahead(a: Candidate, b: Candidate) -> Bool { a.precedence() < b.precedence() }
 
 // In a tie, a finished candidate goes first, and then the one with the least left to find.
-fn Candidate.precedence(self) -> (Int, Bool, Int) {
-  (@floor, @meeting is none, -@family.trunk_cost())
-}
+fn Candidate.precedence(self) -> (Int, Bool, Int) { (@floor, @best is none, -@family.trunk.cost) }

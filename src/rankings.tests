@@ -1,10 +1,11 @@
 import ./model { Expected, random_case }
-import ./samples { query_for }
+import ./samples { query_for, whole_region }
 
 fn all_ranked(query: Query) -> List<Expected> {
-  var ranking = Ranking(query), found = List<Expected>(), meter = Meter()
+  region = whole_region(query)
+  var ranking = Ranking(region), found = List<Expected>(), meter = Meter()
   loop {
-    match ranking.step(query, query, edit meter) {
+    match ranking.step(query, region, edit meter) {
       :searching => {}
       :found(Ranked { tree, cost }) => {
         found.push(Expected { cost, records: tree.records.sorted(), links: tree.links.sorted() })

@@ -1,9 +1,10 @@
 // The piece of a graph where the searches from the keywords have met so far.
 //
-// Ranking takes many expansions. One expansion of the whole graph finds the few records that can be
-// in a cheap answer, so that the others need cover only those.
+// Ranking takes many searches. One expansion of the whole graph finds the few records that can be
+// in a cheap answer, and the branches that meet at each, so that those searches can go straight
+// there.
 
-import ./expansions { Branch, Expansion, Terrain, arcs_at, toll_at }
+import ./expansions { Branch, Expansion, arcs_at, toll_at }
 import ./graphs { Arc, LinkId, RecordId }
 import ./meters { Meter }
 import ./queries { KeywordSet, Query }
@@ -16,7 +17,8 @@ pub type Region {
   pub readonly all: KeywordSet,
   expansion: Expansion = Expansion(),
   sites: Map<RecordId, Site> = Map(),
-  matches: List<RecordId> = [],
+  // In the order that they were admitted.
+  pub readonly matches: List<Match> = [],
   linking: Linking? = none,
   // Its horizon when it first grew after `mark`.
   grew_at: Int? = none,
@@ -34,17 +36,11 @@ pub data Site {
   branches: List<Branch> = [],
 }
 
+// A record that has a keyword, and the least that an answer through it can cost.
+pub data Match { record: RecordId, floor: Int }
+
 // How far a new record's links have been looked through.
 type Linking { record: RecordId, next_arc: Size = 0 }
-
-pub Region is Terrain {
-  fn goal(self) -> KeywordSet { @all }
-  fn has_start(self, index: Size) -> Bool { index < @matches.size }
-  fn start(self, index: Size) -> RecordId? { @matches[index] }
-  fn keywords_at(self, record: RecordId) -> KeywordSet { @site(record).keywords }
-  fn toll(self, record: RecordId) -> Int { @site(record).toll }
-  fn arcs_from(self, record: RecordId) -> [Arc] { @site(record).arcs }
-}
 
 pub fn Region.new(query: Query) -> Region {
   claim not result.is_complete and result.stops_at_ceiling(query)
@@ -106,7 +102,7 @@ fn Region.admit(edit self, query: Query, record: RecordId) {
   if @sites.has(record) { return }
   keywords = query.held_by(record)
   @sites[record] = Site { keywords, toll: toll_at(query, record) }
-  if keywords != 0 { @matches.push(record) }
+  if keywords != 0 { @matches.push(Match { record, floor: @horizon() }) }
   @grow()
   @linking = Linking { record }
 }

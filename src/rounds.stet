@@ -27,7 +27,7 @@ pub type Rounds {
 pub fn Rounds.new(query: Query) -> Rounds {
   claim result.stop_at_ceiling(query)
 
-  Rounds { region: Region(query), ranking: Ranking(query) }
+  Rounds { region: Region(query), ranking: Ranking.spent() }
 }
 
 // This runs at every step, and is too long for the compiler to inline unasked. One call on the way
@@ -45,8 +45,7 @@ pub inline fn Rounds.step(edit self, query: Query, edit meter: Meter) -> Ranking
   } else if @ranked_size != @region.size {
     @found_earlier_below = @found_below()
     @region.mark()
-    @ranking = Ranking(query)
-    meter.add_steps(@ranking.family_count())
+    @ranking = Ranking(@region)
     @ranked_size = @region.size
     @ranking_steps = 0
   } else if @region.is_complete or @ranking.floor() is some(floor) and floor <= @region.horizon() {

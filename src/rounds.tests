@@ -1,6 +1,7 @@
 import random
 import ./graphs { Graph, LinkId }
 import ./keywords { untied }
+import ./samples { whole_region }
 
 // This is too large for the brute-force model, and so a region leaves most of it out.
 fn random_query(seed: Int) -> Query {
@@ -34,7 +35,8 @@ fn first_costs(step: fn() -> RankingProgress) -> List<Int> {
 
 test "ranking in rounds agrees with ranking the whole graph" (seed: Int) {
   query = random_query(seed)
-  var rounds = Rounds(query), whole = Ranking(query), meter = Meter()
+  region = whole_region(query)
+  var rounds = Rounds(query), whole = Ranking(region), meter = Meter()
   expect first_costs(() => rounds.step(query, edit meter))
-    == first_costs(() => whole.step(query, query, edit meter))
+    == first_costs(() => whole.step(query, region, edit meter))
 }

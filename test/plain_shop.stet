@@ -1,5 +1,6 @@
-// Plain searches of a shop of 115,000 records, which take the steps that they did before there were
-// any settings. slow/plain_speed.sh builds this against that version too, so it uses nothing newer.
+// Plain searches of a shop of 115,000 records, which take no more steps than they did before there
+// were any settings. slow/plain_speed.sh builds this against that version too, so it uses nothing
+// newer.
 import keylinks { Graph, Search }
 import random
 
@@ -39,8 +40,14 @@ fn main() {
   ] {
     var search = Search(graph, keywords.words().list())
     while search.answers().size < 20 and search.next(10_000_000) is :answer(_) {}
-    for answer in search.answers() { Console.print("cost {answer.cost}: links {answer.links}") }
-    if search.answers().size != 20 or search.steps != steps {
+
+    // Answers of equal cost may come in any order, so the last of these may tie with others.
+    last = search.answers().last()?.cost else 0
+    for (cost, links) in search.answers().map(each => (each.cost, each.links.sorted())).sorted() {
+      Console.print(if cost < last { "cost {cost}: links {links}" } else { "cost {cost}" })
+    }
+
+    if search.answers().size != 20 or search.steps > steps {
       panic("{keywords} gave {search.answers().size} answers in {search.steps} steps")
     }
   }

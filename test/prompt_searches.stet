@@ -73,8 +73,11 @@ fn page_through_any(graph: Graph, seed: Int) {
   (supplier, city) = (rng.below(1 + rng.below(500)), rng.below(100))
   words = in_any_order(edit rng, ["supplier{supplier}", "city{city}", "sort{rng.below(4)}"])
   found = costs(page(start(graph, words), 600))
-  check(found.size == 600, "600 answers for {words}")
-  told = page(start(graph, words, Settings { ceiling: found[599] }), 600)
+
+  // A few cities have no link, and so no answer. A city's id is its number.
+  is_linked = graph.links().any(link => link.target == city)
+  check(found.size == if is_linked { 600 } else { 0 }, "a full page for {words}")
+  told = page(start(graph, words, Settings { ceiling: found.last() }), 600)
   check(costs(told) == found, "the same costs for {words} with a ceiling")
 }
 
