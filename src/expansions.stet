@@ -11,34 +11,16 @@ import ./graphs { Arc, LinkId, RecordId }
 import ./meters { Meter }
 import ./queries { KeywordSet, Query }
 
-// What an expansion moves over. It must be given the same one at every step.
-pub trait Terrain {
-  // The keywords that a tree has to gather.
-  goal(self) -> KeywordSet
-
-  // The starts are numbered from 0, with no gaps.
-  has_start(self, index: Size) -> Bool
-
-  // A record to expand from, or none to skip this index.
-  start(self, index: Size) -> RecordId?
-    proved require @has_start(index)
-
-  keywords_at(self, record: RecordId) -> KeywordSet
-  toll(self, record: RecordId) -> Int
-  arcs_from(self, record: RecordId) -> [Arc]
-
-  // Whether the caller has left out a record that an arc leads to. No start is left out.
-  leaves_out(self, record: RecordId, edit meter: Meter) -> Bool { false }
-
-  // What it costs a branch to leave a record by an arc, or none if it mustn't.
-  fare(self, record: RecordId, arc: Arc, carried: KeywordSet) -> Int? { arc.weight }
-  may_join(self, record: RecordId, first: KeywordSet, second: KeywordSet) -> Bool { true }
-}
-
 // Looks up a record that a search has reached.
 pub fn arcs_at(query: Query, record: RecordId) -> [Arc] {
   if record >= query.graph.records().size { panic("a search reaches only its graph's records") }
   query.graph.arcs(record)
+}
+
+// Whether the caller has left out a record that a link leads to. No match is left out.
+pub fn is_left_out(query: Query, record: RecordId, edit meter: Meter) -> Bool {
+  if query.limits.kind_to_look_up(query.graph, record) is some(kind) { meter.add_hashing(kind) }
+  query.limits.leave_out(query.graph, record)
 }
 
 pub fn toll_at(query: Query, record: RecordId) -> Int {
@@ -48,21 +30,6 @@ pub fn toll_at(query: Query, record: RecordId) -> Int {
 // Only a tree of more than a billion links could cost enough to overflow.
 pub fn add_costs(first: Int, second: Int) -> Int {
   first.checked_add(second) else panic("a tree's cost fits in an Int")
-}
-
-// The whole graph, but for the records that the caller has left out.
-pub Query is Terrain {
-  fn goal(self) -> KeywordSet { @all }
-  fn has_start(self, index: Size) -> Bool { index < @matches.size }
-  fn start(self, index: Size) -> RecordId? { @matches.key_at(index) }
-  fn keywords_at(self, record: RecordId) -> KeywordSet { @held_by(record) }
-  fn toll(self, record: RecordId) -> Int { toll_at(self, record) }
-  fn arcs_from(self, record: RecordId) -> [Arc] { arcs_at(self, record) }
-
-  fn leaves_out(self, record: RecordId, edit meter: Meter) -> Bool {
-    if @limits.kind_to_look_up(@graph, record) is some(kind) { meter.add_hashing(kind) }
-    @limits.leave_out(@graph, record)
-  }
 }
 
 // A tree that brings some keywords to a record. They include any that the record has, but the cost
@@ -122,14 +89,14 @@ pub fn Expansion.new() -> Expansion { Expansion {} }
 
 // Tries one start, one task, one join or one link. The first meeting is that of a cheapest tree.
 // It's inlined for the same reason as Rounds.step.
-internal inline fn Expansion.step(edit self, terrain: any Terrain, edit meter: Meter) -> Progress {
-  claim if result is :exhausted { @is_done(terrain) }
+internal inline fn Expansion.step(edit self, query: Query, edit meter: Meter) -> Progress {
+  claim if result is :exhausted { @is_done(query) }
   claim terminates
 
   if @settling is some(settling) {
-    @settling = @settle_further(terrain, settling, edit meter)
-  } else if terrain.has_start(@next_start) {
-    if terrain.start(@next_start) is some(record) { @start_at(terrain, record) }
+    @settling = @settle_further(query, settling, edit meter)
+  } else if @next_start < query.matches.size {
+    @start_at(query, query.matches.key_at(@next_start))
     @next_start += 1
   } else {
     task = @tasks.pop(is_sooner) else return :exhausted
@@ -144,8 +111,8 @@ internal inline fn Expansion.step(edit self, terrain: any Terrain, edit meter: M
 }
 
 // It has no start left to try, and nothing that it has begun is left to do.
-internal spec fn Expansion.is_done(self, terrain: any Terrain) -> Bool {
-  not terrain.has_start(@next_start) and @settling is none and @tasks.is_empty()
+internal spec fn Expansion.is_done(self, query: Query) -> Bool {
+  @next_start >= query.matches.size and @settling is none and @tasks.is_empty()
 }
 
 // The links that a branch followed.
@@ -170,11 +137,11 @@ fn is_sooner(a: Task, b: Task) -> Bool {
   a.due < b.due or (a.due == b.due and a.action is :meet(_, _) and b.action is :settle(_))
 }
 
-fn Expansion.start_at(edit self, terrain: any Terrain, record: RecordId) {
-  keywords = terrain.keywords_at(record)
+fn Expansion.start_at(edit self, query: Query, record: RecordId) {
+  keywords = query.held_by(record)
 
   // A record that has every keyword leaves nothing for another leaf to add.
-  if keywords == terrain.goal() { return }
+  if keywords == query.all { return }
   @settling = Settling { label: @labels.size, partner: none }
   @labels.push(Label { record, keywords, cost: 0, origin: :start, is_settled: true })
 }
@@ -214,7 +181,7 @@ fn Expansion.begin_settling(edit self, id: LabelId) {
 
 fn Expansion.settle_further(
   edit self,
-  terrain: any Terrain,
+  query: Query,
   settling: Settling,
   edit meter: Meter,
 ) -> Settling? {
@@ -222,22 +189,16 @@ fn Expansion.settle_further(
   claim if result is some(next) { next.refers_within(@labels.size) }
 
   if settling.partner is some(partner) {
-    @join(terrain, settling.label, partner, edit meter)
+    @join(query, settling.label, partner, edit meter)
     return Settling { ..settling, partner: @labels[partner].older }
   }
 
-  arc = try terrain.arcs_from(@labels[settling.label].record).get(settling.next_arc)
-  @follow(terrain, settling.label, arc, edit meter)
+  arc = try arcs_at(query, @labels[settling.label].record).get(settling.next_arc)
+  @follow(query, settling.label, arc, edit meter)
   Settling { ..settling, next_arc: settling.next_arc + 1 }
 }
 
-fn Expansion.join(
-  edit self,
-  terrain: any Terrain,
-  id: LabelId,
-  partner_id: LabelId,
-  edit meter: Meter,
-) {
+fn Expansion.join(edit self, query: Query, id: LabelId, partner_id: LabelId, edit meter: Meter) {
   proved require id < @labels.size and partner_id < @labels.size
   claim @labels.size >= old @labels.size
 
@@ -245,45 +206,44 @@ fn Expansion.join(
   partner = @labels[partner_id]
   keywords = label.keywords | partner.keywords
 
-  // Each has to add something. If they make up the goal, their meeting is already scheduled.
-  if [label.keywords, partner.keywords, terrain.goal()].has(keywords) { return }
-  if partner.is_settled and terrain.may_join(label.record, label.keywords, partner.keywords) {
+  // Each has to add something. If they have every keyword, their meeting is already scheduled.
+  if [label.keywords, partner.keywords, query.all].has(keywords) { return }
+  if partner.is_settled {
     cost = add_costs(label.cost, partner.cost)
     joined = Label { record: label.record, keywords, cost, origin: :joined(id, partner_id) }
-    @offer(terrain, joined, edit meter)
+    @offer(query, joined, edit meter)
   }
 }
 
-fn Expansion.follow(edit self, terrain: any Terrain, id: LabelId, arc: Arc, edit meter: Meter) {
+fn Expansion.follow(edit self, query: Query, id: LabelId, arc: Arc, edit meter: Meter) {
   proved require id < @labels.size
   claim @labels.size >= old @labels.size
 
-  if terrain.leaves_out(arc.to, edit meter) { return }
+  if is_left_out(query, arc.to, edit meter) { return }
   label = @labels[id]
-  fare = terrain.fare(label.record, arc, label.keywords) else return
-  found = terrain.keywords_at(arc.to)
+  found = query.held_by(arc.to)
   keywords = label.keywords | found
   if keywords == found { return }
 
-  toll = if label.origin is :start { 0 } else { terrain.toll(label.record) }
-  cost = add_costs(label.cost, add_costs(toll, fare))
+  toll = if label.origin is :start { 0 } else { toll_at(query, label.record) }
+  cost = add_costs(label.cost, add_costs(toll, arc.weight))
   followed = Label { record: arc.to, keywords, cost, origin: :followed(id, arc.link) }
-  @offer(terrain, followed, edit meter)
+  @offer(query, followed, edit meter)
 }
 
 // Keeps a label if it's the cheapest of its kind, and schedules what follows from it. That reads
 // the record's labels, of which there can be one for each set of keywords.
-fn Expansion.offer(edit self, terrain: any Terrain, label: Label, edit meter: Meter) {
+fn Expansion.offer(edit self, query: Query, label: Label, edit meter: Meter) {
   proved require label.refers_within(@labels.size)
   claim @labels.size >= old @labels.size
 
   id = @keep_if_cheapest(label, edit meter) else return
-  if label.keywords == terrain.goal() {
+  if label.keywords == query.all {
     @schedule(label.cost, :meet(id, none))
     return
   }
 
-  with_toll = add_costs(label.cost, terrain.toll(label.record))
+  with_toll = add_costs(label.cost, toll_at(query, label.record))
   @schedule(add_costs(with_toll, label.cost), :settle(id))
 
   var next: LabelId? = @newest_at[label.record]
@@ -292,8 +252,7 @@ fn Expansion.offer(edit self, terrain: any Terrain, label: Label, edit meter: Me
 
     meter.add_read()
     other = @labels[other_id]
-    if (label.keywords | other.keywords) == terrain.goal()
-        and terrain.may_join(label.record, label.keywords, other.keywords) {
+    if (label.keywords | other.keywords) == query.all {
       @schedule(add_costs(with_toll, other.cost), :meet(id, other_id))
     }
 
