@@ -10,10 +10,12 @@
 
 import ./expansions { add_costs }
 import ./graphs { Arc, Graph, LinkId, RecordId }
-import ./meters { Meter }
 import ./queries { KeywordSet, overlap }
 import ./regions { Region }
 import ./trees { Tree }
+
+// This many links can be looked through in about a step.
+const few_links = 4
 
 pub type Family {
   pub readonly trunk: Trunk,
@@ -25,6 +27,9 @@ pub type Family {
   pub readonly tip: RecordId,
   // The links that the path mustn't take next, because other families do.
   barred: Set<LinkId> = Set(),
+  // How many of the tip's first moves are known to be of no use, by the keywords gathered there.
+  // Without this, each answer through a hub would go over the links of all those before it.
+  passed: Map<KeywordSet, Size> = Map(),
 }
 
 // What all of a family's answers have in common.
@@ -55,6 +60,15 @@ pub fn Family.may_follow(self, arc: Arc) -> Bool {
   not @trunk.has(arc.to) and not @barred.has(arc.link)
 }
 
+// The rank of the first move from the tip that's worth trying, with these keywords gathered.
+pub fn Family.first_rank(self, gathered: KeywordSet) -> Size { @passed.get(gathered) else 0 }
+
+// Notes that a move from the tip is of no use, to this family or to what's left of it after a
+// split.
+pub fn Family.pass(edit self, gathered: KeywordSet, rank: Size) {
+  if rank == @first_rank(gathered) { @passed[gathered] = rank + 1 }
+}
+
 // The answer that these links make with the trunk.
 pub fn Family.complete(self, graph: Graph, added: [LinkId]) -> Tree {
   Tree.from_links(graph, @tip, @trunk.links() + added)
@@ -63,7 +77,7 @@ pub fn Family.complete(self, graph: Graph, added: [LinkId]) -> Tree {
 // Divides a family by where each answer's path to the aim turns off from this one. Those that
 // follow it to the end are divided by their next leaf's keyword, and by where the path to that
 // begins.
-pub fn Family.split(take self, region: Region, path: [Arc], edit meter: Meter) -> List<Family> {
+pub fn Family.split(take self, region: Region, path: [Arc]) -> List<Family> {
   var trunk = Trunk { ..@trunk, records: Frozen.of(@trunk.records_then(path)) }
   (reserved, aim) = (@reserved, @aim)
   var families = List<Family>(), following = take self
@@ -76,9 +90,7 @@ pub fn Family.split(take self, region: Region, path: [Arc], edit meter: Meter) -
 
     following.barred.add(arc.link)
     turning = replace(edit following, Family { trunk, reserved, aim, tip: arc.to })
-
-    // The first may have barred thousands of a hub's links, which are too many to check each time.
-    if position == 0 or not turning.is_stuck(region, edit meter) { families.push(turning) }
+    if not turning.is_stuck(region) { families.push(turning) }
   }
 
   next_aims = singles(region.all & ~trunk.keywords).filter(next => next > aim)
@@ -88,7 +100,7 @@ pub fn Family.split(take self, region: Region, path: [Arc], edit meter: Meter) -
     if overlap(region.site(tip).keywords, reserved | aim) { continue }
     for next in next_aims {
       branching = Family { trunk, reserved: reserved | aim, aim: next, tip }
-      if branching.is_stuck(region, edit meter) { break }
+      if branching.is_stuck(region) { break }
       families.push(branching)
     }
   }
@@ -97,13 +109,10 @@ pub fn Family.split(take self, region: Region, path: [Arc], edit meter: Meter) -
 }
 
 // Whether the path plainly has nowhere to go, which saves a search from finding that out.
-fn Family.is_stuck(self, region: Region, edit meter: Meter) -> Bool {
-  for arc in region.site(@tip).arcs {
-    if @may_follow(arc) { return false }
-    meter.add_steps(1)
-  }
-
-  true
+// A hub's links are left to the search, which doesn't go over them again for each answer.
+fn Family.is_stuck(self, region: Region) -> Bool {
+  arcs = region.site(@tip).arcs
+  arcs.size <= few_links and not arcs.any(arc => @may_follow(arc))
 }
 
 pub fn Trunk.record_at(self, position: Size) -> RecordId {

@@ -50,13 +50,13 @@ pub fn PathSearch.floor(self) -> Int { @tasks.peek()?.due else 0 }
 // same at every step.
 pub fn PathSearch.step(
   edit self,
-  family: Family,
+  edit family: Family,
   region: Region,
   edit moves: Moves,
   edit meter: Meter,
 ) -> PathProgress {
   if @visits.is_empty() {
-    @visit((family.tip, family.trunk.keywords), Visit { cost: family.trunk.cost }, 0)
+    @visit((family.tip, family.trunk.keywords), Visit { cost: family.trunk.cost }, 0, family)
     if (family.trunk.keywords | family.aim) != region.all { @trunk_left = family.trunk.size }
     return :searching
   }
@@ -71,7 +71,7 @@ pub fn PathSearch.step(
   match moves.get(region, @position(task.from, family), task.rank, edit meter) {
     :pending => {}
     :no_more => _ = @tasks.pop(is_sooner)
-    :found(move) => return @try_move(task, move, family, region)
+    :found(move) => return @try_move(task, move, edit family, region)
   }
 
   :searching
@@ -110,7 +110,7 @@ fn PathSearch.gain_at(
     for from in 0..@visits.size {
       place = (family.tip, @visits.key_at(from).1 | branch.keywords)
       cost = add_costs(@visits.value_at(from).cost, branch.cost)
-      @visit(place, Visit { cost, origin: Origin { from, way: :gain(branch) } }, cost)
+      @visit(place, Visit { cost, origin: Origin { from, way: :gain(branch) } }, cost, family)
     }
   }
 }
@@ -120,7 +120,7 @@ fn PathSearch.try_move(
   edit self,
   task: Task,
   move: Move,
-  family: Family,
+  edit family: Family,
   region: Region,
 ) -> PathProgress {
   proved require task.from < @visits.size and not @tasks.is_empty()
@@ -133,10 +133,16 @@ fn PathSearch.try_move(
   }
 
   @tasks.replace_first(Task { ..task, rank: task.rank + 1 }, is_sooner)
-  var record = @visits.key_at(task.from).0
-  if move.way is :follow(arc) {
-    if not family.may_follow(arc) { return :searching }
-    record = arc.to
+  (here, gathered) = @visits.key_at(task.from)
+  (record, is_open) = match move.way {
+    :follow(arc) => (arc.to, family.may_follow(arc))
+    // The tip's branches were gained along with the rest of the trunk's.
+    :gain(_) => (here, here != family.tip)
+  }
+
+  if not is_open {
+    if here == family.tip { family.pass(gathered, task.rank) }
+    return :searching
   }
 
   visit = Visit {
@@ -145,7 +151,7 @@ fn PathSearch.try_move(
   }
 
   if overlap(move.gathered, family.aim) { return :found(@completion(visit, region)) }
-  @visit((record, move.gathered), visit, due)
+  @visit((record, move.gathered), visit, due, family)
   :searching
 }
 
@@ -154,14 +160,15 @@ fn PathSearch.would_improve(self, place: Place, cost: Int) -> Bool {
 }
 
 // Keeps a visit if it's the cheapest to its place, and schedules the first move from there.
-fn PathSearch.visit(edit self, place: Place, visit: Visit, due: Int) {
+fn PathSearch.visit(edit self, place: Place, visit: Visit, due: Int, family: Family) {
   proved require if visit.origin is some(origin) { origin.from < @visits.size }
   claim @visits.size >= old @visits.size and not @visits.is_empty()
 
   if not @would_improve(place, visit.cost) { return }
   from = @visits.position_or_insert(place, visit)
   @visits.value_at(from) = visit
-  @tasks.push(Task { due, spent: visit.cost, from, rank: 0 }, is_sooner)
+  rank = if place.0 == family.tip { family.first_rank(place.1) } else { 0 }
+  @tasks.push(Task { due, spent: visit.cost, from, rank }, is_sooner)
 }
 
 fn PathSearch.completion(self, last: Visit, region: Region) -> Completion {

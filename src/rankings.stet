@@ -82,7 +82,7 @@ internal fn Ranking.step(
 
   tree = candidate.family.complete(query.graph, best.path.map(arc => arc.link) + best.side_links)
   cost = candidate.floor
-  families = take candidate.family.split(region, best.path, edit meter)
+  families = take candidate.family.split(region, best.path)
   meter.add_steps(max(tree.records.size, families.size))
   @add(families, cost)
   :found(Ranked { tree, cost })
@@ -101,7 +101,7 @@ fn Ranking.add(edit self, take families: List<Family>, floor: Int) {
 // Steps the active candidate, and sends it back to wait if it finds its answer or its floor rises.
 fn Ranking.advance(edit self, region: Region, edit meter: Meter) {
   edit candidate = @active else return
-  match take candidate.search.step(candidate.family, region, edit @moves, edit meter) {
+  match take candidate.search.step(edit candidate.family, region, edit @moves, edit meter) {
     :searching => {
       if candidate.search.floor() <= candidate.floor { return }
       candidate.floor = candidate.search.floor()
