@@ -81,8 +81,40 @@ fn page_through_any(graph: Graph, seed: Int) {
   check(costs(told) == found, "the same costs for {words} with a ceiling")
 }
 
+const first_customer = 5_600
+
+// Gives a customer a record for each of the words, which is both its type and its token.
+fn with_details(take graph: Graph, customer: Size, words: Str, weight: Int = 1) -> Graph {
+  for word in words.words() {
+    graph.add_link(graph.add_record(word, [word]), first_customer + customer, weight)
+  }
+
+  graph
+}
+
+// Each answer's cost and number of records.
+fn sizes(search: Search) -> List<(Int, Int)> {
+  search.answers().map(answer => (answer.cost, Int(answer.records.size)))
+}
+
+fn end_after_details(plain: Graph) {
+  words = "street phone email card"
+  graph = with_details(plain, 800, words)
+  for search in [
+    ended(start(graph, words)),
+    ended(start(graph, words, Settings { ceiling: 40 })),
+    ended(start(graph, words), budget: 1),
+  ] {
+    check(sizes(search) == [(8, 5)], "just the customer and the four details")
+  }
+
+  two_cards = page(start(with_details(graph, 801, "card"), words), 6)
+  check(costs(two_cards) == [8, 20, 21, 22, 22, 22], "routes to the second card too")
+}
+
 fn main() {
   graph = shop()
   for seed in 0..12 { page_through_any(graph, seed) }
   page_through_ties(graph)
+  end_after_details(graph)
 }
