@@ -112,7 +112,30 @@ fn end_after_details(plain: Graph) {
   check(costs(two_cards) == [8, 20, 21, 22, 22, 22], "routes to the second card too")
 }
 
+// Every record has a token of its own, and the token "folder".
+fn hierarchy(size: Size, width: Int) -> Graph {
+  var graph = Graph()
+  for record in 0..size {
+    graph.add_record("folder", ["n{record}", "folder"])
+    if record > 0 { graph.add_link(record, (record - 1) / width) }
+  }
+
+  graph
+}
+
+fn end_in_hierarchies() {
+  words = "n30000 n50000 n70000 n90000"
+  var graph = hierarchy(100_000, width: 4)
+  check(sizes(ended(start(graph, words))) == [(60, 33)], "the one tree")
+  graph.add_link(99_999, 29_999)
+  check(costs(ended(start(graph, words))) == [60, 63, 73], "three ways around the cycle")
+
+  largest = ended(start(hierarchy(1_000_000, width: 10), "n300000 n500000 n700000"))
+  check(sizes(largest) == [(50, 19)], "the one tree among a million records")
+}
+
 fn main() {
+  end_in_hierarchies()
   graph = shop()
   for seed in 0..12 { page_through_any(graph, seed) }
   page_through_ties(graph)
