@@ -112,6 +112,21 @@ fn end_after_details(plain: Graph) {
   check(costs(two_cards) == [8, 20, 21, 22, 22, 22], "routes to the second card too")
 }
 
+// Only one answer has any customer's details, until one of them turns up again, however far away.
+fn end_after_any_details(plain: Graph, seed: Int) {
+  var rng = random.new(seed)
+  all = ["street", "phone", "email", "card", "fax"].map(word => Text(word))
+  details = all.first_items(2 + rng.below(4))
+  customer = rng.below(3_000)
+  graph = with_details(plain, customer, details.join(" "))
+  words = in_any_order(edit rng, details)
+  only = ended(start(graph, words))
+  check(only.answers().map(answer => answer.links.size) == [details.size], "one answer for {words}")
+
+  twice = with_details(graph, rng.below(3_000), details[0], weight: 1 + 20 * rng.below(2))
+  check(page(start(twice, words), 6).answers().size == 6, "six answers for {words}")
+}
+
 // Every record has a token of its own, and the token "folder".
 fn hierarchy(size: Size, width: Int) -> Graph {
   var graph = Graph()
@@ -134,10 +149,34 @@ fn end_in_hierarchies() {
   check(sizes(largest) == [(50, 19)], "the one tree among a million records")
 }
 
+// In a hierarchy, the one answer has each link that has some of the records below it, but not all.
+fn end_in_any_hierarchy(seed: Int) {
+  var rng = random.new(seed), below = Map<Int, Int>()
+  width = 2 + rng.below(20)
+  records = Set.of(List.filled_by(2 + rng.below(4), _ => rng.below(200_000))).keys()
+  for record in records {
+    var at = record
+    while at > 0 {
+      below.increment(at - 1)
+      at = (at - 1) / width
+    }
+  }
+
+  // A word that every record has makes no difference.
+  var words = records.map(record => "n{record}")
+  if rng.chance(0.5) { words.push("folder") }
+  search = ended(start(hierarchy(200_000, width), in_any_order(edit rng, words)))
+  links = below.filter((_, count) => count < records.size).keys().sorted()
+  [answer] = search.answers() else panic("expected one answer for seed {seed}")
+  check(answer.links.sorted() == links, "the links between the records for seed {seed}")
+}
+
 fn main() {
+  for seed in 0..10 { end_in_any_hierarchy(seed) }
   end_in_hierarchies()
   graph = shop()
   for seed in 0..12 { page_through_any(graph, seed) }
   page_through_ties(graph)
   end_after_details(graph)
+  for seed in 0..8 { end_after_any_details(graph, seed) }
 }
