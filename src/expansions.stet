@@ -10,6 +10,7 @@
 import ./graphs { Arc, LinkId, RecordId }
 import ./meters { Meter }
 import ./queries { KeywordSet, Query }
+import ./surveys { Survey }
 
 // Looks up a record that a search has reached.
 pub fn arcs_at(query: Query, record: RecordId) -> [Arc] {
@@ -89,12 +90,17 @@ pub fn Expansion.new() -> Expansion { Expansion {} }
 
 // Tries one start, one task, one join or one link. The first meeting is that of a cheapest tree.
 // It's inlined for the same reason as Rounds.step.
-internal inline fn Expansion.step(edit self, query: Query, edit meter: Meter) -> Progress {
+internal inline fn Expansion.step(
+  edit self,
+  query: Query,
+  survey: Survey,
+  edit meter: Meter,
+) -> Progress {
   claim if result is :exhausted { @is_done(query) }
   claim terminates
 
   if @settling is some(settling) {
-    @settling = @settle_further(query, settling, edit meter)
+    @settling = @settle_further(query, survey, settling, edit meter)
   } else if @next_start < query.matches.size {
     @start_at(query, query.matches.key_at(@next_start))
     @next_start += 1
@@ -182,19 +188,22 @@ fn Expansion.begin_settling(edit self, id: LabelId) {
 fn Expansion.settle_further(
   edit self,
   query: Query,
+  survey: Survey,
   settling: Settling,
   edit meter: Meter,
 ) -> Settling? {
   proved require settling.refers_within(@labels.size)
   claim if result is some(next) { next.refers_within(@labels.size) }
 
+  record = @labels[settling.label].record
+  if survey.rules_out(record) { return none }
   if settling.partner is some(partner) {
     @join(query, settling.label, partner, edit meter)
     return Settling { ..settling, partner: @labels[partner].older }
   }
 
-  arc = try arcs_at(query, @labels[settling.label].record).get(settling.next_arc)
-  @follow(query, settling.label, arc, edit meter)
+  arc = try arcs_at(query, record).get(settling.next_arc)
+  if not survey.rules_out(arc.to) { @follow(query, settling.label, arc, edit meter) }
   Settling { ..settling, next_arc: settling.next_arc + 1 }
 }
 

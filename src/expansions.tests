@@ -3,9 +3,10 @@ import ./model { random_case }
 import ./samples { graph_of, query_for }
 
 fn Expansion.next_meeting(edit self, query: Query) -> Meeting? {
+  survey = Survey(query)
   var meter = Meter()
   loop {
-    match @step(query, edit meter) {
+    match @step(query, survey, edit meter) {
       :searching => {}
       :met(meeting) => return meeting
       :exhausted => return none
@@ -54,11 +55,12 @@ test "a step that adds a label is charged for reading its record's others twice"
   star =
     graph_of(["", "0", "1", "2", "3", "4", "5", "6", "7"], List.filled_by(8, i => (0, i + 1, 1)))
   query = Query(star, untied(keywords))
+  survey = Survey(query)
   var expansion = Expansion(), most_read = 0
   loop {
     var meter = Meter()
     count_before = expansion.labels.size
-    if expansion.step(query, edit meter) is not :searching { break }
+    if expansion.step(query, survey, edit meter) is not :searching { break }
     added = expansion.labels.get(count_before) else continue
 
     // A start isn't on its record's list, so it's never read.

@@ -135,7 +135,7 @@ fn PathSearch.try_move(
   @tasks.replace_first(Task { ..task, rank: task.rank + 1 }, is_sooner)
   (here, gathered) = @visits.key_at(task.from)
   (record, is_open) = match move.way {
-    :follow(arc) => (arc.to, family.may_follow(arc))
+    :follow(arc) => (arc.to, family.may_follow(arc) and not region.survey.rules_out(arc.to))
     // The tip's branches were gained along with the rest of the trunk's.
     :gain(_) => (here, here != family.tip)
   }

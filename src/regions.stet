@@ -8,6 +8,7 @@ import ./expansions { Branch, Expansion, arcs_at, toll_at }
 import ./graphs { Arc, LinkId, RecordId }
 import ./meters { Meter }
 import ./queries { KeywordSet, Query }
+import ./surveys { Survey }
 
 pub type Region {
   // Counts the records, links and branches that it has gained. The same size means the same region.
@@ -15,6 +16,9 @@ pub type Region {
   // Whether it holds every answer of two or more records that the settings allow.
   pub readonly is_complete: Bool = false,
   pub readonly all: KeywordSet,
+  // Once this is done, the region stops spreading into dead ends, though it keeps those that it
+  // has.
+  pub survey: Survey,
   expansion: Expansion = Expansion(),
   sites: Map<RecordId, Site> = Map(),
   // In the order that they were admitted.
@@ -45,7 +49,7 @@ type Linking { record: RecordId, next_arc: Size = 0 }
 pub fn Region.new(query: Query) -> Region {
   claim not result.is_complete and result.stops_at_ceiling(query)
 
-  Region { all: query.all }
+  Region { all: query.all, survey: Survey(query) }
 }
 
 // Each answer of two or more records that costs less than this lies wholly in the region.
@@ -71,10 +75,10 @@ pub inline fn Region.step(edit self, query: Query, edit meter: Meter) {
     return
   }
 
-  progress = @expansion.step(query, edit meter)
+  progress = @expansion.step(query, @survey, edit meter)
   if progress is :exhausted or query.limits.rule_out_cost(@horizon()) {
     @is_complete = true
-  } else if progress is :met(meeting) {
+  } else if progress is :met(meeting) and not @survey.rules_out(meeting.record) {
     @admit(query, meeting.record)
     if meeting.second is some(second) {
       @keep(meeting.record, meeting.first, edit meter)

@@ -1,7 +1,10 @@
 import random
 import ./graphs { Graph, LinkId }
 import ./keywords { untied }
-import ./samples { whole_region }
+import ./large_model { answers_up_to, any_cost, large_case }
+import ./model { Expected }
+import ./rankings { Ranked }
+import ./samples { query_for, whole_region }
 
 // This is too large for the brute-force model, and so a region leaves most of it out.
 fn random_query(seed: Int) -> Query {
@@ -39,4 +42,24 @@ test "ranking in rounds agrees with ranking the whole graph" (seed: Int) {
   var rounds = Rounds(query), whole = Ranking(region), meter = Meter()
   expect first_costs(() => rounds.step(query, edit meter))
     == first_costs(() => whole.step(query, region, edit meter))
+}
+
+// These graphs are too small for a search to begin its survey by itself.
+test "no answer is lost or late, whenever the survey begins" (seed: Int) {
+  var rng = random.new(seed), found = Set<Expected>(), meter = Meter()
+  case = large_case(seed, size: 60, keyword_count: 2 + rng.below(3), extra_links: rng.below(5))
+  query = query_for(case)
+  var rounds = Rounds { ..Rounds(query), survey_wait: rng.below(1 << rng.below(13)) }
+  loop {
+    match rounds.step(query, edit meter) {
+      :searching => {}
+      :found(Ranked { tree, cost }) => {
+        found.add(Expected { cost, records: tree.records.sorted(), links: tree.links.sorted() })
+      }
+      :exhausted => break
+    }
+  }
+
+  expect found == answers_up_to(case, any_cost).filter(answer => not answer.links.is_empty())
+  expect found.map(answer => answer.cost).is_sorted()
 }
