@@ -10,7 +10,7 @@
 
 import ./expansions { add_costs }
 import ./graphs { Arc, Graph, LinkId, RecordId }
-import ./queries { KeywordSet, overlap }
+import ./queries { KeywordSet, overlap, singles }
 import ./regions { Region }
 import ./trees { Tree }
 
@@ -55,9 +55,9 @@ pub fn families_from(region: Region, root: RecordId) -> List<Family> {
   })
 }
 
-// Whether the path to the aim may take this link, as far as the trunk is concerned.
-pub fn Family.may_follow(self, arc: Arc) -> Bool {
-  not @trunk.has(arc.to) and not @barred.has(arc.link)
+// Whether the path to the aim may take this link, whatever keywords are at its end.
+pub fn Family.may_follow(self, arc: Arc, region: Region) -> Bool {
+  not @trunk.has(arc.to) and not @barred.has(arc.link) and not region.survey.rules_out(arc.to)
 }
 
 // The rank of the first move from the tip that's worth trying, with these keywords gathered.
@@ -110,9 +110,9 @@ pub fn Family.split(take self, region: Region, path: [Arc]) -> List<Family> {
 
 // Whether the path plainly has nowhere to go, which saves a search from finding that out.
 // A hub's links are left to the search, which doesn't go over them again for each answer.
-fn Family.is_stuck(self, region: Region) -> Bool {
+pub fn Family.is_stuck(self, region: Region) -> Bool {
   arcs = region.site(@tip).arcs
-  arcs.size <= few_links and not arcs.any(arc => @may_follow(arc))
+  arcs.size <= few_links and not arcs.any(arc => @may_follow(arc, region))
 }
 
 pub fn Trunk.record_at(self, position: Size) -> RecordId {
@@ -145,9 +145,4 @@ fn Trunk.records_then(self, path: [Arc]) -> Map<RecordId, LinkId?> {
   for arc in path { records[arc.to] = arc.link }
   if records.size != @size + path.size { panic("a path leads only to new records") }
   records
-}
-
-// Each keyword as a set of its own, in order.
-fn singles(keywords: KeywordSet) -> List<KeywordSet> {
-  List.filled_by(64, index => u64(1) << index).filter(single => overlap(single, keywords))
 }

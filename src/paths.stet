@@ -10,8 +10,13 @@ import ./families { Family }
 import ./graphs { Arc, LinkId, RecordId }
 import ./meters { Meter }
 import ./moves { Move, Moves, Position, Way }
+import ./probes { Probe }
 import ./queries { KeywordSet, overlap }
 import ./regions { Region }
+
+// Most searches are over before their probe has its first turn.
+const steps_before_probe = 16
+const steps_between_turns = 4
 
 // What a family's answer adds to its trunk, and what that whole answer costs.
 pub data Completion { path: List<Arc>, side_links: List<LinkId>, cost: Int }
@@ -35,6 +40,8 @@ pub type PathSearch {
   tasks: Heap<Task> = Heap(),
   // How many of the trunk's records have yet to be looked at for branches.
   trunk_left: Size = 0,
+  probe: Probe = Probe(),
+  probe_wait: Size = steps_before_probe,
 }
   claim every task in @tasks.items() { task.from < @visits.size }
   claim every _, visit in @visits {
@@ -46,8 +53,8 @@ pub fn PathSearch.new() -> PathSearch { PathSearch {} }
 // None of the family's answers below the region's horizon costs less than this.
 pub fn PathSearch.floor(self) -> Int { @tasks.peek()?.due else 0 }
 
-// Looks at one record of the trunk, or tries one move. The family, region and moves must be the
-// same at every step.
+// Looks at one record of the trunk, tries one move or steps the probe. The family, region and moves
+// must be the same at every step.
 pub fn PathSearch.step(
   edit self,
   edit family: Family,
@@ -56,9 +63,19 @@ pub fn PathSearch.step(
   edit meter: Meter,
 ) -> PathProgress {
   if @visits.is_empty() {
+    // The survey may have closed its links since the family was made.
+    if family.is_stuck(region) { return :exhausted }
     @visit((family.tip, family.trunk.keywords), Visit { cost: family.trunk.cost }, 0, family)
     if (family.trunk.keywords | family.aim) != region.all { @trunk_left = family.trunk.size }
     return :searching
+  }
+
+  if @probe_wait > 0 {
+    @probe_wait -= 1
+  } else if @probe.verdict is :undecided {
+    @probe.step(family, region)
+    @probe_wait = steps_between_turns
+    return if @probe.verdict is :shut_in { :exhausted } else { :searching }
   }
 
   if @trunk_left > 0 {
@@ -68,7 +85,9 @@ pub fn PathSearch.step(
   }
 
   task = @tasks.peek() else return :exhausted
-  match moves.get(region, @position(task.from, family), task.rank, edit meter) {
+  position = @position(task.from, family)
+  if @put_off(task, @probe.least_from(position.record)) { return :searching }
+  match moves.get(region, position, task.rank, edit meter) {
     :pending => {}
     :no_more => _ = @tasks.pop(is_sooner)
     :found(move) => return @try_move(task, move, edit family, region)
@@ -125,17 +144,11 @@ fn PathSearch.try_move(
 ) -> PathProgress {
   proved require task.from < @visits.size and not @tasks.is_empty()
 
-  spent = @visits.value_at(task.from).cost
-  due = add_costs(spent, move.estimate)
-  if due > task.due {
-    @tasks.replace_first(Task { ..task, due }, is_sooner)
-    return :searching
-  }
-
+  if @put_off(task, move.estimate) { return :searching }
   @tasks.replace_first(Task { ..task, rank: task.rank + 1 }, is_sooner)
   (here, gathered) = @visits.key_at(task.from)
   (record, is_open) = match move.way {
-    :follow(arc) => (arc.to, family.may_follow(arc) and not region.survey.rules_out(arc.to))
+    :follow(arc) => (arc.to, family.may_follow(arc, region))
     // The tip's branches were gained along with the rest of the trunk's.
     :gain(_) => (here, here != family.tip)
   }
@@ -146,13 +159,23 @@ fn PathSearch.try_move(
   }
 
   visit = Visit {
-    cost: add_costs(spent, move.cost),
+    cost: add_costs(@visits.value_at(task.from).cost, move.cost),
     origin: Origin { from: task.from, way: move.way },
   }
 
   if overlap(move.gathered, family.aim) { return :found(@completion(visit, region)) }
-  @visit((record, move.gathered), visit, due, family)
+  @visit((record, move.gathered), visit, task.due, family)
   :searching
+}
+
+// Moves the first task to a later time, if the rest of its answer would cost too much for now.
+fn PathSearch.put_off(edit self, task: Task, rest: Int) -> Bool {
+  proved require task.from < @visits.size and not @tasks.is_empty()
+  claim not @tasks.is_empty()
+
+  due = add_costs(@visits.value_at(task.from).cost, rest)
+  if due > task.due { @tasks.replace_first(Task { ..task, due }, is_sooner) }
+  due > task.due
 }
 
 fn PathSearch.would_improve(self, place: Place, cost: Int) -> Bool {

@@ -13,6 +13,18 @@ pub type KeywordSet = u64
 
 pub fn overlap(first: KeywordSet, second: KeywordSet) -> Bool { (first & second) != 0 }
 
+// Each keyword as a set of its own, in order.
+pub fn singles(keywords: KeywordSet) -> List<KeywordSet> {
+  var found = List<KeywordSet>(), rest = keywords
+  while rest != 0 {
+    later = rest & (rest - 1)
+    found.push(rest ^ later)
+    rest = later
+  }
+
+  found
+}
+
 const max_keywords = 64
 
 // A record with more than `free_links` links is a hub. An answer that passes through it pays `toll`

@@ -7,7 +7,7 @@
 import ./expansions { Branch, Expansion, arcs_at, toll_at }
 import ./graphs { Arc, LinkId, RecordId }
 import ./meters { Meter }
-import ./queries { KeywordSet, Query }
+import ./queries { KeywordSet, Query, singles }
 import ./surveys { Survey }
 
 pub type Region {
@@ -23,6 +23,8 @@ pub type Region {
   sites: Map<RecordId, Site> = Map(),
   // In the order that they were admitted.
   pub readonly matches: List<Match> = [],
+  // The same records, under each of their keywords.
+  holders: Map<KeywordSet, List<RecordId>> = Map(),
   linking: Linking? = none,
   // Its horizon when it first grew after `mark`.
   grew_at: Int? = none,
@@ -98,6 +100,8 @@ pub spec fn Region.stops_at_ceiling(self, query: Query) -> Bool {
 
 pub fn Region.links_of(self, branch: Branch) -> List<LinkId> { @expansion.links_of(branch) }
 
+pub fn Region.holders_of(self, keyword: KeywordSet) -> [RecordId] { @holders.get(keyword) else [] }
+
 pub fn Region.site(self, record: RecordId) -> read Site {
   @sites.get(record) else panic("a ranking stays within its region")
 }
@@ -107,6 +111,7 @@ fn Region.admit(edit self, query: Query, record: RecordId) {
   keywords = query.held_by(record)
   @sites[record] = Site { keywords, toll: toll_at(query, record) }
   if keywords != 0 { @matches.push(Match { record, floor: @horizon() }) }
+  for keyword in singles(keywords) { @holders.get_or_insert(keyword, []).push(record) }
   @grow()
   @linking = Linking { record }
 }
