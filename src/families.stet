@@ -66,7 +66,7 @@ pub fn Family.first_rank(self, gathered: KeywordSet) -> Size { @passed.get(gathe
 // Notes that a move from the tip is of no use, to this family or to what's left of it after a
 // split.
 pub fn Family.pass(edit self, gathered: KeywordSet, rank: Size) {
-  if rank == @first_rank(gathered) { @passed[gathered] = rank + 1 }
+  if rank == @first_rank(gathered) { @passed.get_or_insert(gathered, 0) += 1 }
 }
 
 // The answer that these links make with the trunk.
@@ -116,7 +116,8 @@ pub fn Family.is_stuck(self, region: Region) -> Bool {
 }
 
 pub fn Trunk.record_at(self, position: Size) -> RecordId {
-  if position >= @size { panic("a family's search looks only at its own trunk") }
+  proved require position < @size
+
   @records.value.key_at(position)
 }
 

@@ -38,8 +38,8 @@ pub type PathSearch {
   // Places are referred to by their positions here.
   visits: Map<Place, Visit> = Map(),
   tasks: Heap<Task> = Heap(),
-  // How many of the trunk's records have yet to be looked at for branches.
-  trunk_left: Size = 0,
+  // How many of the trunk's records have given their branches.
+  trunk_done: Size = 0,
   probe: Probe = Probe(),
   probe_wait: Size = steps_before_probe,
 }
@@ -66,7 +66,9 @@ pub fn PathSearch.step(
     // The survey may have closed its links since the family was made.
     if family.is_stuck(region) { return :exhausted }
     @visit((family.tip, family.trunk.keywords), Visit { cost: family.trunk.cost }, 0, family)
-    if (family.trunk.keywords | family.aim) != region.all { @trunk_left = family.trunk.size }
+
+    // A branch has nothing to bring if the aim is all that's missing.
+    if (family.trunk.keywords | family.aim) == region.all { @trunk_done = family.trunk.size }
     return :searching
   }
 
@@ -78,9 +80,9 @@ pub fn PathSearch.step(
     return if @probe.verdict is :shut_in { :exhausted } else { :searching }
   }
 
-  if @trunk_left > 0 {
-    @trunk_left -= 1
-    @gain_at(family.trunk.record_at(@trunk_left), family, region, edit meter)
+  if @trunk_done < family.trunk.size {
+    @gain_at(family.trunk.record_at(@trunk_done), family, region, edit meter)
+    @trunk_done += 1
     return :searching
   }
 
@@ -145,7 +147,9 @@ fn PathSearch.try_move(
   proved require task.from < @visits.size and not @tasks.is_empty()
 
   if @put_off(task, move.estimate) { return :searching }
-  @tasks.replace_first(Task { ..task, rank: task.rank + 1 }, is_sooner)
+  var next = task
+  next.rank += 1
+  @tasks.replace_first(next, is_sooner)
   (here, gathered) = @visits.key_at(task.from)
   (record, is_open) = match move.way {
     :follow(arc) => (arc.to, family.may_follow(arc, region))

@@ -40,7 +40,7 @@ pub data Site {
   // below the horizon, and any part of it that hangs from this record. One of these has just its
   // keywords, and costs no more.
   branches: List<Branch> = [],
-}
+} where toll >= 0
 
 // A record that has a keyword, and the least that an answer through it can cost.
 pub data Match { record: RecordId, floor: Int }
