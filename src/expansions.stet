@@ -65,8 +65,9 @@ type Origin = start | followed(LabelId, LinkId) | joined(LabelId, LabelId)
 type Task { due: Int, action: Action }
 type Action = settle(LabelId) | meet(LabelId, LabelId?)
 
-// How far a label's settling has got, so that it can pause anywhere among a hub's links.
-type Settling { label: LabelId, partner: LabelId?, next_arc: Size = 0 }
+// How far a label's settling has got, so that it can pause anywhere among a hub's links. The
+// toll is what it pays to leave its record, which is nothing for a start.
+type Settling { label: LabelId, partner: LabelId?, toll: Int = 0, next_arc: Size = 0 }
 
 pub type Expansion {
   // Every answer of two or more records that costs less has had a meeting at each of its records.
@@ -108,7 +109,7 @@ internal inline fn Expansion.step(
     task = @tasks.pop(is_sooner) else return :exhausted
     @horizon = max(@horizon, task.due)
     match task.action {
-      :settle(id) => @begin_settling(id)
+      :settle(id) => @begin_settling(query, survey, id)
       :meet(first, second) => return :met(@meet(first, second, task.due))
     }
   }
@@ -176,13 +177,17 @@ fn Expansion.branch(self, id: LabelId) -> Branch {
   Branch { keywords: @labels[id].keywords, cost: @labels[id].cost, label: id }
 }
 
-fn Expansion.begin_settling(edit self, id: LabelId) {
+fn Expansion.begin_settling(edit self, query: Query, survey: Survey, id: LabelId) {
   proved require id < @labels.size
 
   edit label = @labels[id]
-  if label.is_settled { return }
+  if label.is_settled or survey.rules_out(label.record) { return }
   label.is_settled = true
-  @settling = Settling { label: id, partner: @newest_at[label.record] }
+  @settling = Settling {
+    label: id,
+    partner: @newest_at[label.record],
+    toll: toll_at(query, label.record),
+  }
 }
 
 fn Expansion.settle_further(
@@ -195,15 +200,16 @@ fn Expansion.settle_further(
   proved require settling.refers_within(@labels.size)
   claim if result is some(next) { next.refers_within(@labels.size) }
 
-  record = @labels[settling.label].record
-  if survey.rules_out(record) { return none }
   if settling.partner is some(partner) {
     @join(query, settling.label, partner, edit meter)
     return Settling { ..settling, partner: @labels[partner].older }
   }
 
-  arc = try arcs_at(query, record).get(settling.next_arc)
-  if not survey.rules_out(arc.to) { @follow(query, settling.label, arc, edit meter) }
+  arc = try arcs_at(query, @labels[settling.label].record).get(settling.next_arc)
+  if not survey.rules_out(arc.to) {
+    @follow(query, settling.label, settling.toll, arc, edit meter)
+  }
+
   Settling { ..settling, next_arc: settling.next_arc + 1 }
 }
 
@@ -224,7 +230,7 @@ fn Expansion.join(edit self, query: Query, id: LabelId, partner_id: LabelId, edi
   }
 }
 
-fn Expansion.follow(edit self, query: Query, id: LabelId, arc: Arc, edit meter: Meter) {
+fn Expansion.follow(edit self, query: Query, id: LabelId, toll: Int, arc: Arc, edit meter: Meter) {
   proved require id < @labels.size
   claim @labels.size >= old @labels.size
 
@@ -234,7 +240,6 @@ fn Expansion.follow(edit self, query: Query, id: LabelId, arc: Arc, edit meter: 
   keywords = label.keywords | found
   if keywords == found { return }
 
-  toll = if label.origin is :start { 0 } else { toll_at(query, label.record) }
   cost = add_costs(label.cost, add_costs(toll, arc.weight))
   followed = Label { record: arc.to, keywords, cost, origin: :followed(id, arc.link) }
   @offer(query, followed, edit meter)
@@ -255,7 +260,8 @@ fn Expansion.offer(edit self, query: Query, label: Label, edit meter: Meter) {
   with_toll = add_costs(label.cost, toll_at(query, label.record))
   @schedule(add_costs(with_toll, label.cost), :settle(id))
 
-  var next: LabelId? = @newest_at[label.record]
+  // Most often the label is the newest of all, which saves looking its record up again.
+  var next: LabelId? = if id == @labels.size - 1 { id } else { @newest_at[label.record] }
   while next is some(other_id) {
     decreases (next else -1) + 1
 
