@@ -41,10 +41,15 @@ fn page_through_ties(graph: Graph) {
   up_to_20: List<(Int, Int)> = [(17, 1), (18, 103), (19, 335), (20, 262)]
   var search = page(start(graph, words), 496)
   while search.answers().size < 701 {
-    var lowered = copy search
-    lowered.lower_ceiling(20)
-    lowered = ended(lowered)
-    check(tally(lowered) == up_to_20 and lowered.groups().size == 37, "701 answers in 37 groups")
+    // The ceiling is lowered straight after an answer, or on the way to the next.
+    for budget in [0, 10] {
+      var lowered = copy search
+      _ = lowered.next(budget)
+      lowered.lower_ceiling(20)
+      lowered = ended(lowered)
+      check(tally(lowered) == up_to_20 and lowered.groups().size == 37, "701 answers in 37 groups")
+    }
+
     search = page(search, min(search.answers().size + 50, 701))
   }
 

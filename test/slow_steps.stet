@@ -4,8 +4,6 @@
 import keylinks { Graph, Keyword, Search, Settings }
 import random
 
-const budget = 1_000_000
-
 // How many times as long as an ordinary step one may take, on average.
 const max_slowdown = 5
 
@@ -14,6 +12,7 @@ data Sample {
   keywords: List<Text>,
   tie: Text? = none,
   settings: Settings = Settings {},
+  budget: Int = 1_000_000,
 }
 
 fn ordinary() -> Sample {
@@ -140,7 +139,7 @@ fn nanoseconds_a_step(sample: Sample) -> Int {
   for _ in 0..3 {
     var search = Search.narrowed(sample.graph, keywords, sample.settings)
     start = Clock.monotonic()
-    while search.next(budget - search.steps) is :answer(_) {}
+    while search.next(sample.budget - search.steps) is :answer(_) {}
     best = min(best, (Clock.monotonic() - start).micros() * 1_000 / search.steps)
   }
 
@@ -157,6 +156,7 @@ fn main() {
   usual = nanoseconds_a_step(ordinary())
   Console.print("an ordinary search: {usual} ns a step")
   for (name, sample) in [
+    ("a search that surveys its graph", Sample { ..ordinary(), budget: 2_000_000 }),
     ("a star of 10 keywords", star(10)),
     ("a star of 14 keywords", star(14)),
     ("a star of 64 keywords", star(64)),
