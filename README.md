@@ -154,33 +154,47 @@ The new ceiling may equal the present one. These fail with a `CeilingError`, and
 
 **A hub** is a record with more than 4 links. Its toll is 1 for up to 8 links, 2 for up to 16, and so on. It's paid once, and not at all by a leaf. If your weights are larger, scale it to suit, by passing something like `HubCharge { free_links: 10, toll: 50 }`. A toll of 0 turns it off. `free_links` has to be at least 1, and `toll` from 0 to 1,000,000,000, or your code panics as it builds the `HubCharge`.
 
-**The budget** counts steps, each about the work of following one link. Any Int will do. A negative one counts as 0, and `Int.max_value()` is as good as no limit. Some work can't pause, such as finishing a long answer, or comparing the many branches that meet at one record when there are many keywords. That's done at once, and the steps after it pay for it, even in a later call. So a call can overrun by one such piece of work, and may spend its whole budget on paying for the last. Starting a search reads its settings and all the keywords' matches, outside any budget. Lowering the ceiling is outside it too, and takes the time to drop what's no longer needed. A search's memory grows with the steps that it has used, until you drop it.
+**The budget** counts steps, each about the work of following one link. Any Int will do. A negative one counts as 0, and `Int.max_value()` is as good as no limit. Some work can't pause, such as finishing a long answer, or comparing the many branches that meet at one record when there are many keywords. That's done at once, and the steps after it pay for it, even in a later call. So a call can overrun by one such piece of work, and may spend its whole budget on paying for the last. Starting a search reads its settings and all the keywords' matches, outside any budget. Lowering the ceiling is outside it too, and takes the time to drop what's no longer needed. A search's memory grows with the steps that it has used, until you drop it. After a million steps, it also takes a few words for each record of the graph.
 
 **A search keeps the graph as it was,** and can be stored for a later page of results. They share their memory, but changing the graph while a search holds it makes a copy.
 
 ## Speed
-The ranking is exact, so the work grows exponentially with the number of keywords. It's meant for a few. These are from bench/main.stet, on 1.2 million records and 3.2 million links, which take a second to add. The whole run peaks at 1.4 GB.
+The ranking is exact, so the work grows exponentially with the number of keywords. It's meant for a few. These are from bench/main.stet, on 1.2 million records and 3.2 million links, which take a second to add. The whole run peaks at 1.3 GB.
 
 | Keywords | First answer | Ten answers | A hundred answers |
 |-|-|-|-|
-| 2 | 5 ms (27,000 steps) | 20 ms | 80 ms |
-| 3 | 0.1 s (540,000 steps) | 0.5 s | 1.5 s |
-| 4, far apart | 3 s (8.8 million steps) | 7 s | 13 s |
+| 2 | 4 ms (25,000 steps) | 20 ms | 60 ms |
+| 3 | 0.1 s (540,000 steps) | 0.6 s | 1.7 s |
+| 4, far apart | 3 s (10 million steps) | 8 s | 13 s |
 
-A small graph can take many steps too, so always keep to a budget.
+The shop below is that of test/plain_shop.stet, which has 115,600 records.
 
-| Case | Steps |
-|-|-|
-| 6, 8 or 10 keywords, each in its own record around one center | 27,000, 1.5 million or 44 million for the first answer |
-| 32 keywords along a chain of 32 records | No answer in 60 million |
-| 100,000 separate pairs of records that each make an answer | 600,000 for each answer, since each goes over the matches again |
-| One answer of 1,000 records, with a dead end at each | 32,000 to find it, and 6.6 million to learn that there are no more. That grows with the square of its length, and takes about 20 bytes a step |
+| Search | Steps | Time |
+|-|-|-|
+| The first 700 answers for a supplier, a city and a sort in the shop | 1.5 million | 0.2 s |
+| Counting 20,825 answers that a cap skips there. Twice as many take about twice as long | 800,000 | 0.1 s |
+| Learning that four details of one customer have no second answer | 3.7 million | 0.6 s |
+| Learning the same of three records in a hierarchy of a million | 5.3 million | 0.7 s |
+
+**These are still slow,** so keep to a budget unless you know your graph.
+
+| Search | Example | Steps | Time and memory |
+|-|-|-|-|
+| Four or more keywords that are far apart in a large graph with many cycles | The last row of the first table | | |
+| | Ten answers for 6 customers of the shop | 16 million | 7 s, 0.3 GB |
+| | Ten answers for 7 customers | 89 million | 48 s, 0.8 GB |
+| The same, when it's only the next answer that's far | Six answers for four details of one customer, with a second card 20 from another customer | 42 million | 13 s, 0.4 GB |
+| Many answers for five or more keywords | A hundred answers for five details, with a second card linked to another customer | 39 million | 9 s, 0.5 GB |
+| Ten or more keywords that can meet in many ways, even in a small graph | The first answer for 10 keywords, each in its own record around one center | 1.7 million | 0.1 s |
+| | The end of that search, or the first answer for 12 | Over 60 million | |
+| Answers of thousands of records with three or more keywords, where the work can grow with the square of their length | Ten answers in a tree of 200,000 records that's thousands deep, for four keywords that are each in several | 57 million | 3 s |
+| Hundreds of thousands of answers, given or skipped | Counting 262,000 for a status and a city in the shop | 13 million | 4 s, 0.6 GB |
 
 ## How it works
-src/expansions.stet expands from every keyword's matches until the searches meet. The records where they meet make up a small region (regions.stet). Its answers are divided into families (families.stet), and ranked by finding the best of each (rankings.stet). The region is widened as more answers are asked for (rounds.stet). Each answer is then checked, dropped if it's a repeat, and grouped or skipped (results.stet). An expansion never enters a record that's left out (settings.stet), and the region and the ranking both stop at the ceiling. If that's lowered to a cost that the ranking has passed already, the ranking is dropped. Work that can't pause is charged to the budget by meters.stet.
+src/expansions.stet expands from every keyword's matches until the searches meet. The records where they meet make up a small region, which keeps the branches that met at each (regions.stet). Its answers are divided into families (families.stet), and ranked by finding the best of each (rankings.stet). That's a search for one path (paths.stet), which the branches steer (moves.stet), and which a probe from its far end corrects where they mislead (probes.stet). The region is widened as more answers are asked for (rounds.stet). A search that runs long also surveys the graph for dead ends, and then keeps out of them (surveys.stet). Each answer is checked, dropped if it's a repeat, and grouped or skipped (results.stet). An expansion never enters a record that's left out (settings.stet), and the region and the ranking both stop at the ceiling. If that's lowered to a cost that the ranking has passed already, the ranking is dropped. Work that can't pause is charged to the budget by meters.stet.
 
 ## What's proved, checked and tested
-Two gaps apply to all of the proofs. It's only tested that a search finds every answer of two or more records, in its turn, before it says `:no_more_answers`. That goes for any settings, and after lowering the ceiling. And nothing is proved about time or memory. REVIEWS.md has searches that take minutes.
+Two gaps apply to all of the proofs. It's only tested that a search finds every answer of two or more records, in its turn, before it says `:no_more_answers`. That goes for any settings, and after lowering the ceiling. And nothing is proved about time or memory.
 
 **Proved**
 - **Links.** A link is refused exactly when a record is unknown or the weight is out of range, and then the graph is unchanged.
@@ -193,7 +207,7 @@ Two gaps apply to all of the proofs. It's only tested that a search finds every 
 - **Lowering the ceiling.** A change is refused exactly when it's negative, above the present ceiling or below the cost of an answer that has been given, and then the search is unchanged. Which error it gives is only tested. An accepted change sets the ceiling, and takes just the skipped answers that are over it out of the counts. The other settings, the steps, the answers and the groups stay as they were, and a search that has ended stays ended.
 - **The end.** Before `:no_more_answers`, every record that's left in and has all the keywords by itself has been given or skipped. For one keyword, that's every answer. After the end, `next` says nothing else.
 - **Groups.** `groups()` lists each answer once, in the group that its `group` names and under the text of its pattern. No group is empty, no two have the same text, and they're in the order of their first answers. That two answers get the same text just when they have the same shape is only tested, and the cap relies on that too.
-- **The budget.** `next` counts no more steps than its budget, and says `:out_of_budget` only when it has used them all. After work that couldn't pause, it does no more until later steps have paid for it. That all its work is counted is only tested.
+- **The budget.** `next` counts no more steps than its budget, or none if that's negative, and says `:out_of_budget` only when it has used them all. After work that couldn't pause, it does no more until later steps have paid for it. That all its work is counted is only tested.
 - **Panics.** Building a graph, starting a search, `lower_ceiling`, `groups()`, `skipped_counts()`, `unmatched()` and `unmatched_keywords()` never panic. The package's code in `next` can panic only in the ways listed below, or if a counter passes 2^56. None of this covers running out of memory, or the panic in your own code if a `HubCharge` is out of range.
 
 **Checked on every answer**, whether it's given or skipped
@@ -207,7 +221,7 @@ It's proved that the checks mean just that, and that no answer skips them.
 **Where `next` could still panic**, which would stop your program. Each would be a bug in this package, apart from the last, and it isn't proved that they can't happen.
 - An answer fails one of those checks.
 - The links that the search has followed aren't a tree that has every keyword.
-- It reaches a record or a link that's outside its graph or its region.
+- It reaches a record, a link or a branch that's outside its graph or its region.
 - A cost doesn't fit in an Int, which would take more than a billion links.
 
 **Only tested**
@@ -225,11 +239,13 @@ It's proved that the checks mean just that, and that no answer skips them.
 - That the settings take away no other answer of two or more records, so that the counts of skipped answers end up complete. Searches with random ties and settings are compared with the same models, on up to 9 records, and on 60 with a few cycles or with about 30, both with one large budget and with a budget of 1.
 - That a search doesn't go beyond a record that's left out, or work through what's over the ceiling. A clique of 30 records and a shop of 115,000 each end within 1,000,000 steps.
 - That lowering the ceiling loses no answer within it. Searches are lowered at random points, up to four times, and compared with the same models, on up to 9 records and on 60. They're also lowered after each of their first few thousand steps, on the clique and on 30 graphs of 40 records, and compared with a search that had that ceiling from the start.
-- That a lowered search keeps its work. One search of a shop, lowered after its first answer, takes no more steps than with that ceiling from the start. Lowered later, a search can take far more (REVIEWS.md). On a small graph, a search that has gone past its new ceiling ends within 10 steps.
+- That a lowered search keeps its work. One search of a shop, lowered after its first answer, takes no more steps than with that ceiling from the start. Another, lowered at ten points between its 496th answer and its 701st, ends within 15 million steps. On a small graph, a search that has gone past its new ceiling ends within 10 steps.
+- That ordinary searches don't stall. These each take under 15 million steps: 600 answers for a random supplier, city and sort of the shop, and the whole search for two to five details of a random customer, or for two to five random records of a hierarchy. Counting the answers that a cap skips takes at most 300 steps for each, and four times as many take at most six times the steps, whether they're apart or share a hub.
+- That keeping out of dead ends loses no answer. Graphs of up to 60 records are too small to start a survey by themselves, so one is started at a random step, and the answers are compared with the model's.
 - That two answers have the same pattern text exactly when they have the same shape. That's compared with a model and with known counts of trees, and tried with punctuation in the names of types.
 - That small budgets give the same answers as one large one, even with a pause at every step, or with other tasks searching the same graph.
 - That a budget limits time. A step is charged for the branches that it compares, and on stars of up to 64 keywords, answers of 5,000 records, records of 100,000 tokens, tokens and types of 100 KB, 100,000 types left out, and answers that are skipped, a step takes at most 5 times as long as in an ordinary search, on average.
 - That folding drops case and accents, and keeps spaces, digits and punctuation. Every character is tried in both cases, and both whole and in parts.
 - That searches end and reach none of those panics, including on a chain of 100,000 links and beside a large clique, and that a hub of 300,000 links still yields answers.
 - That a project which adds the package can run the examples above, and passes `stet prove`. That proves some of the package's claims again, which takes a few seconds the first time.
-- That a program which uses no ties or settings builds as it did before there were any, and that two plain searches of a shop take the same steps. slow/plain_speed.sh, which is run by hand, checks that they take no more instructions in a project that adds the package.
+- That a program which uses no ties or settings builds as it did before there were any, and that two plain searches of a shop take no more steps than they did. slow/plain_speed.sh, which is run by hand, checks that they take no more instructions in a project that adds the package.

@@ -1,4 +1,5 @@
 # Reviews
+The three bugs below have since been fixed, and so have the slow count of skipped answers and the panic on a budget. The other points stand, as the owner chose.
 
 ## 2027-01-09, at f9924b6
 I found two bugs, both of time and memory. I found no wrong, missing or repeated answer, and no panic inside the package.
