@@ -29,7 +29,7 @@
 - A link from a record to itself is accepted. It's in no answer, and doesn't count toward making a hub.
 - The limits are 64 keywords, and 1,000,000,000 for a weight or a toll. A ceiling and a cap have no upper limit.
 - Ordinary searches need no ceiling to be prompt. Paging through the answers for a few keywords, and learning that one record's details or a few records of a hierarchy have no more, each take under 10 s and 1 GB. README.md lists the searches that are still slow.
-- Counting what a cap skips takes time in proportion to the count.
+- Counting what a cap skips takes time in proportion to the count, apart from a case that README.md lists as slow.
 - Answers of equal cost come in no promised order, but the same graph, keywords and settings always give the same order. Other settings, lowering the ceiling or another version of the package may give another, and the steps used may differ too.
 - Case is ignored letter for letter. Common letters whose capital is two, such as ß, match those too, but rare ones such as ᾳ don't.
 - A tie to the empty type is a tie like any other, and isn't the same as no tie.

@@ -187,7 +187,8 @@ The shop below is that of test/plain_shop.stet, which has 115,600 records.
 | Many answers for five or more keywords | A hundred answers for five details, with a second card linked to another customer | 39 million | 9 s, 0.5 GB |
 | Ten or more keywords that can meet in many ways, even in a small graph | The first answer for 10 keywords, each in its own record around one center | 1.7 million | 0.1 s |
 | | The end of that search, or the first answer for 12 | Over 60 million | |
-| Answers of thousands of records with three or more keywords, where the work can grow with the square of their length | Ten answers in a tree of 200,000 records that's thousands deep, for four keywords that are each in several | 57 million | 3 s |
+| Answers of thousands of records with three or more keywords, where the work can grow with the square of their length | Ten answers in a tree of 200,000 records that's thousands deep, for four keywords that are each in several | 87 million | 15 s, 0.3 GB |
+| Thousands of answers through a hub that cost far more than its best one, where each tries the hub's other links again | Counting 2,000 by links of weight 100, when the hub has 2,000 other links and one answer by a link of weight 1. Twice as many of both take four times as long | 58 million | 3 s |
 | Hundreds of thousands of answers, given or skipped | Counting 262,000 for a status and a city in the shop | 13 million | 4 s, 0.6 GB |
 
 ## How it works
