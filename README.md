@@ -183,7 +183,7 @@ The shop below is that of test/plain_shop.stet, which has 115,600 records.
 | Four or more keywords that are far apart in a large graph with many cycles | The last row of the first table | | |
 | | Ten answers for 6 customers of the shop | 16 million | 7 s, 0.3 GB |
 | | Ten answers for 7 customers | 89 million | 48 s, 0.8 GB |
-| The same, when it's only the next answer that's far | Six answers for four details of one customer, with a second card 20 from another customer | 42 million | 13 s, 0.4 GB |
+| The same, when it's only the next answer that's far | Six answers for four details of one customer, with a second card linked to another customer by a weight of 20 | 42 million | 13 s, 0.4 GB |
 | Many answers for five or more keywords | A hundred answers for five details, with a second card linked to another customer | 39 million | 9 s, 0.5 GB |
 | Ten or more keywords that can meet in many ways, even in a small graph | The first answer for 10 keywords, each in its own record around one center | 1.7 million | 0.1 s |
 | | The end of that search, or the first answer for 12 | Over 60 million | |
