@@ -60,8 +60,9 @@ pub type Search {
     @lone_records.is_empty() and (@query.matches.is_empty() or @rounds.is_exhausted(@query))
   }
 
-// A keyword matches a whole token, whatever its case and accents. This takes time in proportion to
-// the number of matches, and leaves the rest of the work to `next`.
+// A keyword matches a whole token, whatever its case, its accents and the other differences that
+// README.md lists. This takes time in proportion to the number of matches, and leaves the rest of
+// the work to `next`.
 pub fn Search.new(graph: Graph, keywords: [Str], hubs: HubCharge = HubCharge {}) -> Search
     fails QueryError {
   claim never panics
@@ -220,8 +221,8 @@ pub fn Search.skipped_counts(self) -> [Size] {
   @results.skipped_counts
 }
 
-// The keywords that no record that's left in has, with their ties, and without their words' case
-// and accents. Even one rules out all answers.
+// The keywords that no record that's left in has, with their ties, and with their words folded.
+// Even one rules out all answers.
 pub fn Search.unmatched(self) -> List<Keyword> {
   claim never panics
   claim every keyword: Keyword {

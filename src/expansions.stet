@@ -7,31 +7,12 @@
 // Every tree has a center, from which it falls into branches of at most half its cost. So a label
 // isn't due until the search has got to twice its cost, and each side only goes halfway.
 
+import ./costs { add_costs }
 import ./graphs { Arc, LinkId, RecordId }
+import ./lookups { arcs_at, is_left_out, toll_at }
 import ./meters { Meter }
 import ./queries { KeywordSet, Query }
 import ./surveys { Survey }
-
-// Looks up a record that a search has reached.
-pub fn arcs_at(query: Query, record: RecordId) -> [Arc] {
-  if record >= query.graph.records().size { panic("a search reaches only its graph's records") }
-  query.graph.arcs(record)
-}
-
-// Whether the caller has left out a record that a link leads to. No match is left out.
-pub fn is_left_out(query: Query, record: RecordId, edit meter: Meter) -> Bool {
-  if query.limits.kind_to_look_up(query.graph, record) is some(kind) { meter.add_hashing(kind) }
-  query.limits.leave_out(query.graph, record)
-}
-
-pub fn toll_at(query: Query, record: RecordId) -> Int {
-  query.hubs.toll_for(arcs_at(query, record).size)
-}
-
-// Only a tree of more than a billion links could cost enough to overflow.
-pub fn add_costs(first: Int, second: Int) -> Int {
-  first.checked_add(second) else panic("a tree's cost fits in an Int")
-}
 
 // A tree that brings some keywords to a record. They include any that the record has, but the cost
 // leaves out its toll.

@@ -8,7 +8,7 @@
 // answer. Families can overlap, since an answer can be built toward its keywords in more than one
 // way.
 
-import ./expansions { add_costs }
+import ./costs { add_costs }
 import ./graphs { Arc, Graph, LinkId, RecordId }
 import ./queries { KeywordSet, overlap, singles }
 import ./regions { Region }

@@ -2,8 +2,7 @@
 
 must not panic
 
-import text_search
-import unicode
+import ./folding { fold_words }
 import ./islands { Islands }
 
 // Records and links are each numbered from 0, in the order that they were added.
@@ -14,7 +13,7 @@ pub type LinkId = Size
 // upper limit leaves room to add up the weights of any tree that fits in memory.
 pub type Weight = Int where 1 <= it <= 1_000_000_000
 
-// The tokens are kept without case or accents.
+// The tokens are kept folded, so they have no case or accents.
 pub data Record { kind: Text, tokens: List<Text> }
 
 pub data Link { source: RecordId, target: RecordId, weight: Weight }
@@ -168,22 +167,6 @@ internal proof fn a_link_stays_on_its_island(graph: Graph, id: LinkId) {
 internal fn Link.other_end(self, record: RecordId) -> RecordId {
   if record == @source { @target } else { @source }
 }
-
-// Drops case and accents, and then any repeats.
-pub fn fold_words(words: [Str]) -> List<Text> {
-  claim every word in words { result.has(fold(word)) }
-  claim every folded in result {
-    any word in words { folded == fold(word) }
-  }
-
-  claim result.all_distinct(folded => folded)
-
-  Set.of(words.map(word => fold(word))).keys()
-}
-
-// Tokens and keywords both go through this. `text_search.fold` needs its letters composed, and
-// doesn't know every alphabet's capitals.
-pub fn fold(word: Str) -> Text { text_search.fold(unicode.fold_simple(unicode.nfc(word))) }
 
 // The links that have just one end at a record, as they're seen from there.
 pub spec fn arcs_among(links: [Link], record: Int) -> [Arc] {

@@ -1,5 +1,3 @@
-import unicode
-
 fn two_records() -> Graph {
   var graph = Graph()
   graph.add_record("city", ["Malmö", "MALMO", "port"])
@@ -12,26 +10,6 @@ test "a token finds each of its records once, whatever its case and accents" {
   expect graph.records()[0] == Record { kind: "city", tokens: ["malmo", "port"] }
   expect graph.holders("malmo") == [0] and graph.holders("port") == [0, 1]
   expect graph.holders("city").is_empty()
-}
-
-test "every character is one token in each of its cases and encodings" {
-  var split = List<Char>()
-  for code in 0..=0x10ffff {
-    char = Char.of(u32(code)) else continue
-    text = "{char}"
-    spellings = [
-      unicode.nfc(text),
-      unicode.nfd(text),
-      "{unicode.upper_char(char)}",
-      "{unicode.lower_char(char)}",
-    ]
-
-    if spellings.any(other => other != text and fold_words([text, other]).size > 1) {
-      split.push(char)
-    }
-  }
-
-  expect split.size == 0
 }
 
 test "a link can be followed from both ends" {

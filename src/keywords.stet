@@ -2,7 +2,8 @@
 
 must not panic
 
-import ./graphs { Graph, Record, RecordId, fold }
+import ./folding { fold }
+import ./graphs { Graph, Record, RecordId }
 
 // A word to look for. If it's tied to a `kind`, only a record of exactly that type can have it.
 pub data Keyword { word: Text, kind: Text? = none }
@@ -20,7 +21,7 @@ pub fn untied(words: [Str]) -> List<Keyword> {
   words.map(word => Keyword { word })
 }
 
-// Drops the words' case and accents, and then any repeats. The ties are kept as they are.
+// Folds the words, and then drops any repeats. The ties are kept as they are.
 pub fn fold_keywords(keywords: [Keyword]) -> List<Keyword> {
   claim every keyword in keywords {
     result.has(Keyword { word: fold(keyword.word), kind: keyword.kind })

@@ -3,7 +3,8 @@
 // The region's branches tell how cheaply an answer could be finished after each move. Families
 // share these lists, so a hub's links are put in order once, however many answers go through it.
 
-import ./expansions { Branch, add_costs }
+import ./costs { add_costs }
+import ./expansions { Branch }
 import ./graphs { Arc, RecordId }
 import ./meters { Meter }
 import ./queries { KeywordSet, overlap }

@@ -5,7 +5,7 @@
 // the cheapest result is still a tree, since cutting a branch short where it crosses would save a
 // link. That holds up to the region's horizon, below which no such shorter branch is missing.
 
-import ./expansions { add_costs }
+import ./costs { add_costs }
 import ./families { Family }
 import ./graphs { Arc, LinkId, RecordId }
 import ./meters { Meter }

@@ -5,7 +5,7 @@
 // region before it found that out. This is Dijkstra's algorithm, under the family's rules for its
 // path.
 
-import ./expansions { add_costs }
+import ./costs { add_costs }
 import ./families { Family }
 import ./graphs { Arc, RecordId }
 import ./queries { overlap }

@@ -4,8 +4,9 @@
 // in a cheap answer, and the branches that meet at each, so that those searches can go straight
 // there.
 
-import ./expansions { Branch, Expansion, arcs_at, toll_at }
+import ./expansions { Branch, Expansion }
 import ./graphs { Arc, LinkId, RecordId }
+import ./lookups { arcs_at, toll_at }
 import ./meters { Meter }
 import ./queries { KeywordSet, Query, singles }
 import ./surveys { Survey }

@@ -4,8 +4,8 @@
 // record lacks. An answer that went into it would have a leaf there that it doesn't need. This is
 // Hopcroft and Tarjan's depth-first search for such records.
 
-import ./expansions { arcs_at, is_left_out }
 import ./graphs { RecordId }
+import ./lookups { arcs_at, is_left_out }
 import ./meters { Meter }
 import ./queries { KeywordSet, Query, overlap }
 
