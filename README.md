@@ -238,7 +238,7 @@ It's proved that the checks mean just that, and that no answer skips them.
 
   They're also compared with the known answers for a grid, and for a star of 8 keywords. On 300 records with about 300 cycles, the first 30 costs are the same when the records, links and keywords are given in reverse.
 - That the settings take away no other answer of two or more records, so that the counts of skipped answers end up complete. Searches with random ties and settings are compared with the same models, on up to 9 records, and on 60 with a few cycles or with about 30, both with one large budget and with a budget of 1.
-- That a search doesn't go beyond a record that's left out, or work through what's over the ceiling. A clique of 30 records and a shop of 115,000 each end within 1,000,000 steps.
+- That a search doesn't go beyond a record that's left out, or work through what's over the ceiling. A clique of 30 records and an order book of 115,000 each end within 1,000,000 steps.
 - That lowering the ceiling loses no answer within it. Searches are lowered at random points, up to four times, and compared with the same models, on up to 9 records and on 60. They're also lowered after each of their first few thousand steps, on the clique and on 30 graphs of 40 records, and compared with a search that had that ceiling from the start.
 - That a lowered search keeps its work. One search of a shop, lowered after its first answer, takes no more steps than with that ceiling from the start. Another, lowered at ten points between its 496th answer and its 701st, ends within 15 million steps. On a small graph, a search that has gone past its new ceiling ends within 10 steps.
 - That ordinary searches don't stall. These each take under 15 million steps: 600 answers for a random supplier, city and sort of the shop, and the whole search for two to five details of a random customer, or for two to five random records of a hierarchy. Counting the answers that a cap skips takes at most 300 steps for each, and four times as many take at most six times the steps, whether they're apart or share a hub.

@@ -1,17 +1,11 @@
 // Searches large graphs of awkward shapes, each within a budget that a blowup would overrun.
 import keylinks { Graph, HubCharge, Search }
+import ./searches { check, costs, ended }
 
-const budget = 20_000_000
-
-fn check(is_right: Bool, what: Str) {
-  if not is_right { panic("expected {what}") }
-}
+const max_steps = 20_000_000
 
 fn costs_of_all(graph: Graph, keywords: [Str], hubs: HubCharge = HubCharge {}) -> List<Int> {
-  var search = Search(graph, keywords, hubs)
-  while search.next(budget) is :answer(_) {}
-  check(search.next(0) is :no_more_answers, "the search to end within its budget")
-  search.answers().map(answer => answer.cost)
+  costs(ended(Search(graph, keywords, hubs), max_steps))
 }
 
 fn long_chain() {
@@ -48,7 +42,7 @@ fn crowded_hub() {
 
   var search = Search(graph, ["a", "b", "c"])
   for _ in 0..100 {
-    check(search.next(budget) is :answer(_), "another answer through the hub")
+    check(search.next(max_steps) is :answer(_), "another answer through the hub")
   }
 
   check(search.groups().size == 1, "one pattern")

@@ -1,26 +1,10 @@
 // Lowers a search's ceiling after every one of its steps, each time in a copy. The copy has to end
 // with what a search gives that had that ceiling from the start.
-import keylinks { Graph, HubCharge, Keyword, Search, Settings }
+import keylinks { Graph, Keyword, Search, Settings }
 import random
+import ./searches { check, ended, in_clique, lowered }
 
-const budget = 1_000_000
-
-fn check(is_right: Bool, what: Str) {
-  if not is_right { panic("expected {what}") }
-}
-
-fn ended(take search: Search, each_budget: Size) -> Search {
-  while search.next(each_budget) is not :no_more_answers {
-    check(search.steps <= budget, "the search to end")
-  }
-
-  search
-}
-
-fn lowered(take search: Search, ceiling: Int) -> Search {
-  search.lower_ceiling(ceiling)
-  search
-}
+const max_steps = 1_000_000
 
 // Each answer's cost and links, with those that tie put in order.
 fn trees(search: Search) -> List<(Int, List<Size>)> {
@@ -38,19 +22,12 @@ fn tallies(search: Search) -> List<(Text, List<Int>, Size)> {
 }
 
 fn try_clique() {
-  var graph = Graph()
-  for token in ["x", "y"] { graph.add_record("a", [token]) }
-  for _ in 0..28 { graph.add_record("b", []) }
-  for record in 0..30 {
-    for other in 0..record { graph.add_link(record, other) }
-  }
-
-  var search = Search(graph, ["x", "y"], HubCharge { toll: 0 })
-  expected = trees(ended(lowered(copy search, 2), budget))
+  var search = in_clique()
+  expected = trees(ended(lowered(search, 2), max_steps))
   check(expected.map(((cost, _)) => cost) == [1] + List.filled(28, 2), "29 answers")
   while search.answers().size < 29 {
     check(
-      trees(ended(lowered(copy search, 2), 1)) == expected,
+      trees(ended(lowered(search, 2), max_steps, budget: 1)) == expected,
       "the same after step {search.steps}",
     )
     _ = search.next(1)
@@ -76,10 +53,10 @@ fn try_tangle(seed: Int) {
     ceiling = (search.answers().last()?.cost else 0) + rng.below(2) * rng.below(max_weight + 1)
     if not from_start.has(ceiling) {
       from_start[ceiling] =
-        ended(Search.narrowed(graph, keywords, Settings { cap, ceiling }), budget)
+        ended(Search.narrowed(graph, keywords, Settings { cap, ceiling }), max_steps)
     }
 
-    changed = ended(lowered(copy search, ceiling), budget)
+    changed = ended(lowered(search, ceiling), max_steps)
     what = "the same for seed {seed}, with a ceiling of {ceiling} after step {search.steps}"
     check(tallies(changed) == tallies(from_start[ceiling]), what)
     if cap is none { check(trees(changed) == trees(from_start[ceiling]), what) }

@@ -2,20 +2,16 @@
 import keylinks { Graph, Keyword, Search, Settings }
 import random
 import ./plain_shop { shop }
+import ./searches { check, costs, ended }
 
 const steps_for_each = 300
-
-fn check(is_right: Bool, what: Str) {
-  if not is_right { panic("expected {what}") }
-}
 
 // Checks that there are `count` answers at this cost, all of one pattern, and returns the steps.
 fn steps_to_count(graph: Graph, words: [Str], cost: Int, count: Int) -> Int {
   keywords = words.map(word => Keyword { word })
-  var search = Search.narrowed(graph, keywords, Settings { cap: 1, ceiling: cost })
-  while search.next(steps_for_each * count - search.steps) is :answer(_) {}
-  check(search.next(0) is :no_more_answers, "the count to end within its budget")
-  check(search.answers().map(answer => answer.cost) == [cost], "one answer")
+  settings = Settings { cap: 1, ceiling: cost }
+  search = ended(Search.narrowed(graph, keywords, settings), steps_for_each * count)
+  check(costs(search) == [cost], "one answer")
   check(search.skipped_counts() == [count - 1], "the rest to be skipped")
   search.steps
 }

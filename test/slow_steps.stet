@@ -146,7 +146,7 @@ fn nanoseconds_a_step(sample: Sample) -> Int {
   best
 }
 
-fn check(name: Str, sample: Sample, usual: Int) {
+fn check_speed(name: Str, sample: Sample, usual: Int) {
   time = nanoseconds_a_step(sample)
   Console.print("{name}: {time} ns a step")
   if time > max_slowdown * usual { panic("the steps are too slow") }
@@ -171,13 +171,13 @@ fn main() {
     ("skipping long answers", capped(broom())),
     ("skipping lone records", capped(lone_records())),
   ] {
-    check(name, sample, usual)
+    check_speed(name, sample, usual)
   }
 
   for (count, size) in [(50_000, 8), (50_000, 100), (5_000, 1_000), (50, 100_000), (0, 100_000)] {
     for (keywords, leaves) in [(2, 2), (64, 2), (64, 4)] {
       name = "{count} tokens of {size} bytes, and {keywords} keywords in {leaves} leaves"
-      check(name, lookalikes(count, size, keywords, leaves), usual)
+      check_speed(name, lookalikes(count, size, keywords, leaves), usual)
     }
   }
 }
