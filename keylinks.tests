@@ -3,28 +3,17 @@ import tasks
 import ./src/large_model { answers_up_to, any_cost, large_case }
 import ./src/model { Case, Expected, random_case }
 import ./src/samples { graph_for, graph_of, hubs_for }
+import ./test/searches { costs, ended }
+import ./test/small_searches { answers_with_pauses, given_by, plenty, summary }
 
-const plenty = 10_000_000
+// Searches for many keywords can take more than `plenty` in all.
+const no_limit = Int.max_value()
 
 fn search_for(case: Case) -> Search { Search(graph_for(case), case.keywords, hubs_for(case)) }
 
-fn Search.run_to_end(take self, budget: Size = plenty) -> List<Answer> {
-  var search = take self, found = List<Answer>()
-  loop {
-    match search.next(budget) {
-      :answer(answer) => found.push(answer)
-      :out_of_budget => {}
-      :no_more_answers => break
-    }
-  }
-
-  expect found == search.answers()
-  found
-}
-
-// Each answer's cost and records.
-fn summary(search: Search) -> List<(Int, List<RecordId>)> {
-  search.run_to_end().map(answer => (answer.cost, answer.records.sorted()))
+// In the order that they come, which `summary` doesn't keep.
+fn all_answers(search: Search, budget: Size = plenty) -> List<Answer> {
+  ended(search, no_limit, budget).answers()
 }
 
 test "three keywords are joined by a record that has none of them" {
@@ -87,7 +76,8 @@ test "nothing else about a keyword or a token is ignored" {
 test "a record that has every keyword comes first, and is in no other answer" {
   graph = graph_of(["a", "b", "a b"], [(0, 1, 5), (0, 2, 1), (2, 1, 1)])
   expect summary(Search(graph, ["a", "b"])) == [(0, [2]), (5, [0, 1])]
-  expect summary(Search(graph, ["a"])) == [(0, [0]), (0, [2])]
+  expect all_answers(Search(graph, ["a"])).map(answer => (answer.cost, copy answer.records))
+    == [(0, [0]), (0, [2])]
 }
 
 test "an answer doesn't run on to a second holder of a keyword" {
@@ -97,7 +87,7 @@ test "an answer doesn't run on to a second holder of a keyword" {
 
 test "parallel links make different answers" {
   graph = graph_of(["a", "b"], [(0, 1, 2), (1, 0, 1), (0, 0, 1)])
-  expect Search(graph, ["a", "b"]).run_to_end().map(answer => answer.links) == [[1], [0]]
+  expect all_answers(Search(graph, ["a", "b"])).map(answer => answer.links) == [[1], [0]]
 }
 
 // "a" and "b" are two links apart through a hub of 20 links, and three apart around it.
@@ -189,27 +179,15 @@ test "a search keeps the graph that it began with" {
   expect summary(Search(graph, ["a", "b"])).size == 2
 }
 
-fn summary_with_pauses(graph: Graph, keywords: [Str]) -> List<(Int, List<RecordId>)> {
-  var search = Search(graph, keywords)
-  while search.next(10) is not :no_more_answers { _ = tasks.sleep(1ms) }
-  search.answers().map(answer => (answer.cost, answer.records.sorted()))
-}
-
 test "tasks can search one graph at the same time" {
   graph = hub_and_detour()
   queries = ["a b", "a hub", "b hub a", "a b"]
-  expect tasks.map(queries, query => summary_with_pauses(graph, query.words().list()))
-    == queries.map(query => summary(Search(graph, query.words().list())))
-}
-
-fn as_expected(answers: [Answer]) -> List<Expected> {
-  answers.map(answer => {
-    Expected { cost: answer.cost, records: answer.records.sorted(), links: answer.links.sorted() }
-  })
+  expect tasks.map(queries, query => answers_with_pauses(Search(graph, query.words().list())))
+    == queries.map(query => all_answers(Search(graph, query.words().list())))
 }
 
 fn expect_just(search: Search, expected: [Expected]) {
-  found = as_expected(search.run_to_end())
+  found = given_by(ended(search, no_limit))
   expect Set.of(found) == Set.of(expected)
   expect found.map(answer => answer.cost) == expected.map(answer => answer.cost).sorted()
 }
@@ -224,11 +202,17 @@ test "on 150 records, the end comes just when the model's answers run out" (seed
   expect_just(search_for(case), answers_up_to(case, any_cost).keys())
 }
 
-// Compares the first `count` answers, or all of them if there are fewer, with the model's.
-fn expect_none_passed_over(case: Case, count: Size) {
+// Stops short of `count` if the search ends, or if one answer takes more than `plenty`.
+fn first_answers(case: Case, count: Size) -> Search {
   var search = search_for(case)
   while search.answers().size < count and search.next(plenty) is :answer(_) {}
-  found = Set.of(as_expected(search.answers()))
+  search
+}
+
+// Compares the first `count` answers, or all of them if there are fewer, with the model's.
+fn expect_none_passed_over(case: Case, count: Size) {
+  search = first_answers(case, count)
+  found = Set.of(given_by(search))
   last_cost = search.answers().last()?.cost else 0
 
   // If there were enough, some that tie with the last may be still to come.
@@ -290,16 +274,11 @@ fn mirrored(case: Case) -> Case {
   }
 }
 
-fn first_costs(take search: Search, count: Size) -> List<Int> {
-  while search.answers().size < count and search.next(plenty) is :answer(_) {}
-  search.answers().map(answer => answer.cost)
-}
-
 // The models are too slow for these. The keywords' order decides how the answers are divided into
 // families, so an answer that one division loses would show as a difference.
 test "the costs don't depend on the order of the records, links or keywords" (seed: Int) {
   case = tangled_case(seed)
-  expect first_costs(search_for(case), 30) == first_costs(search_for(mirrored(case)), 30)
+  expect costs(first_answers(case, 30)) == costs(first_answers(mirrored(case), 30))
 }
 
 // The dearer links add 1, 2, 4 and so on, so each total can be made in just one way.
@@ -312,13 +291,13 @@ test "a star with two links to each of 8 leaves has all 256 answers" {
     for weight in [1, 1 + (1 << number)] { graph.add_link(center, leaf, weight) }
   }
 
-  answers = Search(graph, keywords, HubCharge { toll: 0 }).run_to_end()
-  expect answers.map(answer => answer.cost) == List.filled_by(256, extra => 8 + extra)
+  search = ended(Search(graph, keywords, HubCharge { toll: 0 }), no_limit)
+  expect costs(search) == List.filled_by(256, extra => 8 + extra)
 }
 
 test "the answers are the same however the budget is doled out" (seed: Int, extra: u8) {
   case = random_case(seed)
-  expect search_for(case).run_to_end(1 + Int(extra)) == search_for(case).run_to_end()
+  expect all_answers(search_for(case), 1 + Int(extra)) == all_answers(search_for(case))
 }
 
 test "any whole numbers do as budgets, and each is kept to" (seed: Int, budgets: List<Int>) {
@@ -332,7 +311,7 @@ test "any whole numbers do as budgets, and each is kept to" (seed: Int, budgets:
   }
 
   while search.next(plenty) is :answer(_) {}
-  expect search.answers() == search_for(case).run_to_end()
+  expect search.answers() == all_answers(search_for(case))
 }
 
 test "a search that pauses after every step ends up just like one that doesn't" (seed: Int) {

@@ -8,15 +8,15 @@ import ./keylinks {
 import ./src/large_model { answers_up_to, any_cost, large_case }
 import ./src/model { Case, Expected, random_case }
 import ./src/samples { graph_for, hubs_for, keywords_for }
-
-const plenty = 10_000_000
+import ./test/searches { costs, in_clique, lowered, paged }
+import ./test/small_searches { answers_with_pauses, ended_both_ways, given_by, plenty, summary }
 
 const acme = Keyword { word: "acme" }
 const oslo = Keyword { word: "oslo" }
 const oslo_city = Keyword { word: "oslo", kind: "city" }
 const oslo_supplier = Keyword { word: "oslo", kind: "supplier" }
 
-fn shop() -> Graph {
+fn small_trade() -> Graph {
   var graph = Graph()
   graph.add_record("supplier", ["acme"])
   graph.add_record("city", ["oslo"])
@@ -30,54 +30,38 @@ fn shop() -> Graph {
   graph
 }
 
-// Runs a search to its end, and checks that a budget of 1 for each call makes no difference.
-fn ended(search: Search) -> Search {
-  var whole = copy search, paused = copy search
-  while whole.next(plenty) is :answer(_) {}
-  expect whole.next(0) is :no_more_answers
-  while paused.next(1) is not :no_more_answers {}
-  expect paused.answers() == whole.answers() and paused.groups() == whole.groups()
-  expect paused.skipped_counts() == whole.skipped_counts()
-  whole
-}
-
-// Each answer's cost and records, with those that tie put in order.
-fn summary(search: Search) -> List<(Int, List<RecordId>)> {
-  answers = ended(search).answers().map(answer => (answer.cost, answer.records.sorted()))
-  expect answers.map(((cost, _)) => cost).is_sorted()
-  answers.sorted()
-}
-
 test "with no ties or settings, a search gives what a plain one does" {
-  search = Search.narrowed(shop(), [acme, oslo])
+  search = Search.narrowed(small_trade(), [acme, oslo])
   expect summary(search) == [(1, [0, 2]), (2, [0, 1, 3]), (2, [0, 1, 4]), (3, [0, 1, 5, 6])]
-  expect ended(search).answers() == ended(Search(shop(), ["acme", "oslo"])).answers()
+  expect ended_both_ways(search).answers()
+    == ended_both_ways(Search(small_trade(), ["acme", "oslo"])).answers()
 }
 
 test "a tied keyword's word is folded, and its type is compared exactly" {
-  expect summary(Search.narrowed(shop(), [acme, Keyword { word: "OSLO", kind: "city" }]))
+  expect summary(Search.narrowed(small_trade(), [acme, Keyword { word: "OSLO", kind: "city" }]))
     == [(2, [0, 1, 3]), (2, [0, 1, 4]), (3, [0, 1, 5, 6])]
 
   kind = each("City", "city ", "")
-  search = Search.narrowed(shop(), [acme, Keyword { word: "OSLO", kind }])
+  search = Search.narrowed(small_trade(), [acme, Keyword { word: "OSLO", kind }])
   expect summary(search).is_empty() and search.unmatched() == [Keyword { word: "oslo", kind }]
   expect search.unmatched_keywords() == ["oslo"]
 }
 
 test "one word with different ties makes different keywords" {
-  expect summary(Search.narrowed(shop(), [oslo_city, oslo_supplier]))
+  expect summary(Search.narrowed(small_trade(), [oslo_city, oslo_supplier]))
     == [(3, [0, 1, 2, 3]), (3, [0, 1, 2, 4]), (4, [0, 1, 2, 5, 6])]
-  expect summary(Search.narrowed(shop(), [oslo, oslo_city])) == [(0, [1])]
+  expect summary(Search.narrowed(small_trade(), [oslo, oslo_city])) == [(0, [1])]
 }
 
 test "each tie of a word counts toward the 64 keywords, but a repeat doesn't" {
   tied = List.filled_by(64, number => Keyword { word: "oslo", kind: "{number}" })
-  expect Search.narrowed(shop(), tied + [Keyword { word: "OSLO", kind: "7" }]).unmatched() == tied
-  expect Search.narrowed(shop(), tied + [oslo]) fails :too_many_keywords(65)
+  expect Search.narrowed(small_trade(), tied + [Keyword { word: "OSLO", kind: "7" }]).unmatched()
+    == tied
+  expect Search.narrowed(small_trade(), tied + [oslo]) fails :too_many_keywords(65)
 }
 
 test "a colon in a plain keyword means nothing special" {
-  var graph = shop()
+  var graph = small_trade()
   word = each("city:oslo", "oslo:city")
   expect Search(graph, [word]).unmatched() == [Keyword { word }]
   note = graph.add_record("note", [word])
@@ -90,77 +74,84 @@ test "a keyword is shown with its tie" {
 
 test "no answer has a record that's left out, by its type or by its id" {
   settings = Settings { left_out_kinds: ["carrier"], left_out_records: [3] }
-  expect summary(Search.narrowed(shop(), [acme, oslo], settings)) == [(1, [0, 2]), (2, [0, 1, 4])]
+  expect summary(Search.narrowed(small_trade(), [acme, oslo], settings))
+    == [(1, [0, 2]), (2, [0, 1, 4])]
 }
 
 test "a keyword is unmatched just when no record that's left in has it" {
   postal = Keyword { word: "postal" }
   no_carrier = each(Settings { left_out_kinds: ["carrier"] }, Settings { left_out_records: [6] })
-  hidden = Search.narrowed(shop(), [acme, postal], no_carrier)
+  hidden = Search.narrowed(small_trade(), [acme, postal], no_carrier)
   expect summary(hidden).is_empty() and hidden.unmatched() == [postal]
 
-  cut_off = Search.narrowed(shop(), [acme, oslo_city], Settings { left_out_kinds: ["order"] })
+  cut_off =
+    Search.narrowed(small_trade(), [acme, oslo_city], Settings { left_out_kinds: ["order"] })
   expect summary(cut_off).is_empty() and cut_off.unmatched().is_empty()
 
   no_city = Settings { left_out_records: [1] }
-  expect Search.narrowed(shop(), [oslo, oslo_city], no_city).unmatched() == [oslo_city]
+  expect Search.narrowed(small_trade(), [oslo, oslo_city], no_city).unmatched() == [oslo_city]
 }
 
 test "a toll still counts a hub's links to records that are left out" {
   settings = Settings { left_out_records: [4, 5] }
   hubs = HubCharge { free_links: 3, toll: 5 }
-  expect summary(Search.narrowed(shop(), [oslo_city, oslo_supplier], settings, hubs))
+  expect summary(Search.narrowed(small_trade(), [oslo_city, oslo_supplier], settings, hubs))
     == [(8, [0, 1, 2, 3])]
 }
 
 test "leaving out a type that no record has, or a record twice, changes nothing" {
   twice = Settings { left_out_kinds: ["planet", "Order", "planet"], left_out_records: [3, 3] }
   once = Settings { left_out_records: [3] }
-  expect summary(Search.narrowed(shop(), [acme, oslo], twice))
-    == summary(Search.narrowed(shop(), [acme, oslo], once))
+  expect summary(Search.narrowed(small_trade(), [acme, oslo], twice))
+    == summary(Search.narrowed(small_trade(), [acme, oslo], once))
 }
 
 test "leaving out an unknown record is refused" {
   id = each(7, -1, Int.min_value(), Int.max_value())
   settings = Settings { left_out_records: [3, id] }
-  expect Search.narrowed(shop(), [acme, oslo], settings) fails SettingsError.unknown_record(id)
+  expect Search.narrowed(small_trade(), [acme, oslo], settings) fails SettingsError.unknown_record(
+    id
+  )
   expect "{SettingsError.unknown_record(7)}" == "there is no record 7 to leave out"
 }
 
 test "the search doesn't explore beyond a record that's left out" {
-  var graph = shop()
+  var graph = small_trade()
   gate = graph.add_record("secret", [])
   graph.add_link(0, gate)
   settings = each(Settings { left_out_kinds: ["secret"] }, Settings { left_out_records: [gate] })
-  steps = ended(Search.narrowed(graph, [acme, oslo], settings)).steps
+  steps = ended_both_ways(Search.narrowed(graph, [acme, oslo], settings)).steps
   for _ in 0..1_000 { graph.add_link(gate, graph.add_record("order", [])) }
-  expect ended(Search.narrowed(graph, [acme, oslo], settings)).steps == steps
+  expect ended_both_ways(Search.narrowed(graph, [acme, oslo], settings)).steps == steps
 }
 
 test "only answers that cost no more than the ceiling are given" {
-  expect summary(Search.narrowed(shop(), [acme, oslo], Settings { ceiling: 2 }))
+  expect summary(Search.narrowed(small_trade(), [acme, oslo], Settings { ceiling: 2 }))
     == [(1, [0, 2]), (2, [0, 1, 3]), (2, [0, 1, 4])]
-  expect summary(Search.narrowed(shop(), [acme, oslo], Settings { ceiling: Int.max_value() }))
-    == summary(Search(shop(), ["acme", "oslo"]))
+  expect summary(Search.narrowed(small_trade(), [acme, oslo], Settings {
+    ceiling: Int.max_value(),
+  })) == summary(Search(small_trade(), ["acme", "oslo"]))
 }
 
 test "a ceiling of 0 allows only single records" {
-  expect summary(Search.narrowed(shop(), [acme, oslo], Settings { ceiling: 0 })).is_empty()
-  expect summary(Search.narrowed(shop(), [oslo], Settings { ceiling: 0 })) == [(0, [1]), (0, [2])]
+  expect summary(Search.narrowed(small_trade(), [acme, oslo], Settings { ceiling: 0 })).is_empty()
+  expect summary(Search.narrowed(small_trade(), [oslo], Settings { ceiling: 0 }))
+    == [(0, [1]), (0, [2])]
 }
 
 test "tolls count toward the ceiling" {
   keywords = [oslo_city, oslo_supplier]
   hubs = HubCharge { free_links: 3, toll: 5 }
   settings = Settings { left_out_records: [4, 5], ceiling: 8 }
-  expect summary(Search.narrowed(shop(), keywords, settings, hubs)) == [(8, [0, 1, 2, 3])]
-  expect summary(Search.narrowed(shop(), keywords, Settings { ..settings, ceiling: 7 }, hubs))
-    .is_empty()
+  expect summary(Search.narrowed(small_trade(), keywords, settings, hubs)) == [(8, [0, 1, 2, 3])]
+  expect summary(
+    Search.narrowed(small_trade(), keywords, Settings { ..settings, ceiling: 7 }, hubs)
+  ).is_empty()
 }
 
 test "a negative ceiling is refused" {
   ceiling = each(-1, Int.min_value())
-  expect Search.narrowed(shop(), [acme, oslo], Settings {
+  expect Search.narrowed(small_trade(), [acme, oslo], Settings {
     ceiling,
   }) fails SettingsError.negative_ceiling(ceiling)
 
@@ -168,9 +159,9 @@ test "a negative ceiling is refused" {
     == "a ceiling on cost must be at least 0, and not -1"
 }
 
-// The shop, with a long chain of records that are in no answer.
-fn shop_with_tail() -> Graph {
-  var graph = shop(), last = 6
+// The small trade, with a long chain of records that are in no answer.
+fn trade_with_tail() -> Graph {
+  var graph = small_trade(), last = 6
   for _ in 0..10_000 {
     graph.add_link(last, graph.add_record("order", []))
     last += 1
@@ -180,30 +171,15 @@ fn shop_with_tail() -> Graph {
 }
 
 test "the search doesn't go over what lies beyond the ceiling" {
-  search = Search.narrowed(shop_with_tail(), [acme, oslo], Settings { ceiling: 3 })
-  expect ended(search).steps < 10_000
-}
-
-// A search of thirty records that are all linked to each other, whose answers are past counting.
-fn in_clique(settings: Settings = Settings {}) -> Search {
-  var graph = Graph()
-  for token in ["x", "y"] { graph.add_record("a", [token]) }
-  for _ in 0..28 { graph.add_record("b", []) }
-  for record in 0..30 {
-    for other in 0..record { graph.add_link(record, other) }
-  }
-
-  keywords = [Keyword { word: "x" }, Keyword { word: "y" }]
-  Search.narrowed(graph, keywords, settings, HubCharge { toll: 0 })
+  search = Search.narrowed(trade_with_tail(), [acme, oslo], Settings { ceiling: 3 })
+  expect ended_both_ways(search).steps < 10_000
 }
 
 fn ended_in_clique(settings: Settings) -> Search {
-  search = ended(in_clique(settings))
+  search = ended_both_ways(in_clique(settings))
   expect search.steps <= 1_000_000
   search
 }
-
-fn costs(search: Search) -> List<Int> { search.answers().map(answer => answer.cost) }
 
 test "a ceiling, or leaving out a type, ends a search of a clique" {
   expect costs(ended_in_clique(Settings { ceiling: 2 })) == [1] + List.filled(28, 2)
@@ -211,7 +187,7 @@ test "a ceiling, or leaving out a type, ends a search of a clique" {
 }
 
 test "a cap keeps the cheapest of each pattern, and counts the rest" {
-  search = ended(Search.narrowed(shop(), [acme, oslo], Settings { cap: 1 }))
+  search = ended_both_ways(Search.narrowed(small_trade(), [acme, oslo], Settings { cap: 1 }))
   [first, second, third] = summary(search) else panic("there are three answers")
   expect first == (1, [0, 2]) and third == (3, [0, 1, 5, 6])
   expect second == (2, [0, 1, 3]) or second == (2, [0, 1, 4])
@@ -220,7 +196,11 @@ test "a cap keeps the cheapest of each pattern, and counts the rest" {
 }
 
 test "an answer that's left out doesn't count as skipped" {
-  search = ended(Search.narrowed(shop(), [acme, oslo], Settings { left_out_records: [3], cap: 1 }))
+  search = ended_both_ways(Search.narrowed(small_trade(), [acme, oslo], Settings {
+    left_out_records: [3],
+    cap: 1,
+  }))
+
   expect summary(search) == [(1, [0, 2]), (2, [0, 1, 4]), (3, [0, 1, 5, 6])]
   expect search.skipped_counts() == [0, 0, 0]
 }
@@ -241,31 +221,26 @@ test "single records are capped too, and skipping them is paid for from the budg
 
 test "a cap below 1 is refused, but none is too large" {
   cap = each(0, -1, Int.min_value())
-  expect Search.narrowed(shop(), [acme, oslo], Settings { cap }) fails SettingsError.cap_below_one(
-    cap
-  )
+  expect Search.narrowed(small_trade(), [acme, oslo], Settings {
+    cap,
+  }) fails SettingsError.cap_below_one(cap)
+
   expect "{SettingsError.cap_below_one(0)}" == "a cap on each group must be at least 1, and not 0"
-  expect summary(Search.narrowed(shop(), [acme, oslo], Settings { cap: Int.max_value() })).size == 4
+  expect summary(Search.narrowed(small_trade(), [acme, oslo], Settings {
+    cap: Int.max_value(),
+  })).size == 4
 }
 
-// Goes on until the search has given this many answers.
-fn after_answers(take search: Search, count: Size, budget: Size) -> Search {
-  while search.answers().size < count { expect search.next(budget) is not :no_more_answers }
-  search
+// Goes on until the search has given this many answers, which it mustn't end before.
+fn after_answers(search: Search, count: Size, budget: Size) -> Search {
+  later = paged(search, count, plenty, budget)
+  expect later.answers().size == count
+  later
 }
 
-// The shop's search, once it has given its first answer.
+// The small trade's search, once it has given its first answer.
 fn after_first(settings: Settings = Settings {}) -> Search {
-  after_answers(Search.narrowed(shop(), [acme, oslo], settings), 1, each(1, plenty))
-}
-
-// Lowers the ceiling, and checks that this uses no steps and moves no answer or group.
-fn lowered(search: Search, ceiling: Int) -> Search {
-  var changed = copy search
-  changed.lower_ceiling(ceiling)
-  expect changed.steps == search.steps
-  expect changed.answers() == search.answers() and changed.groups() == search.groups()
-  changed
+  after_answers(Search.narrowed(small_trade(), [acme, oslo], settings), 1, each(1, plenty))
 }
 
 const up_to_two: List<(Int, List<RecordId>)> = [(1, [0, 2]), (2, [0, 1, 3]), (2, [0, 1, 4])]
@@ -277,10 +252,10 @@ test "the ceiling can be lowered after an answer" {
 }
 
 test "the ceiling can be lowered before the first call" {
-  search = Search(shop(), ["acme", "oslo"])
+  search = Search(small_trade(), ["acme", "oslo"])
   expect summary(lowered(search, 2)) == up_to_two
   expect summary(lowered(search, 0)).is_empty()
-  expect summary(lowered(Search(shop(), ["oslo"]), 0)) == [(0, [1]), (0, [2])]
+  expect summary(lowered(Search(small_trade(), ["oslo"]), 0)) == [(0, [1]), (0, [2])]
 }
 
 test "the ceiling can stay or fall again, but can't rise or be negative" {
@@ -293,7 +268,7 @@ test "the ceiling can stay or fall again, but can't rise or be negative" {
 }
 
 test "the ceiling can't be lowered below an answer that has been given" {
-  var search = after_answers(Search(shop(), ["acme", "oslo"]), 2, each(1, plenty))
+  var search = after_answers(Search(small_trade(), ["acme", "oslo"]), 2, each(1, plenty))
   expect search.lower_ceiling(1) fails :below_given_answer(1, 2)
   expect summary(lowered(search, 2)) == up_to_two
 }
@@ -302,7 +277,7 @@ test "a change that's refused leaves the search as it was" {
   before = after_first(Settings { ceiling: 3, cap: 1 })
   var search = copy before
   expect search.lower_ceiling(each(Int.min_value(), -1, 0, 4, Int.max_value())) fails _
-  (refused, untouched) = (ended(search), ended(before))
+  (refused, untouched) = (ended_both_ways(search), ended_both_ways(before))
   expect refused.answers() == untouched.answers() and refused.steps == untouched.steps
   expect refused.skipped_counts() == [0, 1, 0]
 }
@@ -315,16 +290,16 @@ test "a refused change of ceiling says why" {
 }
 
 test "a lowered ceiling works with the other settings" {
-  capped = ended(lowered(after_first(Settings { cap: 1 }), 2))
+  capped = ended_both_ways(lowered(after_first(Settings { cap: 1 }), 2))
   expect summary(capped) == up_to_two[..2] or summary(capped) == [up_to_two[0], up_to_two[2]]
   expect capped.skipped_counts() == [0, 1]
 
-  fewer = ended(lowered(after_first(Settings { cap: 1, left_out_records: [3] }), 2))
+  fewer = ended_both_ways(lowered(after_first(Settings { cap: 1, left_out_records: [3] }), 2))
   expect summary(fewer) == [(1, [0, 2]), (2, [0, 1, 4])] and fewer.skipped_counts() == [0, 0]
 }
 
 test "a search that has ended stays ended" {
-  var search = lowered(ended(Search(shop(), ["acme", "oslo"])), 3)
+  var search = lowered(ended_both_ways(Search(small_trade(), ["acme", "oslo"])), 3)
   expect search.answers().size == 4 and search.groups().size == 3
   expect search.next(each(0, 1, plenty)) is :no_more_answers
 }
@@ -334,7 +309,7 @@ test "answers that were skipped leave the count when the ceiling falls below the
   for token in ["x", "y"] { graph.add_record("a", [token]) }
   for weight in [1, 1, 2, 3, 3] { graph.add_link(0, 1, weight) }
   keywords = [Keyword { word: "x" }, Keyword { word: "y" }]
-  var search = ended(Search.narrowed(graph, keywords, Settings { cap: 1 }))
+  var search = ended_both_ways(Search.narrowed(graph, keywords, Settings { cap: 1 }))
   for (ceiling, count) in [(Int.max_value(), 4), (3, 4), (2, 2), (1, 1)] {
     search = lowered(search, ceiling)
     expect search.skipped_counts() == [count] and search.next(0) is :no_more_answers
@@ -343,17 +318,17 @@ test "answers that were skipped leave the count when the ceiling falls below the
 
 test "lowering the ceiling ends a search of a clique" {
   budget = each(1, plenty)
-  all = ended(lowered(after_answers(in_clique(), 1, budget), 2))
+  all = ended_both_ways(lowered(after_answers(in_clique(), 1, budget), 2))
   expect costs(all) == [1] + List.filled(28, 2) and all.steps <= 1_000_000
 
-  capped = ended(lowered(after_answers(in_clique(Settings { cap: 5 }), 1, budget), 2))
+  capped = ended_both_ways(lowered(after_answers(in_clique(Settings { cap: 5 }), 1, budget), 2))
   expect costs(capped) == [1, 2, 2, 2, 2, 2] and capped.skipped_counts() == [0, 23]
   expect capped.steps <= 1_000_000
 }
 
 // These steps take in several rounds, so they stop it at every stage of widening and ranking.
 test "a search that has gone past its new ceiling does no more work" {
-  var search = after_answers(Search(shop_with_tail(), ["acme", "oslo"]), 4, plenty)
+  var search = after_answers(Search(trade_with_tail(), ["acme", "oslo"]), 4, plenty)
   expect search.next(1_000) is :out_of_budget
   for _ in 0..1_500 {
     expect search.next(1) is :out_of_budget
@@ -400,11 +375,8 @@ fn expect_to_end_as_modeled(begun: Search, case: Case, settings: Settings, all: 
   })
 
   keywords = keywords_for(case)
-  search = ended(begun)
-  given = search.answers().map(answer => {
-    Expected { cost: answer.cost, records: answer.records.sorted(), links: answer.links.sorted() }
-  })
-
+  search = ended_both_ways(begun)
+  given = given_by(search)
   expect Set.of(given).size == given.size and Set.of(allowed).has_all(Set.of(given))
   expect costs(search).is_sorted()
 
@@ -443,9 +415,7 @@ test "on 60 records too, a narrowed search gives just what the model allows" (se
 test "among many cycles, a search ends with just the answers under its ceiling" (seed: Int) {
   case = large_case(seed, size: 60, keyword_count: 2 + seed.floor_mod(2), extra_links: 30)
     .with_ties(seed)
-  var plain = Search.narrowed(graph_for(case), keywords_for(case), hubs: hubs_for(case))
-  while plain.answers().size < 10 and plain.next(plenty) is :answer(_) {}
-  ceiling = costs(plain).last() else 0
+  ceiling = costs(paged(search_for(case, Settings {}), 10, plenty)).last() else 0
   all = answers_up_to(case, ceiling).keys()
   settings = random_settings(case, all, seed)
   expect_as_modeled(case, Settings { ..settings, ceiling: settings.ceiling else ceiling }, all)
@@ -487,14 +457,8 @@ test "on 60 records too, a lowered search gives just what the model allows" (see
   expect_lowering_as_modeled(case, random_settings(case, all, seed), all, seed)
 }
 
-fn answers_with_pauses(graph: Graph, settings: Settings) -> List<Answer> {
-  var search = Search.narrowed(graph, [acme, oslo], settings)
-  while search.next(10) is not :no_more_answers { _ = tasks.sleep(1ms) }
-  search.answers()
-}
-
 test "tasks with different settings can search one graph at the same time" {
-  graph = shop()
+  graph = small_trade()
   choices = [
     Settings { left_out_kinds: ["order"] },
     Settings { left_out_records: [2], cap: 1 },
@@ -502,7 +466,12 @@ test "tasks with different settings can search one graph at the same time" {
     Settings {},
   ]
 
-  expect tasks.map(choices, settings => answers_with_pauses(graph, settings)) == choices.map(
-    settings => copy ended(Search.narrowed(shop(), [acme, oslo], settings)).answers()
+  expect tasks.map(
+    choices,
+    settings => answers_with_pauses(Search.narrowed(graph, [acme, oslo], settings)),
   )
+    == choices.map(
+      settings => copy ended_both_ways(Search.narrowed(small_trade(), [acme, oslo], settings))
+        .answers()
+    )
 }

@@ -1,5 +1,5 @@
 import ./model { Expected, random_case }
-import ./samples { query_for, whole_region }
+import ./samples { as_expected, query_for, whole_region }
 
 fn all_ranked(query: Query) -> List<Expected> {
   region = whole_region(query)
@@ -7,9 +7,7 @@ fn all_ranked(query: Query) -> List<Expected> {
   loop {
     match ranking.step(query, region, edit meter) {
       :searching => {}
-      :found(Ranked { tree, cost }) => {
-        found.push(Expected { cost, records: tree.records.sorted(), links: tree.links.sorted() })
-      }
+      :found(Ranked { tree, cost }) => found.push(as_expected(cost, tree.records, tree.links))
       :exhausted => return found
     }
   }

@@ -4,7 +4,7 @@ import ./keywords { untied }
 import ./large_model { answers_up_to, any_cost, large_case }
 import ./model { Expected }
 import ./rankings { Ranked }
-import ./samples { query_for, whole_region }
+import ./samples { as_expected, query_for, whole_region }
 
 // This is too large for the brute-force model, and so a region leaves most of it out.
 fn random_query(seed: Int) -> Query {
@@ -53,9 +53,7 @@ test "no answer is lost or late, whenever the survey begins" (seed: Int) {
   loop {
     match rounds.step(query, edit meter) {
       :searching => {}
-      :found(Ranked { tree, cost }) => {
-        found.add(Expected { cost, records: tree.records.sorted(), links: tree.links.sorted() })
-      }
+      :found(Ranked { tree, cost }) => found.add(as_expected(cost, tree.records, tree.links))
       :exhausted => break
     }
   }

@@ -1,9 +1,9 @@
-// Graphs for the other tests.
+// Graphs for the other tests, and ways to go between the models' types and the package's.
 
-import ./graphs { Graph }
+import ./graphs { Graph, LinkId, RecordId }
 import ./keywords { Keyword }
 import ./meters { Meter }
-import ./model { Case }
+import ./model { Case, Expected }
 import ./queries { HubCharge, Query }
 import ./regions { Region }
 
@@ -33,6 +33,10 @@ pub fn keywords_for(case: Case) -> List<Keyword> {
 }
 
 pub fn query_for(case: Case) -> Query { Query(graph_for(case), keywords_for(case), hubs_for(case)) }
+
+pub fn as_expected(cost: Int, records: [RecordId], links: [LinkId]) -> Expected {
+  Expected { cost, records: records.sorted(), links: links.sorted() }
+}
 
 // A region that has been widened as far as it can be.
 pub fn whole_region(query: Query) -> Region {

@@ -32,14 +32,13 @@ pub fn ended(take search: Search, max_steps: Int, budget: Int = 1_000_000) -> Se
   search
 }
 
-// Returns a copy with a new ceiling, and checks that it used no steps and moved no answer or group.
-pub fn lowered(search: Search, ceiling: Int) -> Search {
-  var changed = copy search
-  changed.lower_ceiling(ceiling)
-  check(changed.steps == search.steps, "lowering to use no steps")
-  check(changed.answers() == search.answers(), "lowering to keep the answers")
-  check(changed.groups() == search.groups(), "lowering to keep the groups")
-  changed
+// Lowers the ceiling, and checks that this uses no steps and moves no answer or group.
+pub fn lowered(take search: Search, ceiling: Int) -> Search {
+  (steps, answers, groups) = (search.steps, copy search.answers(), search.groups())
+  search.lower_ceiling(ceiling)
+  check(search.steps == steps, "lowering to use no steps")
+  check(search.answers() == answers and search.groups() == groups, "lowering to move nothing")
+  search
 }
 
 // The costs of the answers so far.
