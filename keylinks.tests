@@ -56,16 +56,30 @@ test "a letter matches whether it's written as one character or in parts" {
   expect matches(first, second) and matches(second, first)
 }
 
-test "nothing else about a keyword or a token is ignored" {
+test "other scripts' digits, kinds of dash and quote, and some letters match too" {
+  (first, second) = each(
+    ("٣", "3"),
+    ("a\u{2013}b", "a-b"),
+    ("o\u{2019}neil", "o'neil"),
+    ("ґрати", "грати"),
+    ("їх", "іх"),
+  )
+
+  expect matches(first, second) and matches(second, first)
+}
+
+test "other differences between a keyword and a token count" {
   (first, second) = each(
     ("bolt", "bolts"),
     ("bolt", " bolt"),
     ("bolt", "hex bolt"),
     ("bolt", ""),
     ("a-1", "a1"),
+    ("a-b", "ab"),
     ("7", "07"),
     ("東京", "京都"),
     ("ガス", "カス"),
+    ("й", "и"),
     ("мой", "мои"),
     ("दिल", "दाल"),
   )
@@ -108,6 +122,14 @@ test "a detour beats a hub, unless the toll is turned off" {
 test "a hub costs nothing as a leaf, but does as an inner record, even one with a keyword" {
   expect summary(Search(hub_and_detour(), ["a", "hub"]))[0] == (1, [0, 2])
   expect summary(Search(hub_and_detour(), ["a", "hub", "b"]))[2] == (5, [0, 1, 2])
+}
+
+test "parallel links count toward a hub, and links from a record to itself don't" {
+  var graph = graph_of(["a", "", "b", ""], [(0, 1, 1), (2, 1, 1), (1, 3, 1), (1, 3, 1)])
+  for _ in 0..3 { graph.add_link(1, 1) }
+  expect summary(Search(graph, ["a", "b"])) == [(2, [0, 1, 2])]
+  graph.add_link(1, 3)
+  expect summary(Search(graph, ["a", "b"])) == [(3, [0, 1, 2])]
 }
 
 test "the largest weights and tolls add up exactly" {
@@ -169,6 +191,29 @@ test "keywords with no path between them end the search at once" {
   var search = Search(graph, ["b", "c"])
   expect search.next(0) == :no_more_answers and search.unmatched_keywords().is_empty()
   expect summary(Search(graph, ["a", "c"])) == [(1, [2, 3])]
+}
+
+fn link_refusal(target: Int, weight: Int) -> Text? {
+  var graph = graph_of(["a", "b"], [])
+  _ = graph.add_link(0, target, weight) catch e { return "{e}" }
+  none
+}
+
+test "a link that's refused says why" {
+  expect link_refusal(target: 2, weight: 1) == "there is no record 2"
+  expect link_refusal(target: 1, weight: 0)
+    == "a link's weight must be from 1 to 1,000,000,000, and not 0"
+}
+
+fn search_refusal(keyword_count: Size) -> Text? {
+  keywords = List.filled_by(keyword_count, number => "{number}")
+  _ = Search(graph_of(["a", "b"], []), keywords) catch e { return "{e}" }
+  none
+}
+
+test "a search that's refused says why" {
+  expect search_refusal(0) == "a search needs at least one keyword"
+  expect search_refusal(65) == "a search takes at most 64 keywords, and not 65"
 }
 
 test "a search keeps the graph that it began with" {
@@ -340,6 +385,20 @@ test "answers with the same pattern share a group, even when others come between
     Group { pattern: "order(product, supplier)", answers: [0, 2] },
     Group { pattern: "review(product, supplier)", answers: [1] },
   ]
+}
+
+test "a pattern ignores the direction of links" {
+  var graph = Graph()
+  acme = graph.add_record("supplier", ["acme"])
+  oslo = graph.add_record("city", ["oslo"])
+  (first, second) = (graph.add_record("order", []), graph.add_record("order", []))
+  for (source, target) in [(first, acme), (first, oslo), (acme, second), (second, oslo)] {
+    graph.add_link(source, target)
+  }
+
+  search = ended(Search(graph, ["acme", "oslo"]), plenty)
+  expect costs(search) == [2, 2]
+  expect search.groups() == [Group { pattern: "order(city, supplier)", answers: [0, 1] }]
 }
 
 fn expect_grouped_by_shape(take search: Search, case: Case) {

@@ -38,6 +38,7 @@ fn page_through_ties(graph: Graph) {
   }
 
   check(tally(search) == up_to_20, "the first 701 answers")
+  check(search.steps <= 1_457_762, "the 701st answer to come no later than it has")
   check(
     tally(paged(start(graph, words, Settings { cap: 1 }), 37, max_steps))
       == [(17, 1), (18, 10), (19, 10), (20, 16)],
@@ -95,6 +96,7 @@ fn end_after_details(plain: Graph) {
     ended(start(graph, words), max_steps, budget: 1),
   ] {
     check(sizes(search) == [(8, 5)], "just the customer and the four details")
+    check(search.steps <= 3_690_177, "the end to come no later than it has")
   }
 
   two_cards = paged(start(with_details(graph, 801, "card"), words), 6, max_steps)
@@ -136,6 +138,11 @@ fn end_in_hierarchies() {
   check(sizes(ended(start(graph, words), max_steps)) == [(60, 33)], "the one tree")
   graph.add_link(99_999, 29_999)
   check(costs(ended(start(graph, words), max_steps)) == [60, 63, 73], "three ways around the cycle")
+
+  cut = start(graph, words, Settings { left_out_records: [99_999] })
+  check(costs(ended(cut, max_steps)) == [60], "one way once the cycle is cut")
+  under_63 = lowered(paged(start(graph, words), 1, max_steps), 63)
+  check(costs(ended(under_63, max_steps)) == [60, 63], "two ways under a lowered ceiling")
 
   largest = ended(start(hierarchy(1_000_000, width: 10), "n300000 n500000 n700000"), max_steps)
   check(sizes(largest) == [(50, 19)], "the one tree among a million records")

@@ -1,6 +1,6 @@
 // Tests of keywords that are tied to a type of record.
 
-import keylinks { Keyword, Search }
+import keylinks { Graph, Keyword, Search }
 import ./small_searches { ended_both_ways, summary }
 import ./trades { acme, oslo, oslo_city, oslo_supplier, small_trade }
 
@@ -19,6 +19,13 @@ test "a tied keyword's word is folded, and its type is compared exactly" {
   search = Search.narrowed(small_trade(), [acme, Keyword { word: "OSLO", kind }])
   expect summary(search).is_empty() and search.unmatched() == [Keyword { word: "oslo", kind }]
   expect search.unmatched_keywords() == ["oslo"]
+}
+
+test "a tie to the empty type isn't the same as no tie" {
+  var graph = Graph()
+  for kind in ["", "city"] { graph.add_record(kind, ["oslo"]) }
+  expect summary(Search.narrowed(graph, [Keyword { word: "oslo", kind: "" }])) == [(0, [0])]
+  expect summary(Search.narrowed(graph, [oslo])) == [(0, [0]), (0, [1])]
 }
 
 test "one word with different ties makes different keywords" {
