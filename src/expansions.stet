@@ -171,7 +171,8 @@ fn Expansion.begin_settling(edit self, query: Query, survey: Survey, id: LabelId
   }
 }
 
-fn Expansion.settle_further(
+// This runs for every link, and is inlined for the same reason as Rounds.step.
+inline fn Expansion.settle_further(
   edit self,
   query: Query,
   survey: Survey,

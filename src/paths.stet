@@ -14,10 +14,6 @@ import ./probes { Probe }
 import ./queries { KeywordSet, overlap }
 import ./regions { Region }
 
-// Most searches are over before their probe has its first turn.
-const steps_before_probe = 16
-const steps_between_turns = 4
-
 // What a family's answer adds to its trunk, and what that whole answer costs.
 pub data Completion { path: List<Arc>, side_links: List<LinkId>, cost: Int }
 
@@ -41,7 +37,6 @@ pub type PathSearch {
   // How many of the trunk's records have given their branches.
   trunk_done: Size = 0,
   probe: Probe = Probe(),
-  probe_wait: Size = steps_before_probe,
 }
   claim every task in @tasks.items() { task.from < @visits.size }
   claim every _, visit in @visits {
@@ -72,11 +67,7 @@ pub fn PathSearch.step(
     return :searching
   }
 
-  if @probe_wait > 0 {
-    @probe_wait -= 1
-  } else if @probe.verdict is :undecided {
-    @probe.step(family, region)
-    @probe_wait = steps_between_turns
+  if @probe.take_turn(family, region) {
     return if @probe.verdict is :shut_in { :exhausted } else { :searching }
   }
 

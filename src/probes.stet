@@ -10,6 +10,11 @@ import ./families { Family }
 import ./graphs { Arc, RecordId }
 import ./queries { overlap }
 import ./regions { Region }
+import ./turns { Turns }
+
+// Most path searches are over before their probe has its first turn.
+const steps_before_probe = 16
+const steps_between_turns = 4
 
 pub type Verdict = undecided | open | shut_in
 
@@ -17,6 +22,7 @@ type Reach { record: RecordId, distance: Int }
 
 pub type Probe {
   pub readonly verdict: Verdict = :undecided,
+  turns: Turns = Turns(steps_before_probe, steps_between_turns),
   next_holder: Size = 0,
   frontier: Heap<Reach> = Heap(),
   // What the rest of the path costs from each record so far, without that record's toll.
@@ -33,9 +39,16 @@ pub fn Probe.least_from(self, record: RecordId) -> Int {
   @distances.get(record) else @last?.distance else 0
 }
 
-// Tries one holder, one link or one record. The family and the region must be the same at every
-// step.
-pub fn Probe.step(edit self, family: Family, region: Region) {
+// Uses this step of the path search if it's the probe's turn, and returns whether it did. The
+// family and the region must be the same at every step.
+pub fn Probe.take_turn(edit self, family: Family, region: Region) -> Bool {
+  if not @turns.count_step() or @verdict is not :undecided { return false }
+  @step(family, region)
+  true
+}
+
+// Tries one holder, one link or one record.
+fn Probe.step(edit self, family: Family, region: Region) {
   if region.holders_of(family.aim).get(@next_holder) is some(record) {
     @next_holder += 1
     if not overlap(region.site(record).keywords, family.reserved) {

@@ -11,11 +11,6 @@ import ./regions { Region }
 // A round widens by at least an eighth of all the widening before it, so there are few rounds.
 const growth_divisor = 8
 
-// A survey covers the whole graph, so a search that's over sooner than this does without one. After
-// that, the survey has a turn each time that the rest of the search has had this many more.
-const steps_before_survey = 1_000_000
-const steps_between_turns = 3
-
 pub type Rounds {
   region: Region,
   ranking: Ranking,
@@ -27,7 +22,6 @@ pub type Rounds {
   widening_steps: Size = 0,
   // It's the region's turn until `widening_steps` gets to this.
   widen_until: Int = 0,
-  survey_wait: Size = steps_before_survey,
 }
 
 pub fn Rounds.new(query: Query) -> Rounds {
@@ -45,14 +39,7 @@ pub inline fn Rounds.step(edit self, query: Query, edit meter: Meter) -> Ranking
   claim if result is :found(ranked) { query.limits.keep_cost(ranked.cost) }
   claim every Ranking.step returned progress { result == progress }
 
-  if @survey_wait > 0 {
-    @survey_wait -= 1
-  } else if not @region.survey.is_done {
-    @region.survey.step(query, edit meter)
-    @survey_wait = steps_between_turns
-    return :searching
-  }
-
+  if @region.survey.take_turn(query, edit meter) { return :searching }
   if @widening_steps < @widen_until and not @region.is_complete {
     @widening_steps += 1
     @region.step(query, edit meter)

@@ -5,6 +5,7 @@ import ./large_model { answers_up_to, any_cost, large_case }
 import ./model { Expected }
 import ./rankings { Ranked }
 import ./samples { as_expected, query_for, whole_region }
+import ./surveys { Survey }
 
 // This is too large for the brute-force model, and so a region leaves most of it out.
 fn random_query(seed: Int) -> Query {
@@ -49,7 +50,8 @@ test "no answer is lost or late, whenever the survey begins" (seed: Int) {
   var rng = random.new(seed), found = Set<Expected>(), meter = Meter()
   case = large_case(seed, size: 60, keyword_count: 2 + rng.below(3), extra_links: rng.below(5))
   query = query_for(case)
-  var rounds = Rounds { ..Rounds(query), survey_wait: rng.below(1 << rng.below(13)) }
+  var rounds = Rounds(query)
+  rounds.region.survey = Survey(query, wait: rng.below(1 << rng.below(13)))
   loop {
     match rounds.step(query, edit meter) {
       :searching => {}

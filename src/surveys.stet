@@ -8,12 +8,19 @@ import ./graphs { RecordId }
 import ./lookups { arcs_at, is_left_out }
 import ./meters { Meter }
 import ./queries { KeywordSet, Query, overlap }
+import ./turns { Turns }
 
 // Looking along a link here is this many times quicker than following it in an expansion.
 const looks_per_step = 4
 
+// A survey covers the whole graph, so a search that's over sooner than this does without one. After
+// that, the survey has a turn each time that the rest of the search has had this many more.
+const steps_before_survey = 1_000_000
+const steps_between_turns = 3
+
 pub type Survey {
-  pub readonly is_done: Bool = false,
+  is_done: Bool = false,
+  turns: Turns,
   // The search starts from this keyword's matches. No piece that has its start is dropped, so it's
   // the keyword that the fewest records have.
   rarest: KeywordSet,
@@ -35,9 +42,9 @@ type Stop {
   keywords: KeywordSet,
 }
 
-pub fn Survey.new(query: Query) -> Survey {
+pub fn Survey.new(query: Query, wait: Size = steps_before_survey) -> Survey {
   rarest = query.keywords.find_min_by(keyword => query.graph.holders(keyword.word).size) else 0
-  Survey { rarest: u64(1) << rarest }
+  Survey { turns: Turns(wait, steps_between_turns), rarest: u64(1) << rarest }
 }
 
 // Whether a record is known to be in no answer of two or more records.
@@ -45,8 +52,15 @@ pub fn Survey.rules_out(self, record: RecordId) -> Bool {
   @is_done and not (@position_of(record) is some(position) and @kept.get(position) == record)
 }
 
-// The query must be the same at every step.
-pub fn Survey.step(edit self, query: Query, edit meter: Meter) {
+// Uses this step of the search if it's the survey's turn, and returns whether it did. The query
+// must be the same at every step, apart from its ceiling.
+pub inline fn Survey.take_turn(edit self, query: Query, edit meter: Meter) -> Bool {
+  if not @turns.count_step() or @is_done { return false }
+  @step(query, edit meter)
+  true
+}
+
+fn Survey.step(edit self, query: Query, edit meter: Meter) {
   for _ in 0..looks_per_step {
     if edit @trail.last() is some(stop) {
       arc = arcs_at(query, stop.record).get(stop.next_arc) else {
