@@ -12,6 +12,7 @@ import ./costs { add_costs }
 import ./graphs { Arc, Graph, LinkId, RecordId }
 import ./queries { KeywordSet, overlap, singles }
 import ./regions { Region }
+import ./surveys { Survey }
 import ./trees { Tree }
 
 // This many links can be looked through in about a step.
@@ -56,8 +57,8 @@ pub fn families_from(region: Region, root: RecordId) -> List<Family> {
 }
 
 // Whether the path to the aim may take this link, whatever keywords are at its end.
-pub fn Family.may_follow(self, arc: Arc, region: Region) -> Bool {
-  not @trunk.has(arc.to) and not @barred.has(arc.link) and not region.survey.rules_out(arc.to)
+pub fn Family.may_follow(self, arc: Arc, survey: Survey) -> Bool {
+  not @trunk.has(arc.to) and not @barred.has(arc.link) and not survey.rules_out(arc.to)
 }
 
 // The rank of the first move from the tip that's worth trying, with these keywords gathered.
@@ -77,7 +78,7 @@ pub fn Family.complete(self, graph: Graph, added: [LinkId]) -> Tree {
 // Divides a family by where each answer's path to the aim turns off from this one. Those that
 // follow it to the end are divided by their next leaf's keyword, and by where the path to that
 // begins.
-pub fn Family.split(take self, region: Region, path: [Arc]) -> List<Family> {
+pub fn Family.split(take self, region: Region, survey: Survey, path: [Arc]) -> List<Family> {
   var trunk = Trunk { ..@trunk, records: Frozen.of(@trunk.records_then(path)) }
   (reserved, aim) = (@reserved, @aim)
   var families = List<Family>(), following = take self
@@ -90,7 +91,7 @@ pub fn Family.split(take self, region: Region, path: [Arc]) -> List<Family> {
 
     following.barred.add(arc.link)
     turning = replace(edit following, Family { trunk, reserved, aim, tip: arc.to })
-    if not turning.is_stuck(region) { families.push(turning) }
+    if not turning.is_stuck(region, survey) { families.push(turning) }
   }
 
   next_aims = singles(region.all & ~trunk.keywords).filter(next => next > aim)
@@ -100,7 +101,7 @@ pub fn Family.split(take self, region: Region, path: [Arc]) -> List<Family> {
     if overlap(region.site(tip).keywords, reserved | aim) { continue }
     for next in next_aims {
       branching = Family { trunk, reserved: reserved | aim, aim: next, tip }
-      if branching.is_stuck(region) { break }
+      if branching.is_stuck(region, survey) { break }
       families.push(branching)
     }
   }
@@ -110,9 +111,9 @@ pub fn Family.split(take self, region: Region, path: [Arc]) -> List<Family> {
 
 // Whether the path plainly has nowhere to go, which saves a search from finding that out.
 // A hub's links are left to the search, which doesn't go over them again for each answer.
-pub fn Family.is_stuck(self, region: Region) -> Bool {
+pub fn Family.is_stuck(self, region: Region, survey: Survey) -> Bool {
   arcs = region.site(@tip).arcs
-  arcs.size <= few_links and not arcs.any(arc => @may_follow(arc, region))
+  arcs.size <= few_links and not arcs.any(arc => @may_follow(arc, survey))
 }
 
 pub fn Trunk.record_at(self, position: Size) -> RecordId {

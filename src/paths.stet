@@ -13,6 +13,7 @@ import ./moves { Move, Moves, Position, Way }
 import ./probes { Probe }
 import ./queries { KeywordSet, overlap }
 import ./regions { Region }
+import ./surveys { Survey }
 
 // What a family's answer adds to its trunk, and what that whole answer costs.
 pub data Completion { path: List<Arc>, side_links: List<LinkId>, cost: Int }
@@ -49,17 +50,18 @@ pub fn PathSearch.new() -> PathSearch { PathSearch {} }
 pub fn PathSearch.floor(self) -> Int { @tasks.peek()?.due else 0 }
 
 // Looks at one record of the trunk, tries one move or steps the probe. The family, region and moves
-// must be the same at every step.
+// must be the same at every step. The survey needn't be, as for Ranking.step.
 pub fn PathSearch.step(
   edit self,
   edit family: Family,
   region: Region,
+  survey: Survey,
   edit moves: Moves,
   edit meter: Meter,
 ) -> PathProgress {
   if @visits.is_empty() {
     // The survey may have closed its links since the family was made.
-    if family.is_stuck(region) { return :exhausted }
+    if family.is_stuck(region, survey) { return :exhausted }
     @visit((family.tip, family.trunk.keywords), Visit { cost: family.trunk.cost }, 0, family)
 
     // A branch has nothing to bring if the aim is all that's missing.
@@ -67,7 +69,7 @@ pub fn PathSearch.step(
     return :searching
   }
 
-  if @probe.take_turn(family, region) {
+  if @probe.take_turn(family, region, survey) {
     return if @probe.verdict is :shut_in { :exhausted } else { :searching }
   }
 
@@ -83,7 +85,7 @@ pub fn PathSearch.step(
   match moves.get(region, position, task.rank, edit meter) {
     :pending => {}
     :no_more => _ = @tasks.pop(is_sooner)
-    :found(move) => return @try_move(task, move, edit family, region)
+    :found(move) => return @try_move(task, move, edit family, region, survey)
   }
 
   :searching
@@ -134,6 +136,7 @@ fn PathSearch.try_move(
   move: Move,
   edit family: Family,
   region: Region,
+  survey: Survey,
 ) -> PathProgress {
   proved require task.from < @visits.size and not @tasks.is_empty()
 
@@ -143,7 +146,7 @@ fn PathSearch.try_move(
   @tasks.replace_first(next, is_sooner)
   (here, gathered) = @visits.key_at(task.from)
   (record, is_open) = match move.way {
-    :follow(arc) => (arc.to, family.may_follow(arc, region))
+    :follow(arc) => (arc.to, family.may_follow(arc, survey))
     // The tip's branches were gained along with the rest of the trunk's.
     :gain(_) => (here, here != family.tip)
   }

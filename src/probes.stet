@@ -10,6 +10,7 @@ import ./families { Family }
 import ./graphs { Arc, RecordId }
 import ./queries { overlap }
 import ./regions { Region }
+import ./surveys { Survey }
 import ./turns { Turns }
 
 // Most path searches are over before their probe has its first turn.
@@ -41,14 +42,14 @@ pub fn Probe.least_from(self, record: RecordId) -> Int {
 
 // Uses this step of the path search if it's the probe's turn, and returns whether it did. The
 // family and the region must be the same at every step.
-pub fn Probe.take_turn(edit self, family: Family, region: Region) -> Bool {
+pub fn Probe.take_turn(edit self, family: Family, region: Region, survey: Survey) -> Bool {
   if not @turns.count_step() or @verdict is not :undecided { return false }
-  @step(family, region)
+  @step(family, region, survey)
   true
 }
 
 // Tries one holder, one link or one record.
-fn Probe.step(edit self, family: Family, region: Region) {
+fn Probe.step(edit self, family: Family, region: Region, survey: Survey) {
   if region.holders_of(family.aim).get(@next_holder) is some(record) {
     @next_holder += 1
     if not overlap(region.site(record).keywords, family.reserved) {
@@ -56,7 +57,7 @@ fn Probe.step(edit self, family: Family, region: Region) {
     }
   } else if @last is some(last) and region.site(last.record).arcs.get(@next_arc) is some(arc) {
     @next_arc += 1
-    @follow_back(last, arc, family, region)
+    @follow_back(last, arc, family, region, survey)
   } else if @frontier.pop(is_nearer) is some(next) {
     if @distances.has(next.record) { return }
     @distances[next.record] = next.distance
@@ -68,11 +69,18 @@ fn Probe.step(edit self, family: Family, region: Region) {
   }
 }
 
-fn Probe.follow_back(edit self, from: Reach, arc: Arc, family: Family, region: Region) {
+fn Probe.follow_back(
+  edit self,
+  from: Reach,
+  arc: Arc,
+  family: Family,
+  region: Region,
+  survey: Survey,
+) {
   is_open = if arc.to == family.tip {
-    family.may_follow(Arc { ..arc, to: from.record }, region)
+    family.may_follow(Arc { ..arc, to: from.record }, survey)
   } else {
-    family.may_follow(arc, region)
+    family.may_follow(arc, survey)
       and not overlap(region.site(arc.to).keywords, family.reserved | family.aim)
   }
 

@@ -8,13 +8,16 @@ import ./samples { graph_of, whole_region }
 fn probe_for_detours(more_links: [(Int, Int, Int)]) -> Probe {
   graph =
     graph_of(["a", "", "b", "", ""], [(0, 1, 1), (1, 2, 1), (1, 3, 1), (3, 4, 1)] + more_links)
-  region = whole_region(Query(graph, untied(["a", "b"]), HubCharge { free_links: 1, toll: 10 }))
+  query = Query(graph, untied(["a", "b"]), HubCharge { free_links: 1, toll: 10 })
+  (region, survey) = (whole_region(query), Survey(query))
   path = [Arc { link: 0, to: 1, weight: 1 }, Arc { link: 1, to: 2, weight: 1 }]
-  family = families_from(region, 0)[0].split(region, path).first_where(each => each.tip == 1)
+  family = families_from(region, 0)[0]
+      .split(region, survey, path)
+      .first_where(each => each.tip == 1)
     else panic("record 1 has another link")
 
   var probe = Probe()
-  while probe.verdict is :undecided { probe.step(family, region) }
+  while probe.verdict is :undecided { probe.step(family, region, survey) }
   probe
 }
 

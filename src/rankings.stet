@@ -10,6 +10,7 @@ import ./moves { Moves }
 import ./paths { Completion, PathSearch }
 import ./queries { Query }
 import ./regions { Match, Region }
+import ./surveys { Survey }
 import ./trees { Tree }
 
 pub data Ranked { tree: Tree, cost: Int }
@@ -43,11 +44,13 @@ pub fn Ranking.floor(self) -> Int? {
   @active?.floor else @due_root()?.floor else @waiting.peek()?.floor
 }
 
-// The region must be the same at every step, and the floor mustn't be past its horizon.
+// The region must be the same at every step, and the floor mustn't be past its horizon. The survey
+// may finish between two steps, since that only closes links that no answer takes.
 internal fn Ranking.step(
   edit self,
   query: Query,
   region: Region,
+  survey: Survey,
   edit meter: Meter,
 ) -> RankingProgress {
   claim (result is :exhausted) == (old self).is_exhausted(query)
@@ -60,7 +63,7 @@ internal fn Ranking.step(
   claim @size() >= (old self).size() - 1
 
   if @active is not none {
-    @advance(region, edit meter)
+    @advance(region, survey, edit meter)
     return :searching
   }
 
@@ -82,7 +85,7 @@ internal fn Ranking.step(
 
   tree = candidate.family.complete(query.graph, best.path.map(arc => arc.link) + best.side_links)
   cost = candidate.floor
-  families = take candidate.family.split(region, best.path)
+  families = take candidate.family.split(region, survey, best.path)
   meter.add_steps(max(tree.records.size, families.size))
   @add(families, cost)
   :found(Ranked { tree, cost })
@@ -99,9 +102,9 @@ fn Ranking.add(edit self, take families: List<Family>, floor: Int) {
 }
 
 // Steps the active candidate, and sends it back to wait if it finds its answer or its floor rises.
-fn Ranking.advance(edit self, region: Region, edit meter: Meter) {
+fn Ranking.advance(edit self, region: Region, survey: Survey, edit meter: Meter) {
   edit candidate = @active else return
-  match take candidate.search.step(edit candidate.family, region, edit @moves, edit meter) {
+  match take candidate.search.step(edit candidate.family, region, survey, edit @moves, edit meter) {
     :searching => {
       if candidate.search.floor() <= candidate.floor { return }
       candidate.floor = candidate.search.floor()

@@ -2,10 +2,10 @@ import ./model { Expected, random_case }
 import ./samples { as_expected, query_for, whole_region }
 
 fn all_ranked(query: Query) -> List<Expected> {
-  region = whole_region(query)
+  (region, survey) = (whole_region(query), Survey(query))
   var ranking = Ranking(region), found = List<Expected>(), meter = Meter()
   loop {
-    match ranking.step(query, region, edit meter) {
+    match ranking.step(query, region, survey, edit meter) {
       :searching => {}
       :found(Ranked { tree, cost }) => found.push(as_expected(cost, tree.records, tree.links))
       :exhausted => return found

@@ -17,9 +17,6 @@ pub type Region {
   // Whether it holds every answer of two or more records that the settings allow.
   pub readonly is_complete: Bool = false,
   pub readonly all: KeywordSet,
-  // Once this is done, the region stops spreading into dead ends, though it keeps those that it
-  // has.
-  pub survey: Survey,
   expansion: Expansion = Expansion(),
   sites: Map<RecordId, Site> = Map(),
   // In the order that they were admitted.
@@ -52,7 +49,7 @@ type Linking { record: RecordId, next_arc: Size = 0 }
 pub fn Region.new(query: Query) -> Region {
   claim not result.is_complete and result.stops_at_ceiling(query)
 
-  Region { all: query.all, survey: Survey(query) }
+  Region { all: query.all }
 }
 
 // Each answer of two or more records that costs less than this lies wholly in the region.
@@ -66,8 +63,9 @@ pub fn Region.marked_horizon(self) -> Int {
   @grew_at else if @is_complete { Int.max_value() } else { @horizon() }
 }
 
-// Does one step of widening. It's inlined for the same reason as Rounds.step.
-pub inline fn Region.step(edit self, query: Query, edit meter: Meter) {
+// Does one step of widening. Once the survey is done, the region stops spreading into dead ends,
+// though it keeps those that it has. It's inlined for the same reason as Rounds.step.
+pub inline fn Region.step(edit self, query: Query, survey: Survey, edit meter: Meter) {
   claim if (old self).stops_at_ceiling(query) { @stops_at_ceiling(query) }
   claim if @is_complete and not old @is_complete {
     (@expansion.is_done(query) or query.limits.rule_out_cost(@horizon())) and @linking is none
@@ -78,10 +76,10 @@ pub inline fn Region.step(edit self, query: Query, edit meter: Meter) {
     return
   }
 
-  progress = @expansion.step(query, @survey, edit meter)
+  progress = @expansion.step(query, survey, edit meter)
   if progress is :exhausted or query.limits.rule_out_cost(@horizon()) {
     @is_complete = true
-  } else if progress is :met(meeting) and not @survey.rules_out(meeting.record) {
+  } else if progress is :met(meeting) and not survey.rules_out(meeting.record) {
     @admit(query, meeting.record)
     if meeting.second is some(second) {
       @keep(meeting.record, meeting.first, edit meter)

@@ -46,11 +46,12 @@ fn expect_every_part(region: Region, case: Case, query: Query, answer: Expected)
 test "each part of an answer below the horizon has a branch that's as cheap" (seed: Int) {
   case = random_case(seed)
   query = query_for(case)
+  survey = Survey(query)
   var region = Region(query), meter = Meter()
   for answer in case.answers().sorted_by(answer => answer.cost) {
     if answer.links.is_empty() { continue }
     while region.horizon() <= answer.cost and not region.is_complete {
-      region.step(query, edit meter)
+      region.step(query, survey, edit meter)
     }
 
     expect_every_part(region, case, query, answer)

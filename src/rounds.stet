@@ -2,16 +2,20 @@
 //
 // The ranking starts over whenever the region has grown, so it repeats its earlier answers. An
 // answer that's new never costs less than one that came before it.
+//
+// The rounds also own the survey, which the widening and the ranking only read.
 
 import ./meters { Meter }
 import ./queries { Query }
 import ./rankings { Ranking, RankingProgress }
 import ./regions { Region }
+import ./surveys { Survey }
 
 // A round widens by at least an eighth of all the widening before it, so there are few rounds.
 const growth_divisor = 8
 
 pub type Rounds {
+  survey: Survey,
   region: Region,
   ranking: Ranking,
   // The region's size when this ranking began, which is also when the region was last marked.
@@ -27,7 +31,7 @@ pub type Rounds {
 pub fn Rounds.new(query: Query) -> Rounds {
   claim result.stop_at_ceiling(query)
 
-  Rounds { region: Region(query), ranking: Ranking.spent() }
+  Rounds { survey: Survey(query), region: Region(query), ranking: Ranking.spent() }
 }
 
 // This runs at every step, and is too long for the compiler to inline unasked. One call on the way
@@ -39,10 +43,10 @@ pub inline fn Rounds.step(edit self, query: Query, edit meter: Meter) -> Ranking
   claim if result is :found(ranked) { query.limits.keep_cost(ranked.cost) }
   claim every Ranking.step returned progress { result == progress }
 
-  if @region.survey.take_turn(query, edit meter) { return :searching }
+  if @survey.take_turn(query, edit meter) { return :searching }
   if @widening_steps < @widen_until and not @region.is_complete {
     @widening_steps += 1
-    @region.step(query, edit meter)
+    @region.step(query, @survey, edit meter)
   } else if @ranked_size != @region.size {
     @found_earlier_below = @found_below()
     @region.mark()
@@ -51,7 +55,7 @@ pub inline fn Rounds.step(edit self, query: Query, edit meter: Meter) -> Ranking
     @ranking_steps = 0
   } else if @region.is_complete or @ranking.floor() is some(floor) and floor <= @region.horizon() {
     @ranking_steps += 1
-    return @ranking.step(query, @region, edit meter)
+    return @ranking.step(query, @region, @survey, edit meter)
   } else {
     // Widening for as long as the ranking took keeps the restarts to about half of all the work.
     @widen_until = @widening_steps + 1 + max(@ranking_steps, @widening_steps / growth_divisor)

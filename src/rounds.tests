@@ -5,7 +5,6 @@ import ./large_model { answers_up_to, any_cost, large_case }
 import ./model { Expected }
 import ./rankings { Ranked }
 import ./samples { as_expected, query_for, whole_region }
-import ./surveys { Survey }
 
 // This is too large for the brute-force model, and so a region leaves most of it out.
 fn random_query(seed: Int) -> Query {
@@ -39,10 +38,10 @@ fn first_costs(step: fn() -> RankingProgress) -> List<Int> {
 
 test "ranking in rounds agrees with ranking the whole graph" (seed: Int) {
   query = random_query(seed)
-  region = whole_region(query)
+  (region, survey) = (whole_region(query), Survey(query))
   var rounds = Rounds(query), whole = Ranking(region), meter = Meter()
   expect first_costs(() => rounds.step(query, edit meter))
-    == first_costs(() => whole.step(query, region, edit meter))
+    == first_costs(() => whole.step(query, region, survey, edit meter))
 }
 
 // These graphs are too small for a search to begin its survey by itself.
@@ -50,8 +49,11 @@ test "no answer is lost or late, whenever the survey begins" (seed: Int) {
   var rng = random.new(seed), found = Set<Expected>(), meter = Meter()
   case = large_case(seed, size: 60, keyword_count: 2 + rng.below(3), extra_links: rng.below(5))
   query = query_for(case)
-  var rounds = Rounds(query)
-  rounds.region.survey = Survey(query, wait: rng.below(1 << rng.below(13)))
+  var rounds = Rounds {
+    ..Rounds(query),
+    survey: Survey(query, wait: rng.below(1 << rng.below(13))),
+  }
+
   loop {
     match rounds.step(query, edit meter) {
       :searching => {}

@@ -6,6 +6,7 @@ import ./meters { Meter }
 import ./model { Case, Expected }
 import ./queries { HubCharge, Query }
 import ./regions { Region }
+import ./surveys { Survey }
 
 // Each text has one record's tokens, and each link is a source, a target and a weight.
 pub fn graph_of(records: [Str], links: [(Int, Int, Int)]) -> Graph {
@@ -40,7 +41,8 @@ pub fn as_expected(cost: Int, records: [RecordId], links: [LinkId]) -> Expected 
 
 // A region that has been widened as far as it can be.
 pub fn whole_region(query: Query) -> Region {
+  survey = Survey(query)
   var region = Region(query), meter = Meter()
-  while not region.is_complete { region.step(query, edit meter) }
+  while not region.is_complete { region.step(query, survey, edit meter) }
   region
 }
