@@ -4,7 +4,7 @@
 // in a cheap answer, and the branches that meet at each, so that those searches can go straight
 // there.
 
-import ./expansions { Branch, Expansion }
+import ./expansions { Branch, Expansion, Meeting }
 import ./graphs { Arc, LinkId, RecordId }
 import ./lookups { arcs_at, toll_at }
 import ./meters { Meter }
@@ -12,8 +12,8 @@ import ./queries { KeywordSet, Query, singles }
 import ./surveys { Survey }
 
 pub type Region {
-  // Counts the records, links and branches that it has gained. The same size means the same region.
-  pub readonly size: Int = 0,
+  // This rises with each record, link or branch that it gains.
+  pub readonly version: Int = 0,
   // Whether it holds every answer of two or more records that the settings allow.
   pub readonly is_complete: Bool = false,
   pub readonly all: KeywordSet,
@@ -24,8 +24,6 @@ pub type Region {
   // The same records, under each of their keywords.
   holders: Map<KeywordSet, List<RecordId>> = Map(),
   linking: Linking? = none,
-  // Its horizon when it first grew after `mark`.
-  grew_at: Int? = none,
 }
   claim if @linking is some(linking) { @sites.has(linking.record) }
 
@@ -55,37 +53,31 @@ pub fn Region.new(query: Query) -> Region {
 // Each answer of two or more records that costs less than this lies wholly in the region.
 pub fn Region.horizon(self) -> Int { @expansion.horizon }
 
-pub fn Region.mark(edit self) { @grew_at = none }
-
-// Each answer of two or more records that the settings allow, and that costs less than this, lay
-// wholly in the region when it was last marked.
-pub fn Region.marked_horizon(self) -> Int {
-  @grew_at else if @is_complete { Int.max_value() } else { @horizon() }
-}
-
-// Does one step of widening. Once the survey is done, the region stops spreading into dead ends,
-// though it keeps those that it has. It's inlined for the same reason as Rounds.step.
-pub inline fn Region.step(edit self, query: Query, survey: Survey, edit meter: Meter) {
+// Does one step of widening, and returns whether the region grew. Once the survey is done, it stops
+// spreading into dead ends, though it keeps those that it has. It's inlined for the same reason as
+// Rounds.step.
+pub inline fn Region.step(
+  edit self,
+  query: Query,
+  survey: Survey,
+  edit meter: Meter,
+) -> ignorable Bool {
+  claim result == (@version != old @version)
   claim if (old self).stops_at_ceiling(query) { @stops_at_ceiling(query) }
   claim if @is_complete and not old @is_complete {
     (@expansion.is_done(query) or query.limits.rule_out_cost(@horizon())) and @linking is none
   }
 
-  if @linking is some(linking) {
-    @linking = @link_further(query, linking)
-    return
-  }
+  if @linking is some(linking) { return @link_further(query, linking) }
 
   progress = @expansion.step(query, survey, edit meter)
   if progress is :exhausted or query.limits.rule_out_cost(@horizon()) {
     @is_complete = true
   } else if progress is :met(meeting) and not survey.rules_out(meeting.record) {
-    @admit(query, meeting.record)
-    if meeting.second is some(second) {
-      @keep(meeting.record, meeting.first, edit meter)
-      @keep(meeting.record, second, edit meter)
-    }
+    return @take_in(query, meeting, edit meter)
   }
+
+  false
 }
 
 // The region may have passed the new ceiling already, and then it has all that's needed.
@@ -105,13 +97,25 @@ pub fn Region.site(self, record: RecordId) -> read Site {
   @sites.get(record) else panic("a ranking stays within its region")
 }
 
+// Adds a meeting's record and branches, and returns whether any of them was new.
+fn Region.take_in(edit self, query: Query, meeting: Meeting, edit meter: Meter) -> Bool {
+  before = @version
+  @admit(query, meeting.record)
+  if meeting.second is some(second) {
+    @keep(meeting.record, meeting.first, edit meter)
+    @keep(meeting.record, second, edit meter)
+  }
+
+  @version != before
+}
+
 fn Region.admit(edit self, query: Query, record: RecordId) {
   if @sites.has(record) { return }
   keywords = query.held_by(record)
   @sites[record] = Site { keywords, toll: toll_at(query, record) }
   if keywords != 0 { @matches.push(Match { record, floor: @horizon() }) }
   for keyword in singles(keywords) { @holders.get_or_insert(keyword, []).push(record) }
-  @grow()
+  @version += 1
   @linking = Linking { record }
 }
 
@@ -127,23 +131,22 @@ fn Region.keep(edit self, record: RecordId, branch: Branch, edit meter: Meter) {
     branches.push(branch)
   }
 
-  @grow()
+  @version += 1
 }
 
-fn Region.link_further(edit self, query: Query, linking: Linking) -> Linking? {
+// Looks at a new record's next link, and returns whether that's one of the region's.
+fn Region.link_further(edit self, query: Query, linking: Linking) -> Bool {
   proved require @sites.has(linking.record)
 
-  arc = try arcs_at(query, linking.record).get(linking.next_arc)
-  if @sites.has(arc.to) {
-    @sites[linking.record].arcs.push(arc)
-    @sites[arc.to].arcs.push(Arc { ..arc, to: linking.record })
-    @grow()
+  arc = arcs_at(query, linking.record).get(linking.next_arc) else {
+    @linking = none
+    return false
   }
 
-  Linking { ..linking, next_arc: linking.next_arc + 1 }
-}
-
-fn Region.grow(edit self) {
-  @size += 1
-  if @grew_at is none { @grew_at = @horizon() }
+  @linking = Linking { ..linking, next_arc: linking.next_arc + 1 }
+  if not @sites.has(arc.to) { return false }
+  @sites[linking.record].arcs.push(arc)
+  @sites[arc.to].arcs.push(Arc { ..arc, to: linking.record })
+  @version += 1
+  true
 }

@@ -17,21 +17,27 @@ const growth_divisor = 8
 pub type Rounds {
   survey: Survey,
   region: Region,
-  ranking: Ranking,
-  // The region's size when this ranking began, which is also when the region was last marked.
-  ranked_size: Int = 0,
-  // The rankings before this one found every answer that costs less than this.
-  found_earlier_below: Int = 0,
-  ranking_steps: Size = 0,
+  round: Round,
   widening_steps: Size = 0,
   // It's the region's turn until `widening_steps` gets to this.
   widen_until: Int = 0,
 }
 
+// A ranking of one version of the region, and how much has been ranked by now.
+type Round {
+  ranking: Ranking,
+  version: Int = 0,
+  steps: Size = 0,
+  // The rounds before this one found every answer that costs less than this.
+  found_earlier_below: Int = 0,
+  // The region's horizon when it first grew past this version.
+  outgrown_at: Int? = none,
+}
+
 pub fn Rounds.new(query: Query) -> Rounds {
   claim result.stop_at_ceiling(query)
 
-  Rounds { survey: Survey(query), region: Region(query), ranking: Ranking.spent() }
+  Rounds { survey: Survey(query), region: Region(query), round: Round { ranking: Ranking.spent() } }
 }
 
 // This runs at every step, and is too long for the compiler to inline unasked. One call on the way
@@ -45,20 +51,13 @@ pub inline fn Rounds.step(edit self, query: Query, edit meter: Meter) -> Ranking
 
   if @survey.take_turn(query, edit meter) { return :searching }
   if @widening_steps < @widen_until and not @region.is_complete {
-    @widening_steps += 1
-    @region.step(query, @survey, edit meter)
-  } else if @ranked_size != @region.size {
-    @found_earlier_below = @found_below()
-    @region.mark()
-    @ranking = Ranking(@region)
-    @ranked_size = @region.size
-    @ranking_steps = 0
-  } else if @region.is_complete or @ranking.floor() is some(floor) and floor <= @region.horizon() {
-    @ranking_steps += 1
-    return @ranking.step(query, @region, @survey, edit meter)
+    @widen(query, edit meter)
+  } else if @round.version != @region.version {
+    @begin_round(Ranking(@region))
+  } else if @can_rank() {
+    return @round.step(query, @region, @survey, edit meter)
   } else {
-    // Widening for as long as the ranking took keeps the restarts to about half of all the work.
-    @widen_until = @widening_steps + 1 + max(@ranking_steps, @widening_steps / growth_divisor)
+    @plan_widening()
   }
 
   :searching
@@ -71,21 +70,51 @@ pub fn Rounds.heed_ceiling(edit self, query: Query) {
   @region.heed_ceiling(query)
 
   // Ranking the region again, now that it has grown, could take longer than a whole new search.
-  if query.limits.rule_out_cost(@found_below()) {
-    @ranking = Ranking.spent()
-    @ranked_size = @region.size
-  }
+  if query.limits.rule_out_cost(@round.found_below(@region)) { @begin_round(Ranking.spent()) }
+}
+
+inline fn Rounds.widen(edit self, query: Query, edit meter: Meter) {
+  @widening_steps += 1
+  has_grown = @region.step(query, @survey, edit meter)
+  if has_grown and @round.outgrown_at is none { @round.outgrown_at = @region.horizon() }
+}
+
+fn Rounds.begin_round(edit self, take ranking: Ranking) {
+  found_earlier_below = @round.found_below(@region)
+  @round = Round { ranking, version: @region.version, found_earlier_below }
+}
+
+// Past the horizon, an answer that the region doesn't hold yet could be the next.
+fn Rounds.can_rank(self) -> Bool {
+  @region.is_complete or @round.ranking.floor() is some(floor) and floor <= @region.horizon()
+}
+
+// Widening for as long as the ranking took keeps the restarts to about half of all the work.
+fn Rounds.plan_widening(edit self) {
+  @widen_until = @widening_steps + 1 + max(@round.steps, @widening_steps / growth_divisor)
+}
+
+inline fn Round.step(
+  edit self,
+  query: Query,
+  region: Region,
+  survey: Survey,
+  edit meter: Meter,
+) -> RankingProgress {
+  @steps += 1
+  @ranking.step(query, region, survey, edit meter)
 }
 
 // Every answer that the settings allow, and that costs less than this, has been found.
-fn Rounds.found_below(self) -> Int {
-  max(@found_earlier_below, min(@ranking.floor() else Int.max_value(), @region.marked_horizon()))
+fn Round.found_below(self, region: Region) -> Int {
+  held_below = @outgrown_at else if region.is_complete { Int.max_value() } else { region.horizon() }
+  max(@found_earlier_below, min(@ranking.floor() else Int.max_value(), held_below))
 }
 
 // The region can't grow, the ranking began after it last did, and every family has been tried
 // as far as the ceiling.
 pub spec fn Rounds.is_exhausted(self, query: Query) -> Bool {
-  @region.is_complete and @ranked_size == @region.size and @ranking.is_exhausted(query)
+  @region.is_complete and @round.version == @region.version and @round.ranking.is_exhausted(query)
 }
 
 // So the ranking can't run into the ceiling while the region still has room to grow.

@@ -27,7 +27,7 @@ fn try_clique() {
   check(expected.map(((cost, _)) => cost) == [1] + List.filled(28, 2), "29 answers")
   while search.answers().size < 29 {
     check(
-      trees(ended(lowered(search, 2), max_steps, budget: 1)) == expected,
+      trees(ended(lowered(copy search, 2), max_steps, budget: 1)) == expected,
       "the same after step {search.steps}",
     )
     _ = search.next(1)
@@ -56,7 +56,7 @@ fn try_tangle(seed: Int) {
         ended(Search.narrowed(graph, keywords, Settings { cap, ceiling }), max_steps)
     }
 
-    changed = ended(lowered(search, ceiling), max_steps)
+    changed = ended(lowered(copy search, ceiling), max_steps)
     what = "the same for seed {seed}, with a ceiling of {ceiling} after step {search.steps}"
     check(tallies(changed) == tallies(from_start[ceiling]), what)
     if cap is none { check(trees(changed) == trees(from_start[ceiling]), what) }
