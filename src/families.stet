@@ -20,10 +20,7 @@ const few_links = 4
 
 pub type Family {
   pub readonly trunk: Trunk,
-  // A keyword for each leaf so far, which no other record may have.
-  pub readonly reserved: KeywordSet,
-  // The keyword of the leaf that the next path leads to, which no other record may have either.
-  pub readonly aim: KeywordSet,
+  pub readonly goal: Goal,
   // The record of the trunk that this path goes on from.
   pub readonly tip: RecordId,
   // The links that the path mustn't take next, because other families do.
@@ -32,6 +29,17 @@ pub type Family {
   // Without this, each answer through a hub would go over the links of all those before it.
   passed: Map<KeywordSet, Size> = Map(),
 }
+
+// The keywords that belong to a family's leaves, and which no other record may have.
+pub data Goal {
+  // One for each leaf so far.
+  reserved: KeywordSet,
+  // That of the leaf that the next path leads to.
+  aim: KeywordSet,
+}
+
+// Every keyword that belongs to a leaf, including the next.
+pub fn Goal.keywords(self) -> KeywordSet { @reserved | @aim }
 
 // What all of a family's answers have in common.
 pub type Trunk {
@@ -52,7 +60,7 @@ pub fn families_from(region: Region, root: RecordId) -> List<Family> {
   singles(keywords).flat_map(reserved => {
     singles(region.all & ~keywords)
       .filter(aim => aim > reserved)
-      .map(aim => Family { trunk, reserved, aim, tip: root })
+      .map(aim => Family { trunk, goal: Goal { reserved, aim }, tip: root })
   })
 }
 
@@ -80,7 +88,7 @@ pub fn Family.complete(self, graph: Graph, added: [LinkId]) -> Tree {
 // begins.
 pub fn Family.split(take self, region: Region, survey: Survey, path: [Arc]) -> List<Family> {
   var trunk = Trunk { ..@trunk, records: Frozen.of(@trunk.records_then(path)) }
-  (reserved, aim) = (@reserved, @aim)
+  goal = @goal
   var families = List<Family>(), following = take self
   for position, arc in path {
     site = region.site(arc.to)
@@ -90,17 +98,17 @@ pub fn Family.split(take self, region: Region, survey: Survey, path: [Arc]) -> L
     if position < path.size - 1 { trunk.cost = add_costs(trunk.cost, site.toll) }
 
     following.barred.add(arc.link)
-    turning = replace(edit following, Family { trunk, reserved, aim, tip: arc.to })
+    turning = replace(edit following, Family { trunk, goal, tip: arc.to })
     if not turning.is_stuck(region, survey) { families.push(turning) }
   }
 
-  next_aims = singles(region.all & ~trunk.keywords).filter(next => next > aim)
+  next_aims = singles(region.all & ~trunk.keywords).filter(next => next > goal.aim)
   if next_aims.is_empty() { return families }
   for position in 0..trunk.size {
     tip = trunk.record_at(position)
-    if overlap(region.site(tip).keywords, reserved | aim) { continue }
+    if overlap(region.site(tip).keywords, goal.keywords()) { continue }
     for next in next_aims {
-      branching = Family { trunk, reserved: reserved | aim, aim: next, tip }
+      branching = Family { trunk, goal: Goal { reserved: goal.keywords(), aim: next }, tip }
       if branching.is_stuck(region, survey) { break }
       families.push(branching)
     }

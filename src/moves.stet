@@ -1,17 +1,19 @@
 // The ways that a path can go on from a record, most promising first.
 //
 // The region's branches tell how cheaply an answer could be finished after each move. Families
-// share these lists, so a hub's links are put in order once, however many answers go through it.
+// that have the same goal share these lists, so a hub's links are put in order once, however many
+// answers go through it.
 
 import ./costs { add_costs }
 import ./expansions { Branch }
+import ./families { Goal }
 import ./graphs { Arc, RecordId }
 import ./meters { Meter }
 import ./queries { KeywordSet, overlap }
 import ./regions { Region, Site }
 
-// Where a path has got to on its way to a leaf. `reserved` and `aim` are those of its family.
-pub data Position { record: RecordId, gathered: KeywordSet, reserved: KeywordSet, aim: KeywordSet }
+// Where a path has got to on its way to a leaf, and the keywords that it has gathered by then.
+pub data Place { record: RecordId, gathered: KeywordSet }
 
 // A path follows a link, or stays where it is and gains a branch to one side.
 pub type Way = follow(Arc) | gain(Branch)
@@ -28,7 +30,7 @@ pub data Move {
 
 pub type Lookup = pending | found(Move) | no_more
 
-pub type Moves { lists: Map<Position, MoveList> = Map() }
+pub type Moves { lists: Map<(Place, Goal), MoveList> = Map() }
 
 // Every way is weighed first, and then the moves are sorted only as far as they're asked for.
 type MoveList { weighed: Size = 0, unsorted: Heap<Move> = Heap(), sorted: List<Move> = [] }
@@ -40,16 +42,19 @@ pub fn Moves.new() -> Moves { Moves {} }
 pub fn Moves.get(
   edit self,
   region: Region,
-  from: Position,
+  from: Place,
+  goal: Goal,
   rank: Size,
   edit meter: Meter,
 ) -> Lookup {
-  edit list = @lists.get_or_insert(from, MoveList {})
+  edit list = @lists.get_or_insert((from, goal), MoveList {})
   if list.sorted.get(rank) is some(move) { return :found(move) }
 
   if way_from(region.site(from.record), list.weighed) is some(way) {
     list.weighed += 1
-    if from.move_by(way, region, edit meter) is some(move) { list.unsorted.push(move, is_better) }
+    if from.move_by(way, goal, region, edit meter) is some(move) {
+      list.unsorted.push(move, is_better)
+    }
   } else {
     list.sorted.push(list.unsorted.pop(is_better) else return :no_more)
   }
@@ -58,8 +63,8 @@ pub fn Moves.get(
 }
 
 // Whether a branch brings something new, and has no keyword that belongs to a leaf.
-pub fn Position.may_gain(self, branch: Branch) -> Bool {
-  overlap(branch.keywords, ~@gathered) and not overlap(branch.keywords, @reserved | @aim)
+pub fn Place.may_gain(self, branch: Branch, goal: Goal) -> Bool {
+  overlap(branch.keywords, ~@gathered) and not overlap(branch.keywords, goal.keywords())
 }
 
 fn way_from(site: Site, index: Size) -> Way? {
@@ -68,36 +73,36 @@ fn way_from(site: Site, index: Size) -> Way? {
 }
 
 // Returns none if no answer of the family goes that way.
-fn Position.move_by(self, way: Way, region: Region, edit meter: Meter) -> Move? {
+fn Place.move_by(self, way: Way, goal: Goal, region: Region, edit meter: Meter) -> Move? {
   match way {
     :gain(branch) => {
-      if not @may_gain(branch) { return none }
+      if not @may_gain(branch, goal) { return none }
       gathered = @gathered | branch.keywords
-      rest = try @least_to_finish(region.site(@record), region.all & ~gathered, edit meter)
+      rest = try least_to_finish(region.site(@record), region.all & ~gathered, goal, edit meter)
       Move { way, gathered, cost: branch.cost, estimate: add_costs(branch.cost, rest) }
     }
     :follow(arc) => {
       site = region.site(arc.to)
       gathered = @gathered | site.keywords
-      if overlap(site.keywords, @reserved) { return none }
-      if overlap(site.keywords, @aim) {
+      if overlap(site.keywords, goal.reserved) { return none }
+      if overlap(site.keywords, goal.aim) {
         if gathered != region.all { return none }
         return Move { way, gathered, cost: arc.weight, estimate: arc.weight }
       }
 
       cost = add_costs(arc.weight, site.toll)
-      rest = try @least_to_finish(site, region.all & ~gathered, edit meter)
+      rest = try least_to_finish(site, region.all & ~gathered, goal, edit meter)
       Move { way, gathered, cost, estimate: add_costs(cost, rest) }
     }
   }
 }
 
 // This can be too low, since the cheapest branch may run back through the family's trunk.
-fn Position.least_to_finish(self, site: Site, missing: KeywordSet, edit meter: Meter) -> Int? {
+fn least_to_finish(site: Site, missing: KeywordSet, goal: Goal, edit meter: Meter) -> Int? {
   meter.add_reads(site.branches.size)
   var least: Int? = none
   for branch in site.branches {
-    if not overlap(missing, ~branch.keywords) and not overlap(branch.keywords, @reserved) {
+    if not overlap(missing, ~branch.keywords) and not overlap(branch.keywords, goal.reserved) {
       least = min(least else branch.cost, branch.cost)
     }
   }

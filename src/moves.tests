@@ -9,10 +9,11 @@ fn moves_from(
   links: [(Int, Int, Int)],
 ) -> List<(RecordId?, Int)> {
   region = whole_region(Query(graph_of(records, links), untied(["a", "b", "c"])))
-  from = Position { record, gathered: 1 | region.site(record).keywords, reserved: 1, aim: 2 }
+  from = Place { record, gathered: 1 | region.site(record).keywords }
+  goal = Goal { reserved: 1, aim: 2 }
   var moves = Moves(), found = List<(RecordId?, Int)>(), meter = Meter()
   loop {
-    match moves.get(region, from, found.size, edit meter) {
+    match moves.get(region, from, goal, found.size, edit meter) {
       :pending => {}
       :found(move) =>
         found.push((if move.way is :follow(arc) { arc.to } else { none }, move.estimate))

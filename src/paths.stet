@@ -9,9 +9,9 @@ import ./costs { add_costs }
 import ./families { Family }
 import ./graphs { Arc, LinkId, RecordId }
 import ./meters { Meter }
-import ./moves { Move, Moves, Position, Way }
+import ./moves { Move, Moves, Place, Way }
 import ./probes { Probe }
-import ./queries { KeywordSet, overlap }
+import ./queries { overlap }
 import ./regions { Region }
 import ./surveys { Survey }
 
@@ -20,34 +20,34 @@ pub data Completion { path: List<Arc>, side_links: List<LinkId>, cost: Int }
 
 pub type PathProgress = searching | found(Completion) | exhausted
 
-// A record, and the keywords that have been gathered by then.
-type Place = (RecordId, KeywordSet)
+// A position among a search's visits.
+type VisitId = Size
 
-// The cheapest known way to a place. The cost includes the trunk's.
-type Visit { cost: Int, origin: Origin? = none }
-type Origin { from: Size, way: Way }
+// The cheapest known way to a place. The cost includes the trunk's, and the first has no arrival.
+type Visit { cost: Int, arrival: Arrival? = none }
+type Arrival { from: VisitId, way: Way }
 
-// A move to try from a place. Each is scheduled only when the one before it is tried, so a search
-// looks at no more of a hub's links than it needs.
-type Task { due: Int, spent: Int, from: Size, rank: Size }
+// The move of some rank, to be tried from a visit once the search has got to the cost `due`. Each
+// is queued only when the one before it is tried, so a search looks at no more of a hub's links
+// than it needs.
+type Attempt { due: Int, spent: Int, from: VisitId, rank: Size }
 
 pub type PathSearch {
-  // Places are referred to by their positions here.
   visits: Map<Place, Visit> = Map(),
-  tasks: Heap<Task> = Heap(),
+  attempts: Heap<Attempt> = Heap(),
   // How many of the trunk's records have given their branches.
   trunk_done: Size = 0,
   probe: Probe = Probe(),
 }
-  claim every task in @tasks.items() { task.from < @visits.size }
+  claim every attempt in @attempts.items() { attempt.from < @visits.size }
   claim every _, visit in @visits {
-    if visit.origin is some(origin) { origin.from < @visits.size }
+    if visit.arrival is some(arrival) { arrival.from < @visits.size }
   }
 
 pub fn PathSearch.new() -> PathSearch { PathSearch {} }
 
 // None of the family's answers below the region's horizon costs less than this.
-pub fn PathSearch.floor(self) -> Int { @tasks.peek()?.due else 0 }
+pub fn PathSearch.floor(self) -> Int { @attempts.peek()?.due else 0 }
 
 // Looks at one record of the trunk, tries one move or steps the probe. The family, region and moves
 // must be the same at every step. The survey needn't be, as for Ranking.step.
@@ -62,10 +62,10 @@ pub fn PathSearch.step(
   if @visits.is_empty() {
     // The survey may have closed its links since the family was made.
     if family.is_stuck(region, survey) { return :exhausted }
-    @visit((family.tip, family.trunk.keywords), Visit { cost: family.trunk.cost }, 0, family)
+    @visit(start_of(family), Visit { cost: family.trunk.cost }, 0, family)
 
     // A branch has nothing to bring if the aim is all that's missing.
-    if (family.trunk.keywords | family.aim) == region.all { @trunk_done = family.trunk.size }
+    if (family.trunk.keywords | family.goal.aim) == region.all { @trunk_done = family.trunk.size }
     return :searching
   }
 
@@ -79,23 +79,27 @@ pub fn PathSearch.step(
     return :searching
   }
 
-  task = @tasks.peek() else return :exhausted
-  position = @position(task.from, family)
-  if @put_off(task, @probe.least_from(position.record)) { return :searching }
-  match moves.get(region, position, task.rank, edit meter) {
+  first = @attempts.peek() else return :exhausted
+  place = @visits.key_at(first.from)
+
+  // The probe may have shown that the aim is further off than it seemed.
+  due = @cost_through(first.from, @probe.least_from(place.record))
+  if due > first.due {
+    @attempts.replace_first(Attempt { ..first, due }, is_sooner)
+    return :searching
+  }
+
+  match moves.get(region, place, family.goal, first.rank, edit meter) {
     :pending => {}
-    :no_more => _ = @tasks.pop(is_sooner)
-    :found(move) => return @try_move(task, move, edit family, region, survey)
+    :no_more => _ = @attempts.pop(is_sooner)
+    :found(move) => return @try_move(first, move, edit family, region, survey)
   }
 
   :searching
 }
 
-fn PathSearch.position(self, at: Size, family: Family) -> Position {
-  proved require at < @visits.size
-
-  (record, gathered) = @visits.key_at(at)
-  Position { record, gathered, reserved: family.reserved, aim: family.aim }
+fn start_of(family: Family) -> Place {
+  Place { record: family.tip, gathered: family.trunk.keywords }
 }
 
 // Adds each of a trunk record's branches to each choice of them so far. The path can set out from
@@ -107,106 +111,110 @@ fn PathSearch.gain_at(
   region: Region,
   edit meter: Meter,
 ) {
-  proved require not @visits.is_empty()
-
-  start = @position(0, family)
+  start = start_of(family)
   branches = region.site(record).branches
   meter.add_reads(branches.size)
   for branch in branches {
-    if not start.may_gain(branch) { continue }
+    if not start.may_gain(branch, family.goal) { continue }
 
     // If earlier branches do as well as this one by itself, they do as well in any company.
     meter.add_steps(1)
-    alone = (family.tip, start.gathered | branch.keywords)
+    alone = Place { ..start, gathered: start.gathered | branch.keywords }
     if not @would_improve(alone, add_costs(family.trunk.cost, branch.cost)) { continue }
 
     meter.add_steps(@visits.size)
     for from in 0..@visits.size {
-      place = (family.tip, @visits.key_at(from).1 | branch.keywords)
-      cost = add_costs(@visits.value_at(from).cost, branch.cost)
-      @visit(place, Visit { cost, origin: Origin { from, way: :gain(branch) } }, cost, family)
+      place = Place { ..start, gathered: @visits.key_at(from).gathered | branch.keywords }
+      cost = @cost_through(from, branch.cost)
+      @visit(place, Visit { cost, arrival: Arrival { from, way: :gain(branch) } }, cost, family)
     }
   }
 }
 
-// The task is the first of them.
+// Deals with the first attempt in the queue, now that its move is known. If the move's estimate
+// makes it due later, it goes back to wait. Otherwise the next rank from the same visit takes its
+// place, and the move is made if the family allows it. A move that reaches the aim ends the search.
 fn PathSearch.try_move(
   edit self,
-  task: Task,
+  first: Attempt,
   move: Move,
   edit family: Family,
   region: Region,
   survey: Survey,
 ) -> PathProgress {
-  proved require task.from < @visits.size and not @tasks.is_empty()
+  proved require @attempts.peek() == first
 
-  if @put_off(task, move.estimate) { return :searching }
-  var next = task
+  due = @cost_through(first.from, move.estimate)
+  if due > first.due {
+    @attempts.replace_first(Attempt { ..first, due }, is_sooner)
+    return :searching
+  }
+
+  var next = first
   next.rank += 1
-  @tasks.replace_first(next, is_sooner)
-  (here, gathered) = @visits.key_at(task.from)
+  @attempts.replace_first(next, is_sooner)
+  here = @visits.key_at(first.from)
   (record, is_open) = match move.way {
     :follow(arc) => (arc.to, family.may_follow(arc, survey))
     // The tip's branches were gained along with the rest of the trunk's.
-    :gain(_) => (here, here != family.tip)
+    :gain(_) => (here.record, here.record != family.tip)
   }
 
   if not is_open {
-    if here == family.tip { family.pass(gathered, task.rank) }
+    if here.record == family.tip { family.pass(here.gathered, first.rank) }
     return :searching
   }
 
   visit = Visit {
-    cost: add_costs(@visits.value_at(task.from).cost, move.cost),
-    origin: Origin { from: task.from, way: move.way },
+    cost: @cost_through(first.from, move.cost),
+    arrival: Arrival { from: first.from, way: move.way },
   }
 
-  if overlap(move.gathered, family.aim) { return :found(@completion(visit, region)) }
-  @visit((record, move.gathered), visit, task.due, family)
+  if overlap(move.gathered, family.goal.aim) { return :found(@completion(visit, region)) }
+  @visit(Place { record, gathered: move.gathered }, visit, first.due, family)
   :searching
 }
 
-// Moves the first task to a later time, if the rest of its answer would cost too much for now.
-fn PathSearch.put_off(edit self, task: Task, rest: Int) -> Bool {
-  proved require task.from < @visits.size and not @tasks.is_empty()
-  claim not @tasks.is_empty()
+// What it costs to get as far as a visit, and then spend `more`.
+fn PathSearch.cost_through(self, id: VisitId, more: Int) -> Int {
+  proved require id < @visits.size
 
-  due = add_costs(@visits.value_at(task.from).cost, rest)
-  if due > task.due { @tasks.replace_first(Task { ..task, due }, is_sooner) }
-  due > task.due
+  add_costs(@visits.value_at(id).cost, more)
 }
 
 fn PathSearch.would_improve(self, place: Place, cost: Int) -> Bool {
   if @visits.get(place) is some(known) { cost < known.cost } else { true }
 }
 
-// Keeps a visit if it's the cheapest to its place, and schedules the first move from there.
+// Keeps a visit if it's the cheapest to its place, and queues the first attempt from there.
 fn PathSearch.visit(edit self, place: Place, visit: Visit, due: Int, family: Family) {
-  proved require if visit.origin is some(origin) { origin.from < @visits.size }
+  proved require if visit.arrival is some(arrival) { arrival.from < @visits.size }
   claim @visits.size >= old @visits.size and not @visits.is_empty()
 
   if not @would_improve(place, visit.cost) { return }
   from = @visits.position_or_insert(place, visit)
   @visits.value_at(from) = visit
-  rank = if place.0 == family.tip { family.first_rank(place.1) } else { 0 }
-  @tasks.push(Task { due, spent: visit.cost, from, rank }, is_sooner)
+  rank = if place.record == family.tip { family.first_rank(place.gathered) } else { 0 }
+  @attempts.push(Attempt { due, spent: visit.cost, from, rank }, is_sooner)
 }
 
 fn PathSearch.completion(self, last: Visit, region: Region) -> Completion {
-  proved require if last.origin is some(origin) { origin.from < @visits.size }
+  proved require if last.arrival is some(arrival) { arrival.from < @visits.size }
 
-  var path = List<Arc>(), side_links = List<LinkId>(), next = last.origin
-  while next is some(origin) {
-    match origin.way {
+  var path = List<Arc>(), side_links = List<LinkId>(), next = last.arrival
+  while next is some(arrival) {
+    match arrival.way {
       :follow(arc) => path.push(arc)
       :gain(branch) => side_links.append(region.links_of(branch))
     }
 
-    next = @visits.value_at(origin.from).origin
+    next = @visits.value_at(arrival.from).arrival
   }
 
   Completion { path: path.reversed(), side_links, cost: last.cost }
 }
 
 // In a tie, the path that has got further goes first.
-fn is_sooner(a: Task, b: Task) -> Bool { a.due < b.due or (a.due == b.due and a.spent > b.spent) }
+fn is_sooner(a: Attempt, b: Attempt) -> Bool {
+  a.due < b.due or (a.due == b.due and a.spent > b.spent)
+}

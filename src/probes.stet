@@ -50,9 +50,9 @@ pub fn Probe.take_turn(edit self, family: Family, region: Region, survey: Survey
 
 // Tries one holder, one link or one record.
 fn Probe.step(edit self, family: Family, region: Region, survey: Survey) {
-  if region.holders_of(family.aim).get(@next_holder) is some(record) {
+  if region.holders_of(family.goal.aim).get(@next_holder) is some(record) {
     @next_holder += 1
-    if not overlap(region.site(record).keywords, family.reserved) {
+    if not overlap(region.site(record).keywords, family.goal.reserved) {
       @frontier.push(Reach { record, distance: 0 }, is_nearer)
     }
   } else if @last is some(last) and region.site(last.record).arcs.get(@next_arc) is some(arc) {
@@ -81,12 +81,12 @@ fn Probe.follow_back(
     family.may_follow(Arc { ..arc, to: from.record }, survey)
   } else {
     family.may_follow(arc, survey)
-      and not overlap(region.site(arc.to).keywords, family.reserved | family.aim)
+      and not overlap(region.site(arc.to).keywords, family.goal.keywords())
   }
 
   if not is_open or @distances.has(arc.to) { return }
   site = region.site(from.record)
-  toll = if overlap(site.keywords, family.aim) { 0 } else { site.toll }
+  toll = if overlap(site.keywords, family.goal.aim) { 0 } else { site.toll }
   distance = add_costs(from.distance, add_costs(toll, arc.weight))
   @frontier.push(Reach { record: arc.to, distance }, is_nearer)
 }
