@@ -41,23 +41,22 @@ pub type Search {
   // How much budget it has used in all.
   pub readonly steps: Int = 0,
   meter: Meter = Meter(),
-  query: Query,
+  // This holds the query too, with the graph, keywords, hubs and limits.
   results: Results,
   // The records that have every keyword by themselves, and haven't been given yet.
   lone_records: List<RecordId>,
   rounds: Rounds,
   is_finished: Bool = false,
 }
-  claim identical(@query.graph, @results.graph)
-  claim @query.keywords == @results.keywords and @query.hubs == @results.hubs
-  claim identical(@query.limits, @results.limits) and @rounds.stop_at_ceiling(@query)
+  claim @rounds.stop_at_ceiling(@results.query)
   claim every record: RecordId {
-    if queries.has_all(@query.graph, @query.limits, @query.keywords, record) {
+    if @results.query.is_full_match(record) {
       @lone_records.has(record) or @results.has_had([record], [])
     }
   }
   claim if @is_finished {
-    @lone_records.is_empty() and (@query.matches.is_empty() or @rounds.is_exhausted(@query))
+    @lone_records.is_empty()
+      and (@results.query.matches.is_empty() or @rounds.is_exhausted(@results.query))
   }
 
 // A keyword matches a whole token, whatever its case, its accents and the other differences that
@@ -90,11 +89,10 @@ pub fn Search.narrowed(
 
 fn Search.of(take query: Query) -> Search {
   Search {
-    results: Results(query.graph, query.keywords, query.hubs, query.limits),
     lone_records: query.full_matches().reversed(),
     rounds: Rounds(query),
     is_finished: query.matches.is_empty(),
-    query,
+    results: Results(query),
   }
 }
 
@@ -102,20 +100,21 @@ fn Search.of(take query: Query) -> Search {
 // budget counts as 0. A step is about the work of following one link. Longer work that can't pause,
 // such as finishing an answer, is done at once and paid for by the steps after it.
 pub fn Search.next(edit self, budget: Int) -> Outcome {
+  spec query = old @results.query
+
   // The answer is sound and rightly priced, and the claims on Results say that it's new and in
   // order.
   claim if result is :answer(answer) {
-    trees.answers(@results.graph, @results.keywords, answer.records, answer.links)
-      and answer.cost == trees.cost_of(@results.graph, @results.hubs, answer.records, answer.links)
-      and @results.limits.keep_all(@results.graph, answer.records)
-      and @results.limits.keep_cost(answer.cost)
+    trees.answers(query.graph, query.keywords, answer.records, answer.links)
+      and answer.cost == trees.cost_of(query.graph, query.hubs, answer.records, answer.links)
+      and query.limits.keep_all(query.graph, answer.records)
+      and query.limits.keep_cost(answer.cost)
       and @answers() == (old self).answers() + [answer]
   } else {
     @answers() == (old self).answers()
   }
 
-  claim identical(@results.graph, old @results.graph) and @results.keywords == old @results.keywords
-  claim @results.hubs == old @results.hubs and identical(@results.limits, old @results.limits)
+  claim identical(@results.query, query)
   claim 0 <= @steps - old @steps <= max(budget, 0)
   claim if result is :out_of_budget { @steps == old @steps + max(budget, 0) }
   claim (result is :no_more_answers) == @is_finished
@@ -124,10 +123,8 @@ pub fn Search.next(edit self, budget: Int) -> Outcome {
   // It ends only when it runs out of work. That the work reaches every answer of two or more
   // records is only tested.
   claim if result is :no_more_answers {
-    (@rounds.is_exhausted(@query) or @has_no_answer()) and every record: RecordId {
-      if queries.has_all(@results.graph, @results.limits, @results.keywords, record) {
-        @results.has_had([record], [])
-      }
+    (@rounds.is_exhausted(query) or has_no_answer(query)) and every record: RecordId {
+      if query.is_full_match(record) { @results.has_had([record], []) }
     }
   }
 
@@ -138,15 +135,7 @@ pub fn Search.next(edit self, budget: Int) -> Outcome {
     if @step() is some(answer) { return :answer(answer) }
   }
 
-  prove every tree: Tree {
-    if trees.answers(@query.graph, @query.keywords, tree.records, tree.links)
-        and @query.limits.keep_all(@query.graph, tree.records) {
-      not @query.matches.is_empty()
-    }
-  } by {
-    trees.no_answer_loses_a_match(@query, tree.records, tree.links)
-  }
-
+  proof no_matches_means_no_answer(@results.query)
   if @is_finished { :no_more_answers } else { :out_of_budget }
 }
 
@@ -154,19 +143,21 @@ pub fn Search.next(edit self, budget: Int) -> Outcome {
 // cost of any answer that it has given. That uses no steps, and keeps the work that's been done.
 // Skipped answers that are over the new ceiling leave their groups' counts.
 pub fn Search.lower_ceiling(edit self, ceiling: Int) fails CeilingError {
+  spec before = old @results.query
+
   claim never panics
   claim succeeds
     == (ceiling >= 0
-      and (old self).results.limits.keep_cost(ceiling)
+      and before.limits.keep_cost(ceiling)
       and every answer in (old self).answers() { answer.cost <= ceiling })
 
   claim if fails { identical(self, old self) }
   claim if succeeds {
-    identical(@results.limits, (old self).results.limits.with_ceiling(ceiling))
+    identical(@results.query.limits, before.limits.with_ceiling(ceiling))
   }
 
-  claim identical(@results.graph, old @results.graph) and @results.keywords == old @results.keywords
-  claim @results.hubs == old @results.hubs
+  claim identical(@results.query.graph, before.graph)
+  claim @results.query.keywords == before.keywords and @results.query.hubs == before.hubs
   claim @steps == old @steps and @is_finished == old @is_finished
   claim @answers() == (old self).answers() and @groups() == (old self).groups()
 
@@ -179,16 +170,15 @@ pub fn Search.lower_ceiling(edit self, ceiling: Int) fails CeilingError {
   }
 
   if ceiling < 0 { fail :negative(ceiling) }
-  if @query.limits.ceiling is some(present) and ceiling > present {
+  if @results.query.limits.ceiling is some(present) and ceiling > present {
     fail :above_present(ceiling, present)
   }
 
   dearest = @results.dearest_given()
   if ceiling < dearest { fail :below_given_answer(ceiling, dearest) }
 
-  @query.lower_ceiling(ceiling)
   @results.lower_ceiling(ceiling)
-  @rounds.heed_ceiling(@query)
+  @rounds.heed_ceiling(@results.query)
 }
 
 // The answers that `next` has given, in order.
@@ -198,12 +188,12 @@ pub fn Search.answers(self) -> [Answer] { @results.given }
 pub fn Search.groups(self) -> List<Group> {
   claim never panics
   claim results.is_grouping(result, @answers())
-  claim if @results.limits.cap is some(cap) {
+  claim if @results.query.limits.cap is some(cap) {
     every group in result { group.answers.size <= cap }
   }
 
   claim every answer in @answers() {
-    results.pattern_for(@results.graph, answer) == result[answer.group].pattern
+    results.pattern_for(@results.query.graph, answer) == result[answer.group].pattern
   }
 
   @results.groups()
@@ -224,15 +214,17 @@ pub fn Search.skipped_counts(self) -> [Size] {
 // The keywords that no record that's left in has, with their ties, and with their words folded.
 // Even one rules out all answers.
 pub fn Search.unmatched(self) -> List<Keyword> {
+  spec query = @results.query
+
   claim never panics
   claim every keyword: Keyword {
     result.has(keyword)
-      == (@results.keywords.has(keyword) and not any record: RecordId {
-        queries.is_match(@results.graph, @results.limits, record, keyword)
+      == (query.keywords.has(keyword) and not any record: RecordId {
+        queries.is_match(query.graph, query.limits, record, keyword)
       })
   }
 
-  @query.unmatched()
+  @results.query.unmatched()
 }
 
 // Just the words of those keywords, for a search that has no ties.
@@ -253,17 +245,30 @@ spec fn Search.is_new(
   settings: Settings,
   hubs: HubCharge,
 ) -> Bool {
-  identical(@results.graph, graph)
-    and @results.keywords == words.fold_keywords(keywords)
-    and @results.limits.agree_with(settings)
-    and @results.hubs == hubs
+  identical(@results.query.graph, graph)
+    and @results.query.keywords == words.fold_keywords(keywords)
+    and @results.query.limits.agree_with(settings)
+    and @results.query.hubs == hubs
     and @answers().is_empty()
 }
 
-spec fn Search.has_no_answer(self) -> Bool {
+spec fn has_no_answer(query: Query) -> Bool {
   every tree: Tree {
-    not trees.answers(@results.graph, @results.keywords, tree.records, tree.links)
-      or not @results.limits.keep_all(@results.graph, tree.records)
+    not trees.answers(query.graph, query.keywords, tree.records, tree.links)
+      or not query.limits.keep_all(query.graph, tree.records)
+  }
+}
+
+proof fn no_matches_means_no_answer(query: Query) {
+  claim if query.matches.is_empty() { has_no_answer(query) }
+
+  prove every tree: Tree {
+    if trees.answers(query.graph, query.keywords, tree.records, tree.links)
+        and query.limits.keep_all(query.graph, tree.records) {
+      not query.matches.is_empty()
+    }
+  } by {
+    trees.no_answer_loses_a_match(query, tree.records, tree.links)
   }
 }
 
@@ -278,7 +283,7 @@ fn Search.step(edit self) -> Answer? {
     return @results.add(Tree { records: [record], links: [] }, 0, edit @meter)
   }
 
-  match @rounds.step(@query, edit @meter) {
+  match @rounds.step(@results.query, edit @meter) {
     :searching => {}
     :found(ranked) => return @results.add(ranked.tree, ranked.cost, edit @meter)
     :exhausted => @is_finished = true

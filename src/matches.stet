@@ -196,7 +196,7 @@ pub spec fn has_any(graph: Graph, limits: Limits, keywords: [Keyword], record: R
   any keyword in keywords { is_match(graph, limits, record, keyword) }
 }
 
-pub spec fn has_all(graph: Graph, limits: Limits, keywords: [Keyword], record: RecordId) -> Bool {
+spec fn has_all(graph: Graph, limits: Limits, keywords: [Keyword], record: RecordId) -> Bool {
   every keyword in keywords { is_match(graph, limits, record, keyword) }
 }
 

@@ -132,15 +132,15 @@ pub fn Query.lower_ceiling(edit self, ceiling: Int) {
 
 pub fn Query.held_by(self, record: RecordId) -> KeywordSet { @matches.get(record) else 0 }
 
-// The records that are left in and have every keyword.
-pub fn Query.full_matches(self) -> List<RecordId> {
-  claim every record: RecordId {
-    result.has(record) == has_all(@graph, @limits, @keywords, record)
-  }
+// The record is left in and has every keyword.
+pub spec fn Query.is_full_match(self, record: RecordId) -> Bool {
+  has_all(@graph, @limits, @keywords, record)
+}
 
-  prove every record, held in @matches {
-    (held == @all) == has_all(@graph, @limits, @keywords, record)
-  }
+pub fn Query.full_matches(self) -> List<RecordId> {
+  claim every record: RecordId { result.has(record) == @is_full_match(record) }
+
+  prove every record, held in @matches { (held == @all) == @is_full_match(record) }
 
   @matches.filter((_, held) => held == @all).keys()
 }

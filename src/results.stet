@@ -4,11 +4,9 @@
 must only panic explicitly
 
 import ./graphs { Graph, LinkId, RecordId }
-import ./keywords { Keyword }
 import ./meters { Meter }
 import ./patterns { pattern_of }
-import ./queries { HubCharge }
-import ./settings { Limits }
+import ./queries { Query }
 import ./trees { Tree, answers, cost_of }
 
 // A tree of records that has every keyword, and in which each leaf is the only holder of one.
@@ -32,10 +30,9 @@ pub data Group {
 }
 
 pub type Results {
-  pub readonly graph: Graph,
-  pub readonly keywords: List<Keyword>,
-  pub readonly hubs: HubCharge,
-  pub readonly limits: Limits,
+  // The search's one copy. It's kept here because the claims below have to hold when its ceiling
+  // changes.
+  pub readonly query: Query,
   pub readonly given: List<Answer> = [],
   // How many answers each group has skipped because it was full.
   pub readonly skipped_counts: List<Size> = [],
@@ -46,12 +43,14 @@ pub type Results {
   skipped_trees: Map<Members, Skip> = Map(),
   by_pattern: Map<Text, List<Size>> = Map(),
 }
-  claim every answer in @given { answers(@graph, @keywords, answer.records, answer.links) }
   claim every answer in @given {
-    answer.cost == cost_of(@graph, @hubs, answer.records, answer.links)
+    answers(@query.graph, @query.keywords, answer.records, answer.links)
   }
-  claim every answer in @given { @limits.keep_all(@graph, answer.records) }
-  claim every answer in @given { @limits.keep_cost(answer.cost) }
+  claim every answer in @given {
+    answer.cost == cost_of(@query.graph, @query.hubs, answer.records, answer.links)
+  }
+  claim every answer in @given { @query.limits.keep_all(@query.graph, answer.records) }
+  claim every answer in @given { @query.limits.keep_cost(answer.cost) }
   claim every i in 1..@given.size { @given[i - 1].cost <= @given[i].cost }
   claim every answer in @given { @given_trees.has(members(answer.records, answer.links)) }
   claim every key in @given_trees {
@@ -61,7 +60,8 @@ pub type Results {
     every j in 0..i { not is_same_tree(@given[j], answer) }
   }
   claim every answer in @given {
-    pattern_for(@graph, answer) is some(pattern) and @by_pattern.position(pattern) == answer.group
+    pattern_for(@query.graph, answer) is some(pattern)
+      and @by_pattern.position(pattern) == answer.group
   }
   claim every position, answer in @given { @by_pattern.value_at(answer.group).has(position) }
   claim every group in 0..@by_pattern.size {
@@ -71,22 +71,23 @@ pub type Results {
     @by_pattern.value_at(group - 1)[0] < @by_pattern.value_at(group)[0]
   }
   claim every _, positions in @by_pattern {
-    if @limits.cap is some(cap) { positions.size <= cap }
+    if @query.limits.cap is some(cap) { positions.size <= cap }
   }
 
   // What's skipped is an answer that fits the other settings, and whose group is full of answers
   // that cost no more. Each is counted once.
   claim every answer in @skipped {
-    answers(@graph, @keywords, answer.records, answer.links)
-      and answer.cost == cost_of(@graph, @hubs, answer.records, answer.links)
-      and @limits.keep_all(@graph, answer.records)
-      and @limits.keep_cost(answer.cost)
+    answers(@query.graph, @query.keywords, answer.records, answer.links)
+      and answer.cost == cost_of(@query.graph, @query.hubs, answer.records, answer.links)
+      and @query.limits.keep_all(@query.graph, answer.records)
+      and @query.limits.keep_cost(answer.cost)
   }
   claim every answer in @skipped {
-    pattern_for(@graph, answer) is some(pattern) and @by_pattern.position(pattern) == answer.group
+    pattern_for(@query.graph, answer) is some(pattern)
+      and @by_pattern.position(pattern) == answer.group
   }
   claim every i in 1..@skipped.size { @skipped[i - 1].cost <= @skipped[i].cost }
-  claim every answer in @skipped { @limits.cap == @by_pattern.value_at(answer.group).size }
+  claim every answer in @skipped { @query.limits.cap == @by_pattern.value_at(answer.group).size }
   claim every answer in @skipped {
     every kept in @given { kept.group != answer.group or kept.cost <= answer.cost }
   }
@@ -112,13 +113,11 @@ type Members { records: List<RecordId>, links: List<LinkId> }
 // What it takes to stop counting a skipped answer, if the ceiling is lowered below it.
 type Skip { cost: Int, group: Size }
 
-pub fn Results.new(graph: Graph, keywords: [Keyword], hubs: HubCharge, limits: Limits) -> Results {
-  Results { graph, keywords, hubs, limits }
-}
+pub fn Results.new(take query: Query) -> Results { Results { query } }
 
 // Records a tree as the next answer, or returns none if it's a repeat or its group is full.
 pub fn Results.add(edit self, found: Tree, cost: Int, edit meter: Meter) -> Answer? {
-  proved require @limits.keep_cost(cost)
+  proved require @query.limits.keep_cost(cost)
   claim @given == if result is some(added) { old @given + [added] } else { old @given }
 
   // Only a repeat is dropped without being counted.
@@ -126,25 +125,28 @@ pub fn Results.add(edit self, found: Tree, cost: Int, edit meter: Meter) -> Answ
 
   key = members(found.records, found.links)
   if @given_trees.has(key) or @skipped_trees.has(key) { return none }
-  tree = found.in_standard_order(@graph)
+  tree = found.in_standard_order(@query.graph)
   if members(tree.records, tree.links) != key { panic("the search found links that aren't a tree") }
-  if not tree.is_answer(@graph, @keywords) { panic("the search found a tree that isn't an answer") }
-  if tree.records.any(id => @limits.leave_out(@graph, id)) {
+  if not tree.is_answer(@query.graph, @query.keywords) {
+    panic("the search found a tree that isn't an answer")
+  }
+
+  if tree.records.any(id => @query.limits.leave_out(@query.graph, id)) {
     panic("the search reached a record that's left out")
   }
 
   // The check looks through each record's tokens for each keyword, and the pattern spells its type.
   // A read for each byte of the type also covers looking it up, and comparing it with 64 ties.
   for id in tree.records {
-    record = @graph.records()[id]
-    for keyword in @keywords { meter.add_lookup(keyword.word, record.tokens) }
+    record = @query.graph.records()[id]
+    for keyword in @query.keywords { meter.add_lookup(keyword.word, record.tokens) }
     meter.add_reads(record.kind.size)
   }
 
-  if cost != tree.cost(@graph, @hubs) { panic("the search got an answer's cost wrong") }
+  if cost != tree.cost(@query.graph, @query.hubs) { panic("the search got an answer's cost wrong") }
   if cost < max(@dearest_given(), @dearest_skipped()) { panic("the search found an answer late") }
 
-  group = @by_pattern.position_or_insert(pattern_of(@graph, tree), [])
+  group = @by_pattern.position_or_insert(pattern_of(@query.graph, tree), [])
   @skipped_counts.grow_to(@by_pattern.size, 0)
   answer = Answer { records: tree.records, links: tree.links, cost, group }
   prove every earlier in @given { not is_same_tree(earlier, answer) } by {
@@ -159,7 +161,7 @@ pub fn Results.add(edit self, found: Tree, cost: Int, edit meter: Meter) -> Answ
 
   proof sorting_forgets_order(answer.records, found.records)
   proof sorting_forgets_order(answer.links, found.links)
-  if @limits.cap is some(cap) and @by_pattern.value_at(group).size >= cap {
+  if @query.limits.cap is some(cap) and @by_pattern.value_at(group).size >= cap {
     @skipped_counts[group] += 1
     _ = @skipped_trees.put(key, Skip { cost, group })
     @skipped = proof_only(@skipped + [answer])
@@ -175,8 +177,8 @@ pub fn Results.add(edit self, found: Tree, cost: Int, edit meter: Meter) -> Answ
 
 // What was skipped and is over the new ceiling no longer fits the settings, so it's forgotten.
 pub fn Results.lower_ceiling(edit self, ceiling: Int) {
-  proved require ceiling >= 0 and @limits.keep_cost(ceiling) and @dearest_given() <= ceiling
-  claim identical(@limits, (old @limits).with_ceiling(ceiling))
+  proved require ceiling >= 0 and @query.limits.keep_cost(ceiling) and @dearest_given() <= ceiling
+  claim identical(@query.limits, (old @query.limits).with_ceiling(ceiling))
   claim every answer: Answer {
     @skipped.has(answer) == ((old @skipped).has(answer) and answer.cost <= ceiling)
   }
@@ -200,7 +202,7 @@ pub fn Results.lower_ceiling(edit self, ceiling: Int) {
     @forget_last_skipped()
   }
 
-  @limits.lower_ceiling(ceiling)
+  @query.lower_ceiling(ceiling)
 }
 
 fn Results.forget_last_skipped(edit self) {
@@ -222,7 +224,9 @@ fn Results.dearest_skipped(self) -> Int {
 
 pub fn Results.groups(self) -> List<Group> {
   claim is_grouping(result, @given)
-  claim every answer in @given { pattern_for(@graph, answer) == result[answer.group].pattern }
+  claim every answer in @given {
+    pattern_for(@query.graph, answer) == result[answer.group].pattern
+  }
 
   @by_pattern.map((pattern, positions) => Group { pattern, answers: positions })
 }

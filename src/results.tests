@@ -1,13 +1,13 @@
 import sim
 import tasks
 import ./keywords { untied }
-import ./settings { Settings }
+import ./settings { Limits, Settings }
 import ./samples { graph_of }
 
 // Two routes from "a" to "b", and a spare record.
 fn no_results(settings: Settings = Settings {}) -> Results {
   graph = graph_of(["a", "b", "", ""], [(0, 1, 1), (0, 2, 1), (2, 1, 1), (1, 3, 1)])
-  Results(graph, untied(["a", "b"]), HubCharge {}, Limits(graph, settings))
+  Results(Query(graph, untied(["a", "b"]), limits: Limits(graph, settings)))
 }
 
 test "a tree isn't given again under another root" {
@@ -32,7 +32,8 @@ test "a tree that has a spare leaf, comes late or has the wrong cost stops the s
 
 test "a tree that's cheaper than one that was skipped stops the search" {
   graph = graph_of(["a", "b"], [(0, 1, 1), (0, 1, 2), (0, 1, 3)])
-  var results = Results(graph, untied(["a", "b"]), HubCharge {}, Limits(graph, Settings { cap: 1 }))
+  var results =
+    Results(Query(graph, untied(["a", "b"]), limits: Limits(graph, Settings { cap: 1 })))
   results = with_added(results, Tree { records: [0, 1], links: [0] }, 1)
   results = with_added(results, Tree { records: [0, 1], links: [2] }, 3)
   late = Tree { records: [0, 1], links: [1] }
