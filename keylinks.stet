@@ -193,7 +193,8 @@ pub fn Search.groups(self) -> List<Group> {
   }
 
   claim every answer in @answers() {
-    results.pattern_for(@results.query.graph, answer) == result[answer.group].pattern
+    results.pattern_for(@results.query.graph, results.tree_of(answer))
+      == result[answer.group].pattern
   }
 
   @results.groups()

@@ -7,7 +7,7 @@ import ./graphs { Graph, LinkId, RecordId }
 import ./meters { Meter }
 import ./patterns { pattern_of }
 import ./queries { Query }
-import ./trees { Tree, answers, cost_of }
+import ./trees { Tree, answers, cost_of, is_real_tree }
 
 // A tree of records that has every keyword, and in which each leaf is the only holder of one.
 pub data Answer {
@@ -60,7 +60,7 @@ pub type Results {
     every j in 0..i { not is_same_tree(@given[j], answer) }
   }
   claim every answer in @given {
-    pattern_for(@query.graph, answer) is some(pattern)
+    pattern_for(@query.graph, tree_of(answer)) is some(pattern)
       and @by_pattern.position(pattern) == answer.group
   }
   claim every position, answer in @given { @by_pattern.value_at(answer.group).has(position) }
@@ -83,7 +83,7 @@ pub type Results {
       and @query.limits.keep_cost(answer.cost)
   }
   claim every answer in @skipped {
-    pattern_for(@query.graph, answer) is some(pattern)
+    pattern_for(@query.graph, tree_of(answer)) is some(pattern)
       and @by_pattern.position(pattern) == answer.group
   }
   claim every i in 1..@skipped.size { @skipped[i - 1].cost <= @skipped[i].cost }
@@ -124,55 +124,111 @@ pub fn Results.add(edit self, found: Tree, cost: Int, edit meter: Meter) -> Answ
   claim @has_had(found.records, found.links)
 
   key = members(found.records, found.links)
-  if @given_trees.has(key) or @skipped_trees.has(key) { return none }
+  if not @is_new(key) { return none }
+  tree = @arranged(found, key)
+  @check(tree, cost)
+  @charge_for(tree, edit meter)
+  pattern = pattern_of(@query.graph, tree)
+  if @full_group(pattern) is some(group) {
+    @skip(Answer { records: tree.records, links: tree.links, cost, group }, key)
+    return none
+  }
+
+  @give(tree, cost, pattern, key)
+}
+
+// Puts a tree in the standard order, and stops the program if that changes its members.
+fn Results.arranged(self, found: Tree, key: Members) -> Tree {
+  proved require key == members(found.records, found.links)
+  claim key == members(result.records, result.links)
+  claim is_permutation(result.records, found.records) and is_permutation(result.links, found.links)
+
   tree = found.in_standard_order(@query.graph)
   if members(tree.records, tree.links) != key { panic("the search found links that aren't a tree") }
-  if not tree.is_answer(@query.graph, @query.keywords) {
+  proof sorting_forgets_order(tree.records, found.records)
+  proof sorting_forgets_order(tree.links, found.links)
+  tree
+}
+
+// Stops the program unless a tree is an answer, at this cost, and in its turn.
+fn Results.check(self, tree: Tree, cost: Int) {
+  proved require @query.limits.keep_cost(cost)
+  claim @may_come_next(tree.records, tree.links, cost)
+
+  // `pattern_for` makes this call, and a proof has to be told that it returns.
+  claim tree.is_in(@query.graph) returns _
+
+  graph = @query.graph
+  if not tree.is_answer(graph, @query.keywords) {
     panic("the search found a tree that isn't an answer")
   }
 
-  if tree.records.any(id => @query.limits.leave_out(@query.graph, id)) {
+  if tree.records.any(id => @query.limits.leave_out(graph, id)) {
     panic("the search reached a record that's left out")
   }
 
-  // The check looks through each record's tokens for each keyword, and the pattern spells its type.
-  // A read for each byte of the type also covers looking it up, and comparing it with 64 ties.
+  if cost != tree.cost(graph, @query.hubs) { panic("the search got an answer's cost wrong") }
+  if cost < max(@dearest_given(), @dearest_skipped()) { panic("the search found an answer late") }
+}
+
+// The check looks through each record's tokens for each keyword, and the pattern spells its type.
+// A read for each byte of the type also covers looking it up, and comparing it with 64 ties.
+fn Results.charge_for(self, tree: Tree, edit meter: Meter) {
+  proved require is_real_tree(@query.graph, tree.records, tree.links)
+
   for id in tree.records {
     record = @query.graph.records()[id]
     for keyword in @query.keywords { meter.add_lookup(keyword.word, record.tokens) }
     meter.add_reads(record.kind.size)
   }
+}
 
-  if cost != tree.cost(@query.graph, @query.hubs) { panic("the search got an answer's cost wrong") }
-  if cost < max(@dearest_given(), @dearest_skipped()) { panic("the search found an answer late") }
+// The group that has this pattern, if the cap leaves it no room.
+fn Results.full_group(self, pattern: Str) -> Size? {
+  cap = try @query.limits.cap
+  group = try @by_pattern.position(pattern)
+  if @by_pattern.value_at(group).size >= cap { group } else { none }
+}
 
-  group = @by_pattern.position_or_insert(pattern_of(@query.graph, tree), [])
+// Counts an answer that its group has no room for.
+fn Results.skip(edit self, answer: Answer, take key: Members) {
+  proved require @may_come_next(answer.records, answer.links, answer.cost)
+  proved require key == members(answer.records, answer.links) and @is_new(key)
+  proved require pattern_for(@query.graph, tree_of(answer)) is some(pattern)
+    and @full_group(pattern) == answer.group
+  claim @skipped == old @skipped + [answer]
+
+  proof a_new_key_is_a_new_tree(self, answer)
+  @skipped_counts[answer.group] += 1
+  _ = @skipped_trees.put(key, Skip { cost: answer.cost, group: answer.group })
+  @skipped = proof_only(@skipped + [answer])
+}
+
+// Makes a tree the next answer, and puts it in its pattern's group, which may be new.
+fn Results.give(edit self, take tree: Tree, cost: Int, pattern: Str, take key: Members) -> Answer {
+  proved require @may_come_next(tree.records, tree.links, cost)
+  proved require key == members(tree.records, tree.links) and @is_new(key)
+  proved require pattern_for(@query.graph, tree) == pattern
+  proved require @full_group(pattern) is none
+  claim @given == old @given + [result]
+  claim result.records == old tree.records and result.links == old tree.links
+
+  spec before = self
+
+  group = @by_pattern.position_or_insert(pattern, [])
   @skipped_counts.grow_to(@by_pattern.size, 0)
   answer = Answer { records: tree.records, links: tree.links, cost, group }
-  prove every earlier in @given { not is_same_tree(earlier, answer) } by {
-    sorting_forgets_order(earlier.records, answer.records)
-    sorting_forgets_order(earlier.links, answer.links)
-  }
-
-  prove every earlier in @skipped { not is_same_tree(earlier, answer) } by {
-    sorting_forgets_order(earlier.records, answer.records)
-    sorting_forgets_order(earlier.links, answer.links)
-  }
-
-  proof sorting_forgets_order(answer.records, found.records)
-  proof sorting_forgets_order(answer.links, found.links)
-  if @query.limits.cap is some(cap) and @by_pattern.value_at(group).size >= cap {
-    @skipped_counts[group] += 1
-    _ = @skipped_trees.put(key, Skip { cost, group })
-    @skipped = proof_only(@skipped + [answer])
-    return none
-  }
-
+  proof a_new_key_is_a_new_tree(before, answer)
   @given_trees.put(key)
   @by_pattern.value_at(group).push(@given.size)
   @given.push(answer)
   prove @given[@given.size - 1] == answer
   answer
+}
+
+// Whether no tree with these members has been given or skipped.
+fn Results.is_new(self, key: Members) -> Bool {
+  not @given_trees.has(key) and not @skipped_trees.has(key)
 }
 
 // What was skipped and is over the new ceiling no longer fits the settings, so it's forgotten.
@@ -225,7 +281,7 @@ fn Results.dearest_skipped(self) -> Int {
 pub fn Results.groups(self) -> List<Group> {
   claim is_grouping(result, @given)
   claim every answer in @given {
-    pattern_for(@query.graph, answer) == result[answer.group].pattern
+    pattern_for(@query.graph, tree_of(answer)) == result[answer.group].pattern
   }
 
   @by_pattern.map((pattern, positions) => Group { pattern, answers: positions })
@@ -236,9 +292,20 @@ pub spec fn Results.has_had(self, records: [RecordId], links: [LinkId]) -> Bool 
   includes_tree(@given, records, links) or includes_tree(@skipped, records, links)
 }
 
+// It's an answer that fits the settings, apart from the cap. It has this cost, and none so far
+// costs more.
+spec fn Results.may_come_next(self, records: [RecordId], links: [LinkId], cost: Int) -> Bool {
+  answers(@query.graph, @query.keywords, records, links)
+    and cost == cost_of(@query.graph, @query.hubs, records, links)
+    and @query.limits.keep_all(@query.graph, records)
+    and @query.limits.keep_cost(cost)
+    and cost >= max(@dearest_given(), @dearest_skipped())
+}
+
+pub fn tree_of(answer: Answer) -> Tree { Tree { records: answer.records, links: answer.links } }
+
 // A claim on Results calls this, and importers can't prove that if it has a `proved require`.
-pub fn pattern_for(graph: Graph, answer: Answer) -> Text? {
-  tree = Tree { records: answer.records, links: answer.links }
+pub fn pattern_for(graph: Graph, tree: Tree) -> Text? {
   if tree.is_in(graph) { pattern_of(graph, tree) } else { none }
 }
 
@@ -274,6 +341,19 @@ pub spec fn includes_tree(given: [Answer], records: [RecordId], links: [LinkId])
 // The same records and links, in any order.
 spec fn is_same_tree(a: Answer, b: Answer) -> Bool {
   is_permutation(a.records, b.records) and is_permutation(a.links, b.links)
+}
+
+proof fn a_new_key_is_a_new_tree(results: Results, answer: Answer) {
+  require results.is_new(members(answer.records, answer.links))
+  claim every earlier in results.given { not is_same_tree(earlier, answer) } by {
+    sorting_forgets_order(earlier.records, answer.records)
+    sorting_forgets_order(earlier.links, answer.links)
+  }
+
+  claim every earlier in results.skipped { not is_same_tree(earlier, answer) } by {
+    sorting_forgets_order(earlier.records, answer.records)
+    sorting_forgets_order(earlier.links, answer.links)
+  }
 }
 
 proof fn sorting_forgets_order(a: [Size], b: [Size]) {
