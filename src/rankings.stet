@@ -62,6 +62,14 @@ internal fn Ranking.step(
   claim result is :found(_) or PathSearch.step returned :exhausted or @size() >= (old self).size()
   claim @size() >= (old self).size() - 1
 
+  // Only an answer or a new match adds families. A match adds just its own, when it's due.
+  claim result is :found(_) or families_from called or @size() <= (old self).size()
+  claim every families_from(_, root) returned families {
+    (old self).due_root()?.record == root
+      and @root_count == old @root_count + 1
+      and @size() == (old self).size() + families.size
+  }
+
   if @active is not none {
     @advance(region, survey, edit meter)
     return :searching
