@@ -78,6 +78,8 @@ internal inline fn Expansion.step(
   survey: Survey,
   edit meter: Meter,
 ) -> Progress {
+  claim if result is :met(meeting) { @had(meeting) }
+  claim @extends(old self)
   claim if result is :exhausted { @is_done(query) }
   claim terminates
 
@@ -103,9 +105,23 @@ internal spec fn Expansion.is_done(self, query: Query) -> Bool {
   @next_start >= query.matches.size and @settling is none and @tasks.is_empty()
 }
 
+// The branch's label is one of this expansion's, so it can be traced here.
+pub spec fn Expansion.has_found(self, branch: Branch) -> Bool { branch.label < @labels.size }
+
+pub spec fn Expansion.had(self, meeting: Meeting) -> Bool {
+  @has_found(meeting.first)
+    and if meeting.second is some(second) { @has_found(second) } else { true }
+}
+
+// No label is ever dropped, so a branch that has been found stays found.
+pub spec fn Expansion.extends(self, earlier: Expansion) -> Bool {
+  @labels.size >= earlier.labels.size
+}
+
 // The links that a branch followed.
 pub fn Expansion.links_of(self, branch: Branch) -> List<LinkId> {
-  if branch.label >= @labels.size { panic("a branch is traced by the expansion that found it") }
+  proved require @has_found(branch)
+
   var links = List<LinkId>(), unvisited: List<LabelId> = [branch.label]
   while unvisited.pop() is some(id) {
     match @labels[id].origin {

@@ -47,6 +47,10 @@ pub fn Moves.get(
   rank: Size,
   edit meter: Meter,
 ) -> Lookup {
+  proved require @are_from(region)
+  claim @are_from(region)
+  claim if result is :found(move) { move.way.is_from(region) }
+
   edit list = @lists.get_or_insert((from, goal), MoveList {})
   if list.sorted.get(rank) is some(move) { return :found(move) }
 
@@ -74,6 +78,8 @@ fn way_from(site: Site, index: Size) -> Way? {
 
 // Returns none if no answer of the family goes that way.
 fn Place.move_by(self, way: Way, goal: Goal, region: Region, edit meter: Meter) -> Move? {
+  claim if result is some(move) { move.way == way }
+
   match way {
     :gain(branch) => {
       if not @may_gain(branch, goal) { return none }
@@ -108,6 +114,18 @@ fn least_to_finish(site: Site, missing: KeywordSet, goal: Goal, edit meter: Mete
   }
 
   least
+}
+
+// Any branch that it gains was found by the region's expansion.
+pub spec fn Way.is_from(self, region: Region) -> Bool {
+  if self is :gain(branch) { region.has_found(branch) } else { true }
+}
+
+pub spec fn Moves.are_from(self, region: Region) -> Bool {
+  every _, list in @lists {
+    (every move in list.unsorted.items() { move.way.is_from(region) })
+      and every move in list.sorted { move.way.is_from(region) }
+  }
 }
 
 fn is_better(a: Move, b: Move) -> Bool { a.estimate < b.estimate }

@@ -59,6 +59,9 @@ pub fn PathSearch.step(
   edit moves: Moves,
   edit meter: Meter,
 ) -> PathProgress {
+  proved require @is_from(region) and moves.are_from(region)
+  claim @is_from(region) and moves.are_from(region)
+
   if @visits.is_empty() {
     // The survey may have closed its links since the family was made.
     if family.is_stuck(region, survey) { return :exhausted }
@@ -111,6 +114,9 @@ fn PathSearch.gain_at(
   region: Region,
   edit meter: Meter,
 ) {
+  proved require @is_from(region)
+  claim @is_from(region)
+
   start = start_of(family)
   branches = region.site(record).branches
   meter.add_reads(branches.size)
@@ -142,7 +148,8 @@ fn PathSearch.try_move(
   region: Region,
   survey: Survey,
 ) -> PathProgress {
-  proved require @attempts.peek() == first
+  proved require @attempts.peek() == first and @is_from(region) and move.way.is_from(region)
+  claim @is_from(region)
 
   due = @cost_through(first.from, move.estimate)
   if due > first.due {
@@ -200,9 +207,12 @@ fn PathSearch.visit(edit self, place: Place, visit: Visit, due: Int, family: Fam
 
 fn PathSearch.completion(self, last: Visit, region: Region) -> Completion {
   proved require if last.arrival is some(arrival) { arrival.from < @visits.size }
+  proved require @is_from(region) and last.is_from(region)
 
   var path = List<Arc>(), side_links = List<LinkId>(), next = last.arrival
   while next is some(arrival) {
+    invariant if next is some(each) { each.way.is_from(region) }
+
     match arrival.way {
       :follow(arc) => path.push(arc)
       :gain(branch) => side_links.append(region.links_of(branch))
@@ -212,6 +222,15 @@ fn PathSearch.completion(self, last: Visit, region: Region) -> Completion {
   }
 
   Completion { path: path.reversed(), side_links, cost: last.cost }
+}
+
+// Each branch that it has gained was found by the region's expansion, which can so trace it.
+pub spec fn PathSearch.is_from(self, region: Region) -> Bool {
+  every _, visit in @visits { visit.is_from(region) }
+}
+
+spec fn Visit.is_from(self, region: Region) -> Bool {
+  if @arrival is some(arrival) { arrival.way.is_from(region) } else { true }
 }
 
 // In a tie, the path that has got further goes first.

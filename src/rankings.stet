@@ -53,6 +53,8 @@ internal fn Ranking.step(
   survey: Survey,
   edit meter: Meter,
 ) -> RankingProgress {
+  proved require @is_from(region)
+  claim @is_from(region)
   claim (result is :exhausted) == (old self).is_exhausted(query)
   claim if result is :exhausted { @is_exhausted(query) }
   claim if result is :found(ranked) { query.limits.keep_cost(ranked.cost) }
@@ -111,6 +113,9 @@ fn Ranking.add(edit self, take families: List<Family>, floor: Int) {
 
 // Steps the active candidate, and sends it back to wait if it finds its answer or its floor rises.
 fn Ranking.advance(edit self, region: Region, survey: Survey, edit meter: Meter) {
+  proved require @is_from(region)
+  claim @is_from(region)
+
   edit candidate = @active else return
   match take candidate.search.step(edit candidate.family, region, survey, edit @moves, edit meter) {
     :searching => {
@@ -133,6 +138,13 @@ fn Ranking.advance(edit self, region: Region, survey: Survey, edit meter: Meter)
 // No family or match is left, or none that could have an answer within the ceiling.
 pub spec fn Ranking.is_exhausted(self, query: Query) -> Bool {
   if @floor() is some(floor) { @active is none and query.limits.rule_out_cost(floor) } else { true }
+}
+
+// Each branch that its searches hold was found by the region's expansion.
+pub spec fn Ranking.is_from(self, region: Region) -> Bool {
+  @moves.are_from(region)
+    and (every candidate in @waiting.items() { candidate.search.is_from(region) })
+    and if @active is some(candidate) { candidate.search.is_from(region) } else { true }
 }
 
 spec fn Ranking.size(self) -> Int {

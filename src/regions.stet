@@ -26,6 +26,9 @@ pub type Region {
   linking: Linking? = none,
 }
   claim if @linking is some(linking) { @sites.has(linking.record) }
+  claim every _, site in @sites {
+    every branch in site.branches { @expansion.has_found(branch) }
+  }
 
 pub data Site {
   keywords: KeywordSet,
@@ -63,6 +66,7 @@ pub inline fn Region.step(
   edit meter: Meter,
 ) -> ignorable Bool {
   claim result == (@version != old @version)
+  claim @extends(old self)
   claim if (old self).stops_at_ceiling(query) { @stops_at_ceiling(query) }
   claim if @is_complete and not old @is_complete {
     (@expansion.is_done(query) or query.limits.rule_out_cost(@horizon())) and @linking is none
@@ -89,16 +93,28 @@ pub spec fn Region.stops_at_ceiling(self, query: Query) -> Bool {
   @is_complete or not query.limits.rule_out_cost(@horizon())
 }
 
-pub fn Region.links_of(self, branch: Branch) -> List<LinkId> { @expansion.links_of(branch) }
+pub spec fn Region.has_found(self, branch: Branch) -> Bool { @expansion.has_found(branch) }
+
+pub spec fn Region.extends(self, earlier: Region) -> Bool { @expansion.extends(earlier.expansion) }
+
+pub fn Region.links_of(self, branch: Branch) -> List<LinkId> {
+  proved require @has_found(branch)
+
+  @expansion.links_of(branch)
+}
 
 pub fn Region.holders_of(self, keyword: KeywordSet) -> [RecordId] { @holders.get(keyword) else [] }
 
 pub fn Region.site(self, record: RecordId) -> read Site {
+  claim every branch in result.branches { @has_found(branch) }
+
   @sites.get(record) else panic("a ranking stays within its region")
 }
 
 // Adds a meeting's record and branches, and returns whether any of them was new.
 fn Region.take_in(edit self, query: Query, meeting: Meeting, edit meter: Meter) -> Bool {
+  proved require @expansion.had(meeting)
+
   before = @version
   @admit(query, meeting.record)
   if meeting.second is some(second) {
@@ -120,7 +136,7 @@ fn Region.admit(edit self, query: Query, record: RecordId) {
 }
 
 fn Region.keep(edit self, record: RecordId, branch: Branch, edit meter: Meter) {
-  proved require @sites.has(record)
+  proved require @sites.has(record) and @has_found(branch)
 
   edit branches = @sites[record].branches
   meter.add_reads(branches.size)

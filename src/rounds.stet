@@ -22,6 +22,8 @@ pub type Rounds {
   // It's the region's turn until `widening_steps` gets to this.
   widen_until: Int = 0,
 }
+  // So a branch is only ever traced by the expansion that found it.
+  claim @round.ranking.is_from(@region)
 
 // A ranking of one version of the region, and how much has been ranked by now.
 type Round {
@@ -80,6 +82,8 @@ inline fn Rounds.widen(edit self, query: Query, edit meter: Meter) {
 }
 
 fn Rounds.begin_round(edit self, take ranking: Ranking) {
+  proved require ranking.is_from(@region)
+
   found_earlier_below = @round.found_below(@region)
   @round = Round { ranking, version: @region.version, found_earlier_below }
 }
@@ -101,6 +105,8 @@ inline fn Round.step(
   survey: Survey,
   edit meter: Meter,
 ) -> RankingProgress {
+  proved require @ranking.is_from(region)
+
   @steps += 1
   @ranking.step(query, region, survey, edit meter)
 }
