@@ -50,8 +50,9 @@ pub fn PathSearch.new() -> PathSearch { PathSearch {} }
 pub fn PathSearch.floor(self) -> Int { @attempts.peek()?.due else 0 }
 
 // Looks at one record of the trunk, tries one move or steps the probe. The family, region and moves
-// must be the same at every step. The survey needn't be, as for Ranking.step.
-pub fn PathSearch.step(
+// must be the same at every step. The survey needn't be, as for Ranking.step. It's inlined into
+// that, to save a call at each step.
+pub inline fn PathSearch.step(
   edit self,
   edit family: Family,
   region: Region,

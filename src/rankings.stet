@@ -112,7 +112,8 @@ fn Ranking.add(edit self, take families: List<Family>, floor: Int) {
 }
 
 // Steps the active candidate, and sends it back to wait if it finds its answer or its floor rises.
-fn Ranking.advance(edit self, region: Region, survey: Survey, edit meter: Meter) {
+// Most steps come here, so it's inlined.
+inline fn Ranking.advance(edit self, region: Region, survey: Survey, edit meter: Meter) {
   proved require @is_from(region)
   claim @is_from(region)
 

@@ -115,7 +115,8 @@ type Skip { cost: Int, group: Size }
 
 pub fn Results.new(take query: Query) -> Results { Results { query } }
 
-// Records a tree as the next answer, or returns none if it's a repeat or its group is full.
+// Records a tree as the next answer, or returns none if it's a repeat or its group is full. Its
+// longer helpers are inlined, or a search for one keyword would be about 2% slower.
 pub fn Results.add(edit self, found: Tree, cost: Int, edit meter: Meter) -> Answer? {
   proved require @query.limits.keep_cost(cost)
   claim @given == if result is some(added) { old @given + [added] } else { old @given }
@@ -138,7 +139,7 @@ pub fn Results.add(edit self, found: Tree, cost: Int, edit meter: Meter) -> Answ
 }
 
 // Puts a tree in the standard order, and stops the program if that changes its members.
-fn Results.arranged(self, found: Tree, key: Members) -> Tree {
+inline fn Results.arranged(self, found: Tree, key: Members) -> Tree {
   proved require key == members(found.records, found.links)
   claim key == members(result.records, result.links)
   claim is_permutation(result.records, found.records) and is_permutation(result.links, found.links)
@@ -151,7 +152,7 @@ fn Results.arranged(self, found: Tree, key: Members) -> Tree {
 }
 
 // Stops the program unless a tree is an answer, at this cost, and in its turn.
-fn Results.check(self, tree: Tree, cost: Int) {
+inline fn Results.check(self, tree: Tree, cost: Int) {
   proved require @query.limits.keep_cost(cost)
   claim @may_come_next(tree.records, tree.links, cost)
 
@@ -205,7 +206,13 @@ fn Results.skip(edit self, answer: Answer, take key: Members) {
 }
 
 // Makes a tree the next answer, and puts it in its pattern's group, which may be new.
-fn Results.give(edit self, take tree: Tree, cost: Int, pattern: Str, take key: Members) -> Answer {
+inline fn Results.give(
+  edit self,
+  take tree: Tree,
+  cost: Int,
+  pattern: Str,
+  take key: Members,
+) -> Answer {
   proved require @may_come_next(tree.records, tree.links, cost)
   proved require key == members(tree.records, tree.links) and @is_new(key)
   proved require pattern_for(@query.graph, tree) == pattern
