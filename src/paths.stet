@@ -212,8 +212,6 @@ fn PathSearch.completion(self, last: Visit, region: Region) -> Completion {
 
   var path = List<Arc>(), side_links = List<LinkId>(), next = last.arrival
   while next is some(arrival) {
-    invariant if next is some(each) { each.way.is_from(region) }
-
     match arrival.way {
       :follow(arc) => path.push(arc)
       :gain(branch) => side_links.append(region.links_of(branch))

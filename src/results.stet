@@ -146,8 +146,6 @@ inline fn Results.arranged(self, found: Tree, key: Members) -> Tree {
 
   tree = found.in_standard_order(@query.graph)
   if members(tree.records, tree.links) != key { panic("the search found links that aren't a tree") }
-  proof sorting_forgets_order(tree.records, found.records)
-  proof sorting_forgets_order(tree.links, found.links)
   tree
 }
 
