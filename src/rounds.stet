@@ -81,7 +81,8 @@ inline fn Rounds.widen(edit self, query: Query, edit meter: Meter) {
   if has_grown and @round.outgrown_at is none { @round.outgrown_at = @region.horizon() }
 }
 
-fn Rounds.begin_round(edit self, take ranking: Ranking) {
+// This seldom runs, but searches take about 2% more instructions if it isn't inlined.
+inline fn Rounds.begin_round(edit self, take ranking: Ranking) {
   proved require ranking.is_from(@region)
 
   found_earlier_below = @round.found_below(@region)

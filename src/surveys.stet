@@ -4,7 +4,6 @@
 // record lacks. An answer that went into it would have a leaf there that it doesn't need. This is
 // Hopcroft and Tarjan's depth-first search for such records.
 
-import hint
 import ./graphs { RecordId }
 import ./lookups { arcs_at, is_left_out }
 import ./meters { Meter }
@@ -61,9 +60,7 @@ pub inline fn Survey.take_turn(edit self, query: Query, edit meter: Meter) -> Bo
   true
 }
 
-// This isn't inlined, since it would slow the loop in `next` even for searches that never survey.
 fn Survey.step(edit self, query: Query, edit meter: Meter) {
-  hint.no_inline()
   for _ in 0..looks_per_step {
     if edit @trail.last() is some(stop) {
       arc = arcs_at(query, stop.record).get(stop.next_arc) else {
